@@ -1,0 +1,3 @@
+# capdir
+
+A file tree in memory, for giving untrusted code one folder and nothing more. SPEC.md describes it.
