@@ -1,0 +1,132 @@
+// What it means for one node to be under another, and lemmas on how edits affect that.
+part of nodes
+
+pub spec data Height { levels: Int }
+
+pub spec fn parent_in(by_id: IdMap<Node>, id: NodeId) -> NodeId? { (try by_id.get(id)).parent }
+
+// The node that's reached by following this many parent links.
+pub spec fn ancestor(by_id: IdMap<Node>, id: NodeId, levels: Int) -> NodeId? {
+  decreases max(levels, 0)
+
+  if levels <= 0 { id } else { ancestor(by_id, try parent_in(by_id, id), levels - 1) }
+}
+
+pub spec fn is_under(by_id: IdMap<Node>, root: NodeId, id: NodeId) -> Bool {
+  opaque
+
+  any height: Height { ancestor(by_id, id, height.levels) == root }
+}
+
+spec fn is_connected(by_id: IdMap<Node>, top: NodeId) -> Bool {
+  every id: NodeId {
+    if by_id.has(id) { is_under(by_id, top, id) }
+  }
+}
+
+pub proof fn ancestor_is_above(by_id: IdMap<Node>, root: NodeId, id: NodeId, height: Height) {
+  claim if ancestor(by_id, id, height.levels) == root { is_under(by_id, root, id) }
+}
+
+pub proof fn is_under_itself(by_id: IdMap<Node>, id: NodeId) {
+  claim is_under(by_id, id, id)
+
+  ancestor_is_above(by_id, id, id, Height { levels: 0 })
+}
+
+// A node is under another exactly if it's that node, or its parent is under it.
+pub proof fn is_under_by_parent(by_id: IdMap<Node>, root: NodeId, id: NodeId) {
+  claim is_under(by_id, root, id)
+    == (id == root or (parent_in(by_id, id) is some(parent) and is_under(by_id, root, parent)))
+
+  is_under_itself(by_id, root)
+  parent = parent_in(by_id, id) else return
+  prove every height: Height {
+    if ancestor(by_id, parent, height.levels) == root { is_under(by_id, root, id) }
+  } by {
+    ancestor_is_above(by_id, root, id, Height { levels: max(height.levels, 0) + 1 })
+  }
+
+  prove every height: Height {
+    if id != root and ancestor(by_id, id, height.levels) == root { is_under(by_id, root, parent) }
+  } by {
+    ancestor_is_above(by_id, root, parent, Height { levels: height.levels - 1 })
+  }
+}
+
+// Every node but `changed` has the parent that it had.
+spec fn keeps_other_parents(before: IdMap<Node>, after: IdMap<Node>, changed: NodeId) -> Bool {
+  every id: NodeId {
+    id == changed or parent_in(after, id) == parent_in(before, id)
+  }
+}
+
+// Changing one node's parent only affects the ancestors of the nodes under it.
+proof fn keeps_ancestors(
+  before: IdMap<Node>,
+  after: IdMap<Node>,
+  changed: NodeId,
+  id: NodeId,
+  levels: Int,
+) {
+  require keeps_other_parents(before, after, changed), not is_under(before, changed, id)
+  claim ancestor(after, id, levels) == ancestor(before, id, levels)
+  decreases max(levels, 0)
+
+  is_under_by_parent(before, changed, id)
+  if levels > 0 and parent_in(before, id) is some(parent) {
+    keeps_ancestors(before, after, changed, parent, levels - 1)
+  }
+}
+
+proof fn stays_under(
+  before: IdMap<Node>,
+  after: IdMap<Node>,
+  changed: NodeId,
+  root: NodeId,
+  id: NodeId,
+) {
+  require keeps_other_parents(before, after, changed), not is_under(before, changed, id)
+  claim is_under(after, root, id) == is_under(before, root, id)
+
+  prove every height: Height {
+    ancestor(after, id, height.levels) == ancestor(before, id, height.levels)
+  } by {
+    keeps_ancestors(before, after, changed, id, height.levels)
+  }
+}
+
+// Nothing else is under a node that is nobody's parent.
+proof fn leaf_is_no_ancestor(by_id: IdMap<Node>, leaf: NodeId, id: NodeId, levels: Int) {
+  require id != leaf, every other: NodeId { parent_in(by_id, other) != leaf }
+  claim ancestor(by_id, id, levels) != leaf
+  decreases max(levels, 0)
+
+  if levels > 0 and parent_in(by_id, id) is some(parent) {
+    leaf_is_no_ancestor(by_id, leaf, parent, levels - 1)
+  }
+}
+
+// Adding, editing or removing a leaf doesn't change what any other node is under.
+proof fn leaf_changes_no_other(
+  before: IdMap<Node>,
+  after: IdMap<Node>,
+  leaf: NodeId,
+  root: NodeId,
+) {
+  require keeps_other_parents(before, after, leaf)
+  require every other: NodeId { parent_in(before, other) != leaf }
+  claim every id: NodeId {
+    if id != leaf { is_under(after, root, id) == is_under(before, root, id) }
+  }
+
+  prove every id: NodeId {
+    if id != leaf { is_under(after, root, id) == is_under(before, root, id) }
+  } by {
+    prove every height: Height { ancestor(before, id, height.levels) != leaf } by {
+      leaf_is_no_ancestor(before, leaf, id, height.levels)
+    }
+
+    stays_under(before, after, leaf, root, id)
+  }
+}

@@ -1,0 +1,90 @@
+// The tree itself: folders, files and links that are found by id. It knows nothing of paths or
+// handles. An id survives a rename, and never finds anything again once its node is removed.
+part ancestry
+
+import idmap { Id, IdMap }
+
+pub type NodeId = Id<Node>
+pub type Content = folder | file(List<u8>) | link(Text)
+
+// Only the top folder has no parent, and its name is empty. Only a folder has entries.
+pub data Node { parent: NodeId?, name: Text, content: Content, entries: Map<Text, NodeId> = Map() }
+
+pub type Nodes { pub readonly by_id: IdMap<Node>, pub readonly top: NodeId }
+  claim @by_id.get(@top) is some(node) and node.parent is none and node.content is :folder
+  // Going down by a name and going up by a parent link undo each other.
+  claim every folder: NodeId {
+    every name: Text {
+      if child_in(@by_id, folder, name) is some(id) {
+        @by_id.get(id) is some(node) and node.parent == folder and node.name == name
+      }
+    }
+  }
+  claim every id: NodeId {
+    if @by_id.get(id) is some(node) and node.parent is some(folder) {
+      child_in(@by_id, folder, node.name) == id and @by_id.get(folder)?.content is :folder
+    }
+  }
+  // Nothing is cut off from the top, so the parent links have no cycle.
+  claim is_connected(@by_id, @top)
+
+spec fn child_in(by_id: IdMap<Node>, folder: NodeId, name: Text) -> NodeId? {
+  (try by_id.get(folder)).entries.get(name)
+}
+
+pub fn Nodes.new() -> Nodes {
+  var by_id = IdMap<Node>.new()
+  top = by_id.add(Node { parent: none, name: "", content: :folder })
+  proof is_under_itself(by_id, top)
+  Nodes { by_id, top }
+}
+
+pub fn Nodes.has(self, id: NodeId) -> Bool { @by_id.has(id) }
+
+pub fn Nodes.at(self, id: NodeId) -> read Node {
+  require @has(id)
+
+  @by_id.at(id)
+}
+
+pub fn Nodes.is_folder(self, id: NodeId) -> Bool { @has(id) and @at(id).content is :folder }
+
+// Whether a node is `root` itself, or anywhere below it. This is what "inside" means in every
+// claim.
+pub spec fn Nodes.is_inside(self, root: NodeId, id: NodeId) -> Bool { is_under(@by_id, root, id) }
+
+pub fn Nodes.child(self, folder: NodeId, name: Str) -> NodeId? {
+  claim if result is some(id) {
+    @has(id) and @at(id).parent == folder and @at(id).name == name
+  }
+
+  (try @by_id.get(folder)).entries.get(name)
+}
+
+pub fn Nodes.add(edit self, folder: NodeId, name: Str, take content: Content) -> NodeId {
+  proved require @is_folder(folder) and @child(folder, name) is none
+  claim not (old self).has(result) and @child(folder, name) == result
+  claim @at(result).content == old content
+  claim every other: NodeId {
+    other == folder or other == result or identical(@by_id.get(other), (old @by_id).get(other))
+  }
+
+  id = @by_id.add(Node { parent: folder, name, content })
+  @by_id.at(folder).entries[name] = id
+  proof leaf_changes_no_other(old @by_id, @by_id, id, @top)
+  proof is_under_by_parent(@by_id, @top, id)
+  id
+}
+
+pub fn Nodes.overwrite(edit self, file: NodeId, take bytes: List<u8>) {
+  proved require @has(file) and @at(file).content is :file(_)
+  claim @at(file).content == :file(old bytes)
+  claim every other: NodeId {
+    other == file or identical(@by_id.get(other), (old @by_id).get(other))
+  }
+
+  @by_id.at(file).content = :file(bytes)
+  proof leaf_changes_no_other(old @by_id, @by_id, file, @top)
+  proof is_under_by_parent(old @by_id, @top, file)
+  proof is_under_by_parent(@by_id, @top, file)
+}
