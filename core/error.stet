@@ -2,6 +2,10 @@
 pub table Error | message: Str {
   invalid_path  | "the path is empty, or has a NUL in it"
   absolute_path | "the path has to be relative"
+  missing       | "there's no such file or folder"
+  not_a_folder  | "that isn't a folder"
+  link_outside  | "the link points outside the handle's folder"
+  link_loop     | "the path goes through too many links, which may form a loop"
 }
 
 Error is Shown {

@@ -1,0 +1,104 @@
+// Path resolution. Every path that a handle is given goes through `resolve`, and nothing else
+// turns a path into a node.
+import ./error { Error }
+import ./nodes { Height, NodeId, Nodes, ancestor, ancestor_is_above, is_under_by_parent }
+import ./paths { Segment }
+
+// The most links that one path may go through. It's the number that Linux uses.
+pub const max_links = 40
+
+pub type LinkPolicy = may_point_outside | stay_inside
+
+// What a handle may reach, and on what terms.
+pub data Scope { root: NodeId, policy: LinkPolicy }
+
+// Whether a link that's the path's last segment stands for its target or for itself.
+pub type LastLink = follow | keep
+
+// Where a path ends: at a name in a folder, which may be unused, or with no name, at the folder
+// itself. The folder is `depth` levels below the handle's root.
+pub data Spot { folder: NodeId, depth: Size, name: Text? = none }
+
+pub fn Spot.node(self, nodes: Nodes) -> NodeId? {
+  if @name is some(name) { nodes.child(@folder, name) } else { @folder }
+}
+
+pub spec fn Spot.is_inside(self, nodes: Nodes, root: NodeId) -> Bool {
+  nodes.is_folder(@folder)
+    and nodes.is_inside(root, @folder)
+    and (if @node(nodes) is some(id) { nodes.has(id) and nodes.is_inside(root, id) })
+}
+
+// A segment that's still to be walked.
+data Pending { segment: Segment, is_from_link: Bool }
+
+pub fn resolve(nodes: Nodes, scope: Scope, path: Str, last_link: LastLink) -> Spot {
+  proved require nodes.is_folder(scope.root)
+  claim if succeeds { result.is_inside(nodes, scope.root) }
+  claim link_segments.calls.size <= 40
+  claim terminates
+
+  var at = Spot { folder: scope.root, depth: 0 }, links_followed = 0
+  var pending = stacked(paths.parse(path), is_from_link: false)
+  while pending.pop() is some(next) {
+    invariant at.name is none and nodes.is_folder(at.folder)
+    invariant ancestor(nodes.by_id, at.folder, at.depth) == scope.root
+    invariant link_segments.calls.size == links_followed <= max_links
+    decreases (max_links - links_followed, pending.size)
+
+    match next.segment {
+      :stay => {}
+      :up => at = climb(nodes, scope, at, next.is_from_link)
+      :name(name) => {
+        is_last = pending.is_empty()
+        child = nodes.child(at.folder, name)
+        if child is some(id)
+            and nodes.at(id).content is :link(target)
+            and (not is_last or last_link is :follow) {
+          if links_followed == max_links { fail Error.link_loop }
+          links_followed += 1
+          pending.append(link_segments(target))
+        } else if is_last {
+          at.name = name
+          break
+        } else {
+          folder = child else fail Error.missing
+          if not nodes.is_folder(folder) { fail Error.not_a_folder }
+          at = Spot { folder, depth: at.depth + 1 }
+        }
+      }
+    }
+  }
+
+  proof ancestor_is_above(nodes.by_id, scope.root, at.folder, Height { levels: at.depth })
+
+  proof is_under_by_parent(nodes.by_id, scope.root, at.node(nodes) else at.folder)
+  at
+}
+
+// Takes one `..`, which is the only way to move toward the outside.
+fn climb(nodes: Nodes, scope: Scope, at: Spot, is_from_link: Bool) -> Spot {
+  proved require nodes.is_folder(at.folder)
+  proved require ancestor(nodes.by_id, at.folder, at.depth) == scope.root
+  claim fails == (at.folder == scope.root and is_from_link and scope.policy is :may_point_outside)
+  claim if succeeds and at.folder == scope.root { result.folder == scope.root }
+
+  if at.folder == scope.root {
+    if is_from_link and scope.policy is :may_point_outside { fail Error.link_outside }
+    return at
+  }
+
+  parent = nodes.at(at.folder).parent else panic("a folder below the root has a parent")
+  Spot { folder: parent, depth: at.depth - 1 }
+}
+
+// A handle has no name for anything above its root, so an absolute target is always outside.
+fn link_segments(target: Str) -> List<Pending> {
+  if paths.is_absolute(target) { fail Error.link_outside }
+  stacked(paths.segments(target), is_from_link: true)
+}
+
+// Puts the first segment last, where `pop` finds it.
+fn stacked(segments: [Segment], is_from_link: Bool) -> List<Pending> {
+  segments.reversed().map(segment => Pending { segment, is_from_link })
+}
