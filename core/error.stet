@@ -4,8 +4,11 @@ pub table Error | message: Str {
   absolute_path | "the path has to be relative"
   missing       | "there's no such file or folder"
   not_a_folder  | "that isn't a folder"
+  not_a_file    | "that isn't a file"
+  exists        | "something already has that name"
   link_outside  | "the link points outside the handle's folder"
   link_loop     | "the path goes through too many links, which may form a loop"
+  root_removed  | "the handle's folder has been removed"
 }
 
 Error is Shown {

@@ -53,6 +53,15 @@ pub fn Nodes.is_folder(self, id: NodeId) -> Bool { @has(id) and @at(id).content 
 // claim.
 pub spec fn Nodes.is_inside(self, root: NodeId, id: NodeId) -> Bool { is_under(@by_id, root, id) }
 
+// Whether every node that was outside `root` still has its name, its place and its contents.
+pub spec fn Nodes.keeps_outside_of(self, before: Nodes, root: NodeId) -> Bool {
+  every id: NodeId {
+    if before.has(id) and not before.is_inside(root, id) {
+      identical(@by_id.get(id), before.by_id.get(id))
+    }
+  }
+}
+
 pub fn Nodes.child(self, folder: NodeId, name: Str) -> NodeId? {
   claim if result is some(id) {
     @has(id) and @at(id).parent == folder and @at(id).name == name

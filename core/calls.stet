@@ -1,0 +1,107 @@
+// What a handle can ask for, as plain data, and the one function that carries it out.
+import ./error { Error }
+import ./nodes { Content, NodeId, Nodes }
+import ./resolve { LastLink, Scope, Spot, resolve }
+
+// Each case is one of Dir's methods, with its arguments.
+pub type Call =
+  | read(Text)
+  | list(Text)
+  | open_folder(Text)
+  | write(Text, List<u8>)
+  | make_folder(Text)
+
+pub type Reply = done | contents(List<u8>) | entries(List<Entry>)
+pub type Kind = folder | file | link
+pub data Entry { name: Text, kind: Kind }
+
+// A call that succeeded, and where its path led.
+pub data Done { reply: Reply, spot: Spot }
+
+pub fn Call.path(self) -> Str {
+  match self {
+    :read(path) | :list(path) | :open_folder(path) => path
+    :write(path, _) | :make_folder(path) => path
+  }
+}
+
+fn Call.last_link(self) -> LastLink {
+  match self {
+    :read(_) | :list(_) | :open_folder(_) | :write(_, _) => :follow
+    :make_folder(_) => :keep
+  }
+}
+
+// Whether all that a reply says comes from this node.
+spec fn Reply.is_about(self, nodes: Nodes, id: NodeId) -> Bool {
+  match self {
+    :done => true
+    :contents(bytes) => nodes.by_id.get(id)?.content is :file(stored) and stored == bytes
+    :entries(entries) => every entry in entries { nodes.child(id, entry.name) is not none }
+  }
+}
+
+pub fn perform(edit nodes: Nodes, scope: Scope, call: Call) -> Done {
+  claim if not (old nodes).has(scope.root) { fails Error.root_removed }
+  claim if fails { identical(nodes, old nodes) }
+  claim nodes.keeps_outside_of(old nodes, scope.root)
+  claim if succeeds { result.spot.is_inside(old nodes, scope.root) }
+  claim if succeeds and result.reply is not :done {
+    result.spot.node(old nodes) is some(id) and result.reply.is_about(old nodes, id)
+  }
+
+  if not nodes.is_folder(scope.root) { fail Error.root_removed }
+  spot = resolve(nodes, scope, call.path(), call.last_link())
+  var done = Done { reply: :done, spot }
+  match call {
+    :read(_) => done.reply = :contents(contents_of(nodes, spot))
+    :list(_) => done.reply = :entries(entries_of(nodes, folder_at(nodes, spot)))
+    :open_folder(_) => _ = folder_at(nodes, spot)
+    :write(_, bytes) => write(edit nodes, spot, bytes)
+    :make_folder(_) => create(edit nodes, spot, :folder)
+  }
+
+  done
+}
+
+fn node_at(nodes: Nodes, spot: Spot) -> NodeId { spot.node(nodes) else fail Error.missing }
+
+fn folder_at(nodes: Nodes, spot: Spot) -> NodeId {
+  id = node_at(nodes, spot)
+  if not nodes.is_folder(id) { fail Error.not_a_folder }
+  id
+}
+
+fn contents_of(nodes: Nodes, spot: Spot) -> List<u8> {
+  :file(bytes) = nodes.at(node_at(nodes, spot)).content else fail Error.not_a_file
+  bytes
+}
+
+fn entries_of(nodes: Nodes, folder: NodeId) -> List<Entry> {
+  var entries =
+    nodes.at(folder).entries.map((name, id) => Entry { name, kind: kind_of(nodes.at(id).content) })
+  entries.sort_by(entry => entry.name[..])
+  entries
+}
+
+table kind_of(content: Content) -> Kind {
+  :folder  => :folder
+  :file(_) => :file
+  :link(_) => :link
+}
+
+fn write(edit nodes: Nodes, spot: Spot, bytes: [u8]) {
+  proved require nodes.is_folder(spot.folder)
+
+  id = spot.node(nodes) else return create(edit nodes, spot, :file(copy bytes))
+  if nodes.at(id).content is not :file(_) { fail Error.not_a_file }
+  nodes.overwrite(id, copy bytes)
+}
+
+fn create(edit nodes: Nodes, spot: Spot, take content: Content) {
+  proved require nodes.is_folder(spot.folder)
+
+  name = spot.name else fail Error.exists
+  if nodes.child(spot.folder, name) is not none { fail Error.exists }
+  _ = nodes.add(spot.folder, name, content)
+}
