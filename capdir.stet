@@ -1,3 +1,84 @@
 // A file tree in memory, for giving untrusted code one folder and nothing more.
+//
+// The host owns a Tree, and provides it as the port Folders. Untrusted code gets only a Dir, whose
+// methods call that port. It never holds the tree, so it can't replace it or ask for its root.
 
 pub module
+
+must be proved
+must only panic explicitly
+
+import ./core/calls
+import ./core/error
+import ./core/resolve
+import ./core/volume { Key, Volume }
+
+pub type Call = calls.Call
+pub type Entry = calls.Entry
+pub type Error = error.Error
+pub type Kind = calls.Kind
+pub type LinkPolicy = resolve.LinkPolicy
+pub type Reply = calls.Reply
+
+// What's sealed can't be made, read, compared or printed outside this module, even by `trace`.
+sealed Hidden to Folders.call
+
+// A handle for one folder and everything under it. It stays with that folder through renames.
+pub type Dir { key: Hidden<Key> }
+
+// `opened` is the new handle, if the call was `:open_folder`.
+pub data Answer { reply: Reply, opened: Dir? }
+
+// What a Dir's methods call. A Tree provides it.
+pub port Folders {
+  call(dir: Dir, call: Call) -> Answer fails Error
+}
+
+// Returns a file's contents.
+pub fn Dir.read(self, path: Str) -> List<u8> fails Error uses Folders {
+  :contents(bytes) =
+    Folders.call(self, :read(path)).reply else panic("a read replies with contents")
+  bytes
+}
+
+// Creates a file, or replaces its contents.
+pub fn Dir.write(self, path: Str, bytes: [u8]) fails Error uses Folders {
+  _ = Folders.call(self, :write(path, copy bytes))
+}
+
+// Returns a folder's entries, sorted by name. The handle's own folder is ".".
+pub fn Dir.list(self, path: Str) -> List<Entry> fails Error uses Folders {
+  :entries(entries) =
+    Folders.call(self, :list(path)).reply else panic("a list replies with entries")
+  entries
+}
+
+// Makes an empty folder, in one that already exists.
+pub fn Dir.make_folder(self, path: Str) fails Error uses Folders {
+  _ = Folders.call(self, :make_folder(path))
+}
+
+// Returns a handle that reaches only the folder at this path.
+pub fn Dir.open_folder(self, path: Str) -> Dir fails Error uses Folders {
+  Folders.call(self, :open_folder(path)).opened else panic("opening a folder gives a handle")
+}
+
+// The host's side. Whoever holds a Tree can reach all of it.
+pub type Tree { volume: Hidden<Volume> }
+
+// Returns a tree that has just an empty top folder.
+pub fn Tree.new(policy: LinkPolicy) -> Tree uses Random {
+  Tree { volume: Hidden(Volume.new(policy)) }
+}
+
+// Returns a handle for the whole tree.
+pub fn Tree.root(self) -> Dir { dir_of((reveal @volume).root()) }
+
+pub Tree is Folders {
+  fn call(edit self, dir: Dir, call: Call) -> Answer fails Error {
+    (done, opened) = (reveal @volume).call(reveal dir.key, call)
+    Answer { reply: done.reply, opened: opened.map(key => dir_of(key)) }
+  }
+}
+
+fn dir_of(key: Key) -> Dir { Dir { key: Hidden(key) } }

@@ -24,11 +24,11 @@ spec fn is_connected(by_id: IdMap<Node>, top: NodeId) -> Bool {
   }
 }
 
-pub proof fn ancestor_is_above(by_id: IdMap<Node>, root: NodeId, id: NodeId, height: Height) {
+proof fn ancestor_is_above(by_id: IdMap<Node>, root: NodeId, id: NodeId, height: Height) {
   claim if ancestor(by_id, id, height.levels) == root { is_under(by_id, root, id) }
 }
 
-pub proof fn is_under_itself(by_id: IdMap<Node>, id: NodeId) {
+proof fn is_under_itself(by_id: IdMap<Node>, id: NodeId) {
   claim is_under(by_id, id, id)
 
   ancestor_is_above(by_id, id, id, Height { levels: 0 })

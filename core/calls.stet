@@ -73,11 +73,15 @@ fn folder_at(nodes: Nodes, spot: Spot) -> NodeId {
 }
 
 fn contents_of(nodes: Nodes, spot: Spot) -> List<u8> {
+  proved require nodes.is_folder(spot.folder)
+
   :file(bytes) = nodes.at(node_at(nodes, spot)).content else fail Error.not_a_file
   bytes
 }
 
 fn entries_of(nodes: Nodes, folder: NodeId) -> List<Entry> {
+  proved require nodes.has(folder)
+
   var entries =
     nodes.at(folder).entries.map((name, id) => Entry { name, kind: kind_of(nodes.at(id).content) })
   entries.sort_by(entry => entry.name[..])

@@ -1,14 +1,15 @@
 // Why a call was refused. No case holds a path or a name, so an error is always safe to print.
-pub table Error | message: Str {
-  invalid_path  | "the path is empty, or has a NUL in it"
-  absolute_path | "the path has to be relative"
-  missing       | "there's no such file or folder"
-  not_a_folder  | "that isn't a folder"
-  not_a_file    | "that isn't a file"
-  exists        | "something already has that name"
-  link_outside  | "the link points outside the handle's folder"
-  link_loop     | "the path goes through too many links, which may form a loop"
-  root_removed  | "the handle's folder has been removed"
+pub table Error  | message: Str {
+  invalid_path   | "the path is empty, or has a NUL in it"
+  absolute_path  | "the path has to be relative"
+  missing        | "there's no such file or folder"
+  not_a_folder   | "that isn't a folder"
+  not_a_file     | "that isn't a file"
+  exists         | "something already has that name"
+  link_outside   | "the link points outside the handle's folder"
+  link_loop      | "the path goes through too many links, which may form a loop"
+  root_removed   | "the handle's folder has been removed"
+  unknown_handle | "the handle didn't come from this tree"
 }
 
 Error is Shown {

@@ -1,7 +1,7 @@
 // Path resolution. Every path that a handle is given goes through `resolve`, and nothing else
 // turns a path into a node.
 import ./error { Error }
-import ./nodes { Height, NodeId, Nodes, ancestor, ancestor_is_above, is_under_by_parent }
+import ./nodes { NodeId, Nodes, is_under_by_parent }
 import ./paths { Segment }
 
 // The most links that one path may go through. It's the number that Linux uses.
@@ -16,8 +16,8 @@ pub data Scope { root: NodeId, policy: LinkPolicy }
 pub type LastLink = follow | keep
 
 // Where a path ends: at a name in a folder, which may be unused, or with no name, at the folder
-// itself. The folder is `depth` levels below the handle's root.
-pub data Spot { folder: NodeId, depth: Size, name: Text? = none }
+// itself.
+pub data Spot { folder: NodeId, name: Text? = none }
 
 pub fn Spot.node(self, nodes: Nodes) -> NodeId? {
   if @name is some(name) { nodes.child(@folder, name) } else { @folder }
@@ -38,58 +38,58 @@ pub fn resolve(nodes: Nodes, scope: Scope, path: Str, last_link: LastLink) -> Sp
   claim link_segments.calls.size <= 40
   claim terminates
 
-  var at = Spot { folder: scope.root, depth: 0 }, links_followed = 0
+  var folder = scope.root, links_followed = 0
   var pending = stacked(paths.parse(path), is_from_link: false)
+  proof is_under_by_parent(nodes.by_id, scope.root, scope.root)
   while pending.pop() is some(next) {
-    invariant at.name is none and nodes.is_folder(at.folder)
-    invariant ancestor(nodes.by_id, at.folder, at.depth) == scope.root
+    invariant nodes.is_folder(folder) and nodes.is_inside(scope.root, folder)
     invariant link_segments.calls.size == links_followed <= max_links
     decreases (max_links - links_followed, pending.size)
 
     match next.segment {
       :stay => {}
-      :up => at = climb(nodes, scope, at, next.is_from_link)
+      :up => folder = climb(nodes, scope, folder, next.is_from_link)
       :name(name) => {
         is_last = pending.is_empty()
-        child = nodes.child(at.folder, name)
-        if child is some(id)
-            and nodes.at(id).content is :link(target)
-            and (not is_last or last_link is :follow) {
+        child = nodes.child(folder, name) else {
+          if is_last { return Spot { folder, name } }
+          fail Error.missing
+        }
+
+        proof is_under_by_parent(nodes.by_id, scope.root, child)
+        if nodes.at(child).content is :link(target) and (not is_last or last_link is :follow) {
           if links_followed == max_links { fail Error.link_loop }
           links_followed += 1
           pending.append(link_segments(target))
         } else if is_last {
-          at.name = name
-          break
+          return Spot { folder, name }
         } else {
-          folder = child else fail Error.missing
-          if not nodes.is_folder(folder) { fail Error.not_a_folder }
-          at = Spot { folder, depth: at.depth + 1 }
+          if not nodes.is_folder(child) { fail Error.not_a_folder }
+          folder = child
         }
       }
     }
   }
 
-  proof ancestor_is_above(nodes.by_id, scope.root, at.folder, Height { levels: at.depth })
-
-  proof is_under_by_parent(nodes.by_id, scope.root, at.node(nodes) else at.folder)
-  at
+  Spot { folder }
 }
 
 // Takes one `..`, which is the only way to move toward the outside.
-fn climb(nodes: Nodes, scope: Scope, at: Spot, is_from_link: Bool) -> Spot {
-  proved require nodes.is_folder(at.folder)
-  proved require ancestor(nodes.by_id, at.folder, at.depth) == scope.root
-  claim fails == (at.folder == scope.root and is_from_link and scope.policy is :may_point_outside)
-  claim if succeeds and at.folder == scope.root { result.folder == scope.root }
-
-  if at.folder == scope.root {
-    if is_from_link and scope.policy is :may_point_outside { fail Error.link_outside }
-    return at
+fn climb(nodes: Nodes, scope: Scope, folder: NodeId, is_from_link: Bool) -> NodeId {
+  proved require nodes.is_folder(folder) and nodes.is_inside(scope.root, folder)
+  claim fails == (folder == scope.root and is_from_link and scope.policy is :may_point_outside)
+  claim if succeeds and folder == scope.root { result == scope.root }
+  claim if succeeds {
+    nodes.is_folder(result) and nodes.is_inside(scope.root, result)
   }
 
-  parent = nodes.at(at.folder).parent else panic("a folder below the root has a parent")
-  Spot { folder: parent, depth: at.depth - 1 }
+  if folder == scope.root {
+    if is_from_link and scope.policy is :may_point_outside { fail Error.link_outside }
+    return folder
+  }
+
+  proof is_under_by_parent(nodes.by_id, scope.root, folder)
+  nodes.at(folder).parent else panic("a folder below the root has a parent")
 }
 
 // A handle has no name for anything above its root, so an absolute target is always outside.

@@ -1,0 +1,39 @@
+// A tree together with the keys that open it. A key is what a handle holds under its seal.
+import ./calls { Call, Done, perform }
+import ./error { Error }
+import ./nodes { NodeId, Nodes }
+import ./resolve { LinkPolicy, Scope }
+
+// Tells one tree from every other. Ids repeat from tree to tree, so without it, untrusted code
+// could make a tree of its own, and use the handle for its top on the host's. It's random because
+// the package has nowhere to keep a counter.
+type Brand { high: Int, low: Int }
+
+fn Brand.fresh() -> Brand {
+  Brand { high: Random.below(Int.max_value()), low: Random.below(Int.max_value()) }
+}
+
+pub type Key { brand: Brand, pub readonly root: NodeId }
+pub type Volume { brand: Brand, policy: LinkPolicy, pub readonly nodes: Nodes }
+
+pub fn Volume.new(policy: LinkPolicy) -> Volume {
+  Volume { brand: Brand.fresh(), policy, nodes: Nodes.new() }
+}
+
+pub fn Volume.root(self) -> Key { Key { brand: @brand, root: @nodes.top } }
+
+// Carries out a call. If it opens a folder, this also returns the key to that folder.
+pub fn Volume.call(edit self, key: Key, call: Call) -> (Done, Key?) {
+  claim if key.brand != old @brand { fails Error.unknown_handle }
+  claim if not (old @nodes).has(key.root) { fails }
+  claim if fails { identical(self, old self) }
+  claim @nodes.keeps_outside_of(old @nodes, key.root)
+  claim if succeeds and result.1 is some(opened) { (old @nodes).is_inside(key.root, opened.root) }
+
+  if key.brand != @brand { fail Error.unknown_handle }
+  done = perform(edit @nodes, Scope { root: key.root, policy: @policy }, call)
+  if call is not :open_folder(_) { return (done, none) }
+
+  opened = done.spot.node(@nodes).map(root => Key { brand: @brand, root })
+  (done, opened)
+}

@@ -1,0 +1,33 @@
+import capdir { Folders, Tree }
+import ./helpers { jailed, names_in, text_at }
+
+test "a handle sees its own folder, and nothing above it" {
+  var (tree, host, jail) = jailed()
+  with Folders = edit tree {
+    expect names_in(jail, each(".", "..", "sub/../..")) == ["file", "sub"]
+    expect jail.read("../secret") fails :missing
+    expect jail.read("/secret") fails :absolute_path
+
+    jail.write("../secret", "mine")
+    expect text_at(host, "secret") == "keep out" and text_at(host, "jail/secret") == "mine"
+  }
+}
+
+test "a derived handle is narrower, and never wider" {
+  var (tree, _, jail) = jailed()
+  with Folders = edit tree {
+    sub = jail.open_folder("sub")
+    expect sub.read("../file") fails :missing
+    expect names_in(sub.open_folder("../.."), ".") == []
+    expect jail.open_folder("file") fails :not_a_folder
+  }
+}
+
+test "a handle for a tree of one's own doesn't open the host's" {
+  var (tree, _, _) = jailed()
+  forged = Tree.new(:stay_inside).root()
+  with Folders = edit tree {
+    expect forged.read("secret") fails :unknown_handle
+    expect forged.open_folder(".") fails :unknown_handle
+  }
+}
