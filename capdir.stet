@@ -58,6 +58,19 @@ pub fn Dir.make_folder(self, path: Str) fails Error uses Folders {
   _ = Folders.call(self, :make_folder(path))
 }
 
+// Makes a symbolic link at `path`. Its target is relative to the link's own folder, and needn't
+// exist.
+pub fn Dir.make_link(self, path: Str, target: Str) fails Error uses Folders {
+  _ = Folders.call(self, :make_link(path, target))
+}
+
+// Returns a link's target as it was written, without following it.
+pub fn Dir.read_link(self, path: Str) -> Text fails Error uses Folders {
+  :target(target) =
+    Folders.call(self, :read_link(path)).reply else panic("reading a link replies with a target")
+  target
+}
+
 // Returns a handle that reaches only the folder at this path.
 pub fn Dir.open_folder(self, path: Str) -> Dir fails Error uses Folders {
   Folders.call(self, :open_folder(path)).opened else panic("opening a folder gives a handle")

@@ -1,17 +1,21 @@
 // What a handle can ask for, as plain data, and the one function that carries it out.
 import ./error { Error }
+import ./links
 import ./nodes { Content, NodeId, Nodes }
+import ./paths
 import ./resolve { LastLink, Scope, Spot, resolve }
 
 // Each case is one of Dir's methods, with its arguments.
 pub type Call =
   | read(Text)
+  | read_link(Text)
   | list(Text)
   | open_folder(Text)
   | write(Text, List<u8>)
   | make_folder(Text)
+  | make_link(Text, Text)
 
-pub type Reply = done | contents(List<u8>) | entries(List<Entry>)
+pub type Reply = done | contents(List<u8>) | target(Text) | entries(List<Entry>)
 pub type Kind = folder | file | link
 pub data Entry { name: Text, kind: Kind }
 
@@ -20,15 +24,15 @@ pub data Done { reply: Reply, spot: Spot }
 
 pub fn Call.path(self) -> Str {
   match self {
-    :read(path) | :list(path) | :open_folder(path) => path
-    :write(path, _) | :make_folder(path) => path
+    :read(path) | :read_link(path) | :list(path) | :open_folder(path) => path
+    :write(path, _) | :make_folder(path) | :make_link(path, _) => path
   }
 }
 
 fn Call.last_link(self) -> LastLink {
   match self {
     :read(_) | :list(_) | :open_folder(_) | :write(_, _) => :follow
-    :make_folder(_) => :keep
+    :read_link(_) | :make_folder(_) | :make_link(_, _) => :keep
   }
 }
 
@@ -37,6 +41,7 @@ spec fn Reply.is_about(self, nodes: Nodes, id: NodeId) -> Bool {
   match self {
     :done => true
     :contents(bytes) => nodes.by_id.get(id)?.content is :file(stored) and stored == bytes
+    :target(target) => nodes.by_id.get(id)?.content is :link(stored) and stored == target
     :entries(entries) => every entry in entries { nodes.child(id, entry.name) is not none }
   }
 }
@@ -55,10 +60,12 @@ pub fn perform(edit nodes: Nodes, scope: Scope, call: Call) -> Done {
   var done = Done { reply: :done, spot }
   match call {
     :read(_) => done.reply = :contents(contents_of(nodes, spot))
+    :read_link(_) => done.reply = :target(target_of(nodes, spot))
     :list(_) => done.reply = :entries(entries_of(nodes, folder_at(nodes, spot)))
     :open_folder(_) => _ = folder_at(nodes, spot)
     :write(_, bytes) => write(edit nodes, spot, bytes)
     :make_folder(_) => create(edit nodes, spot, :folder)
+    :make_link(_, target) => make_link(edit nodes, scope, spot, target)
   }
 
   done
@@ -77,6 +84,13 @@ fn contents_of(nodes: Nodes, spot: Spot) -> List<u8> {
 
   :file(bytes) = nodes.at(node_at(nodes, spot)).content else fail Error.not_a_file
   bytes
+}
+
+fn target_of(nodes: Nodes, spot: Spot) -> Text {
+  proved require nodes.is_folder(spot.folder)
+
+  :link(target) = nodes.at(node_at(nodes, spot)).content else fail Error.not_a_link
+  target
 }
 
 fn entries_of(nodes: Nodes, folder: NodeId) -> List<Entry> {
@@ -100,6 +114,18 @@ fn write(edit nodes: Nodes, spot: Spot, bytes: [u8]) {
   id = spot.node(nodes) else return create(edit nodes, spot, :file(copy bytes))
   if nodes.at(id).content is not :file(_) { fail Error.not_a_file }
   nodes.overwrite(id, copy bytes)
+}
+
+fn make_link(edit nodes: Nodes, scope: Scope, spot: Spot, target: Str) {
+  proved require spot.is_inside(nodes, scope.root)
+
+  if not paths.is_well_formed(target) { fail Error.invalid_path }
+  if scope.policy is :stay_inside
+      and not links.stays_inside(target, nodes.depth(scope.root, spot.folder)) {
+    fail Error.link_outside
+  }
+
+  create(edit nodes, spot, :link(target))
 }
 
 fn create(edit nodes: Nodes, spot: Spot, take content: Content) {

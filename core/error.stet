@@ -5,8 +5,9 @@ pub table Error  | message: Str {
   missing        | "there's no such file or folder"
   not_a_folder   | "that isn't a folder"
   not_a_file     | "that isn't a file"
+  not_a_link     | "that isn't a link"
   exists         | "something already has that name"
-  link_outside   | "the link points outside the handle's folder"
+  link_outside   | "a link would lead outside the handle's folder"
   link_loop      | "the path goes through too many links, which may form a loop"
   root_removed   | "the handle's folder has been removed"
   unknown_handle | "the handle didn't come from this tree"

@@ -70,6 +70,30 @@ pub fn Nodes.child(self, folder: NodeId, name: Str) -> NodeId? {
   (try @by_id.get(folder)).entries.get(name)
 }
 
+// Returns a node and the folders above it, nearest first, up to but not including `root`.
+pub fn Nodes.lineage(self, root: NodeId, id: NodeId) -> List<NodeId> {
+  proved require @has(id) and @is_inside(root, id)
+  claim every above in result { @has(above) }
+
+  var lineage = List<NodeId>(), at = id
+  while at != root {
+    invariant @has(at) and @is_inside(root, at)
+    invariant every above in lineage { @has(above) }
+
+    proof is_under_by_parent(@by_id, root, at)
+    lineage.push(at)
+    at = @at(at).parent else panic("a node below the root has a parent")
+  }
+
+  lineage
+}
+
+pub fn Nodes.depth(self, root: NodeId, id: NodeId) -> Size {
+  proved require @has(id) and @is_inside(root, id)
+
+  @lineage(root, id).size
+}
+
 pub fn Nodes.add(edit self, folder: NodeId, name: Str, take content: Content) -> NodeId {
   proved require @is_folder(folder) and @child(folder, name) is none
   claim not (old self).has(result) and @child(folder, name) == result

@@ -1,0 +1,15 @@
+// Which links a handle may leave behind when links have to stay inside. Resolution already holds
+// the handle itself in its folder. This protects a wider handle, such as the host's, from being led
+// out of that folder by a link that it finds there.
+import ./paths
+
+// Whether a link with this target stays inside, from a folder that's `depth` levels below the root.
+//
+// A `..` after a name is never safe. That name may be, or may later become, a link to the root.
+pub fn stays_inside(target: Str, depth: Int) -> Bool {
+  if paths.is_absolute(target) { return false }
+
+  moves = paths.segments(target).filter(segment => segment is not :stay)
+  climb = moves.find_where(segment => segment is not :up) else moves.size
+  climb <= depth and moves[climb..].all(segment => segment is not :up)
+}

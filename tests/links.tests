@@ -1,0 +1,66 @@
+import capdir { Folders, LinkPolicy }
+import ./helpers { jailed, names_in, text_at }
+
+test "a link that stays inside is followed under either policy" {
+  var (tree, _, jail) = jailed(each(LinkPolicy.all))
+  with Folders = edit tree {
+    jail.make_link("sub/up", "..")
+    expect text_at(jail, "sub/up/file") == "hello"
+    expect names_in(jail.open_folder("sub/up"), ".") == ["file", "sub"]
+    expect jail.read_link("sub/up") == ".."
+    expect jail.read_link("file") fails :not_a_link
+  }
+}
+
+test "a write goes through a dangling link, but nothing is made in its place" {
+  var (tree, _, jail) = jailed()
+  with Folders = edit tree {
+    jail.make_link("later", "sub/new")
+    expect jail.read("later") fails :missing
+    expect jail.make_folder("later") fails :exists
+    expect jail.make_link("later", "file") fails :exists
+
+    jail.write("later", "now")
+    expect text_at(jail, "sub/new") == "now"
+  }
+}
+
+test "a link to the outside can be made where that's allowed, but only a wider handle follows it" {
+  var (tree, host, jail) = jailed(:may_point_outside)
+  with Folders = edit tree {
+    jail.make_link("out", "../secret")
+    expect jail.read("out") fails :link_outside
+    expect jail.write("out", "mine") fails :link_outside
+    expect text_at(host, "jail/out") == "keep out"
+  }
+}
+
+test "where links stay inside, one to the outside can't be made" {
+  var (tree, _, jail) = jailed(:stay_inside)
+  with Folders = edit tree {
+    jail.make_link("sub/up", "..")
+    expect jail.make_link(
+      "out",
+      each("../secret", "/secret", "sub/up/../secret"),
+    ) fails :link_outside
+    expect jail.make_link("sub/up/out", "../secret") fails :link_outside
+    expect names_in(jail, ".") == ["file", "sub"]
+  }
+}
+
+test "where links stay inside, a wider handle's link resolves inside a narrower one" {
+  var (tree, host, jail) = jailed(:stay_inside)
+  with Folders = edit tree {
+    host.make_link("jail/out", "../secret")
+    expect jail.read("out") fails :missing
+    jail.write("out", "mine")
+    expect text_at(host, "secret") == "keep out" and text_at(host, "jail/secret") == "mine"
+  }
+}
+
+test "a link's target has to be well formed" {
+  var (tree, _, jail) = jailed(each(LinkPolicy.all))
+  with Folders = edit tree {
+    expect jail.make_link("bad", each("", "..\0")) fails :invalid_path
+  }
+}
