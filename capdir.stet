@@ -71,6 +71,16 @@ pub fn Dir.read_link(self, path: Str) -> Text fails Error uses Folders {
   target
 }
 
+// Removes a file, an empty folder or a link. A link's target is left alone.
+pub fn Dir.remove(self, path: Str) fails Error uses Folders {
+  _ = Folders.call(self, :remove(path))
+}
+
+// Removes an entry and everything under it, without following the links there.
+pub fn Dir.remove_all(self, path: Str) fails Error uses Folders {
+  _ = Folders.call(self, :remove_all(path))
+}
+
 // Returns a handle that reaches only the folder at this path.
 pub fn Dir.open_folder(self, path: Str) -> Dir fails Error uses Folders {
   Folders.call(self, :open_folder(path)).opened else panic("opening a folder gives a handle")

@@ -54,6 +54,34 @@ pub proof fn is_under_by_parent(by_id: IdMap<Node>, root: NodeId, id: NodeId) {
   }
 }
 
+pub proof fn is_under_is_transitive(by_id: IdMap<Node>, root: NodeId, middle: NodeId) {
+  require is_under(by_id, root, middle)
+  claim every id: NodeId {
+    if is_under(by_id, middle, id) { is_under(by_id, root, id) }
+  }
+
+  prove every id: NodeId {
+    every height: Height {
+      if ancestor(by_id, id, height.levels) == middle { is_under(by_id, root, id) }
+    }
+  } by {
+    is_under_by_ancestor(by_id, root, id, height.levels)
+  }
+}
+
+proof fn is_under_by_ancestor(by_id: IdMap<Node>, root: NodeId, id: NodeId, levels: Int) {
+  claim if ancestor(by_id, id, levels) is some(above) and is_under(by_id, root, above) {
+    is_under(by_id, root, id)
+  }
+
+  decreases max(levels, 0)
+
+  is_under_by_parent(by_id, root, id)
+  if levels > 0 and parent_in(by_id, id) is some(parent) {
+    is_under_by_ancestor(by_id, root, parent, levels - 1)
+  }
+}
+
 // Every node but `changed` has the parent that it had.
 spec fn keeps_other_parents(before: IdMap<Node>, after: IdMap<Node>, changed: NodeId) -> Bool {
   every id: NodeId {

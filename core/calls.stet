@@ -1,7 +1,7 @@
 // What a handle can ask for, as plain data, and the one function that carries it out.
 import ./error { Error }
 import ./links
-import ./nodes { Content, NodeId, Nodes }
+import ./nodes { Content, NodeId, Nodes, is_under_is_transitive }
 import ./paths
 import ./resolve { LastLink, Scope, Spot, resolve }
 
@@ -14,6 +14,8 @@ pub type Call =
   | write(Text, List<u8>)
   | make_folder(Text)
   | make_link(Text, Text)
+  | remove(Text)
+  | remove_all(Text)
 
 pub type Reply = done | contents(List<u8>) | target(Text) | entries(List<Entry>)
 pub type Kind = folder | file | link
@@ -26,13 +28,14 @@ pub fn Call.path(self) -> Str {
   match self {
     :read(path) | :read_link(path) | :list(path) | :open_folder(path) => path
     :write(path, _) | :make_folder(path) | :make_link(path, _) => path
+    :remove(path) | :remove_all(path) => path
   }
 }
 
 fn Call.last_link(self) -> LastLink {
   match self {
     :read(_) | :list(_) | :open_folder(_) | :write(_, _) => :follow
-    :read_link(_) | :make_folder(_) | :make_link(_, _) => :keep
+    :read_link(_) | :make_folder(_) | :make_link(_, _) | :remove(_) | :remove_all(_) => :keep
   }
 }
 
@@ -66,12 +69,21 @@ pub fn perform(edit nodes: Nodes, scope: Scope, call: Call) -> Done {
     :write(_, bytes) => write(edit nodes, spot, bytes)
     :make_folder(_) => create(edit nodes, spot, :folder)
     :make_link(_, target) => make_link(edit nodes, scope, spot, target)
+    :remove(_) => remove(edit nodes, spot)
+    :remove_all(_) => remove_all(edit nodes, scope, spot)
   }
 
   done
 }
 
 fn node_at(nodes: Nodes, spot: Spot) -> NodeId { spot.node(nodes) else fail Error.missing }
+
+// The node that a call would remove or move. It has a name in a folder that's inside, so it's never
+// the handle's own root.
+fn entry_at(nodes: Nodes, spot: Spot) -> NodeId {
+  if spot.name is none { fail Error.no_name }
+  node_at(nodes, spot)
+}
 
 fn folder_at(nodes: Nodes, spot: Spot) -> NodeId {
   id = node_at(nodes, spot)
@@ -134,4 +146,19 @@ fn create(edit nodes: Nodes, spot: Spot, take content: Content) {
   name = spot.name else fail Error.exists
   if nodes.child(spot.folder, name) is not none { fail Error.exists }
   _ = nodes.add(spot.folder, name, content)
+}
+
+fn remove(edit nodes: Nodes, spot: Spot) {
+  id = entry_at(nodes, spot)
+  if not nodes.at(id).entries.is_empty() { fail Error.not_empty }
+  nodes.remove(id)
+}
+
+fn remove_all(edit nodes: Nodes, scope: Scope, spot: Spot) {
+  proved require spot.is_inside(nodes, scope.root)
+
+  id = entry_at(nodes, spot)
+  proof is_under_is_transitive(nodes.by_id, scope.root, id)
+  nodes.empty(id)
+  nodes.remove(id)
 }

@@ -7,6 +7,8 @@ pub table Error  | message: Str {
   not_a_file     | "that isn't a file"
   not_a_link     | "that isn't a link"
   exists         | "something already has that name"
+  not_empty      | "the folder isn't empty"
+  no_name        | "the path has to end in a name, and not in . or .."
   link_outside   | "a link would lead outside the handle's folder"
   link_loop      | "the path goes through too many links, which may form a loop"
   root_removed   | "the handle's folder has been removed"

@@ -121,3 +121,72 @@ pub fn Nodes.overwrite(edit self, file: NodeId, take bytes: List<u8>) {
   proof is_under_by_parent(old @by_id, @top, file)
   proof is_under_by_parent(@by_id, @top, file)
 }
+
+// Removes a file, a link or an empty folder.
+pub fn Nodes.remove(edit self, id: NodeId) {
+  proved require @has(id) and @at(id).parent is not none and @at(id).entries.is_empty()
+  claim not @has(id)
+  claim keeps_other_parents(old @by_id, @by_id, id)
+  claim every other: NodeId { other == id or @has(other) == (old self).has(other) }
+  claim every other: NodeId {
+    other == id
+      or other == parent_in(old @by_id, id)
+      or identical(@by_id.get(other), (old @by_id).get(other))
+  }
+
+  detach(edit @by_id, id)
+  _ = @by_id.remove(id)
+  proof leaf_changes_no_other(old @by_id, @by_id, id, @top)
+}
+
+// Removes everything under a node, from the leaves up. It's a loop, since a tree can be deeper than
+// the stack.
+pub fn Nodes.empty(edit self, root: NodeId) {
+  proved require @has(root)
+  claim @has(root)
+    and @at(root).entries.is_empty()
+    and @at(root).parent == (old self).at(root).parent
+  claim @keeps_outside_of(old self, root)
+
+  var at = root
+  proof is_under_itself(@by_id, root)
+  loop {
+    invariant @has(root) and @has(at) and (old self).is_inside(root, at)
+    invariant every id: NodeId {
+      if @has(id) { parent_in(@by_id, id) == parent_in(old @by_id, id) }
+    }
+
+    invariant @keeps_outside_of(old self, root)
+
+    if @any_child(at) is some(child) {
+      proof is_under_by_parent(old @by_id, root, child)
+      at = child
+    } else if at == root {
+      return
+    } else {
+      proof is_under_by_parent(old @by_id, root, at)
+      parent = @at(at).parent else panic("a node below the root has a parent")
+      @remove(at)
+      at = parent
+    }
+  }
+}
+
+fn Nodes.any_child(self, folder: NodeId) -> NodeId? {
+  proved require @has(folder)
+  claim (result is none) == @at(folder).entries.is_empty()
+  claim if result is some(id) { @has(id) and @at(id).parent == folder }
+
+  for _, id in @at(folder).entries { return id }
+
+  none
+}
+
+// Takes a node's name out of its folder.
+fn detach(edit by_id: IdMap<Node>, id: NodeId) {
+  proved require by_id.get(id)?.parent is some(folder) and by_id.has(folder)
+
+  node = by_id.at(id)
+  folder = node.parent else panic("the top is never detached")
+  _ = by_id.at(folder).entries.swap_remove(copy node.name)
+}
