@@ -71,6 +71,12 @@ pub fn Dir.read_link(self, path: Str) -> Text fails Error uses Folders {
   target
 }
 
+// Moves an entry to a new path. A file or a link replaces a file or a link that's there, and a
+// folder replaces an empty folder. Handles for the folders that move go along with them.
+pub fn Dir.rename(self, path: Str, new_path: Str) fails Error uses Folders {
+  _ = Folders.call(self, :rename(path, new_path))
+}
+
 // Removes a file, an empty folder or a link. A link's target is left alone.
 pub fn Dir.remove(self, path: Str) fails Error uses Folders {
   _ = Folders.call(self, :remove(path))

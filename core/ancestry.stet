@@ -158,3 +158,47 @@ proof fn leaf_changes_no_other(
     stays_under(before, after, leaf, root, id)
   }
 }
+
+// Moving a node cuts nothing off, so long as its new folder isn't under it.
+proof fn stays_connected_after_move(
+  before: IdMap<Node>,
+  after: IdMap<Node>,
+  top: NodeId,
+  moved: NodeId,
+  folder: NodeId,
+) {
+  require keeps_other_parents(before, after, moved), parent_in(after, moved) == folder
+  require is_under(before, top, folder), not is_under(before, moved, folder)
+  claim every id: NodeId {
+    if is_under(before, top, id) { is_under(after, top, id) }
+  }
+
+  stays_under(before, after, moved, top, folder)
+  is_under_by_parent(after, top, moved)
+  prove every id: NodeId {
+    every height: Height {
+      if ancestor(before, id, height.levels) == top { is_under(after, top, id) }
+    }
+  } by {
+    still_reaches_top(before, after, top, moved, id, height.levels)
+  }
+}
+
+// The old way up from a node either is unchanged, or meets the moved node and goes on from there.
+proof fn still_reaches_top(
+  before: IdMap<Node>,
+  after: IdMap<Node>,
+  top: NodeId,
+  moved: NodeId,
+  id: NodeId,
+  levels: Int,
+) {
+  require keeps_other_parents(before, after, moved), is_under(after, top, moved)
+  claim if ancestor(before, id, levels) == top { is_under(after, top, id) }
+  decreases max(levels, 0)
+
+  is_under_by_parent(after, top, id)
+  if levels > 0 and parent_in(before, id) is some(parent) {
+    still_reaches_top(before, after, top, moved, parent, levels - 1)
+  }
+}

@@ -14,6 +14,7 @@ pub type Call =
   | write(Text, List<u8>)
   | make_folder(Text)
   | make_link(Text, Text)
+  | rename(Text, Text)
   | remove(Text)
   | remove_all(Text)
 
@@ -21,21 +22,22 @@ pub type Reply = done | contents(List<u8>) | target(Text) | entries(List<Entry>)
 pub type Kind = folder | file | link
 pub data Entry { name: Text, kind: Kind }
 
-// A call that succeeded, and where its path led.
-pub data Done { reply: Reply, spot: Spot }
+// A call that succeeded, and where its path led. Only a rename has a second path.
+pub data Done { reply: Reply, spot: Spot, destination: Spot? = none }
 
 pub fn Call.path(self) -> Str {
   match self {
     :read(path) | :read_link(path) | :list(path) | :open_folder(path) => path
     :write(path, _) | :make_folder(path) | :make_link(path, _) => path
-    :remove(path) | :remove_all(path) => path
+    :rename(path, _) | :remove(path) | :remove_all(path) => path
   }
 }
 
 fn Call.last_link(self) -> LastLink {
   match self {
     :read(_) | :list(_) | :open_folder(_) | :write(_, _) => :follow
-    :read_link(_) | :make_folder(_) | :make_link(_, _) | :remove(_) | :remove_all(_) => :keep
+    :read_link(_) | :make_folder(_) | :make_link(_, _) => :keep
+    :rename(_, _) | :remove(_) | :remove_all(_) => :keep
   }
 }
 
@@ -54,6 +56,7 @@ pub fn perform(edit nodes: Nodes, scope: Scope, call: Call) -> Done {
   claim if fails { identical(nodes, old nodes) }
   claim nodes.keeps_outside_of(old nodes, scope.root)
   claim if succeeds { result.spot.is_inside(old nodes, scope.root) }
+  claim if succeeds and result.destination is some(to) { to.is_inside(old nodes, scope.root) }
   claim if succeeds and result.reply is not :done {
     result.spot.node(old nodes) is some(id) and result.reply.is_about(old nodes, id)
   }
@@ -69,6 +72,11 @@ pub fn perform(edit nodes: Nodes, scope: Scope, call: Call) -> Done {
     :write(_, bytes) => write(edit nodes, spot, bytes)
     :make_folder(_) => create(edit nodes, spot, :folder)
     :make_link(_, target) => make_link(edit nodes, scope, spot, target)
+    :rename(_, new_path) => {
+      to = resolve(nodes, scope, new_path, :keep)
+      rename(edit nodes, scope, spot, to)
+      done.destination = to
+    }
     :remove(_) => remove(edit nodes, spot)
     :remove_all(_) => remove_all(edit nodes, scope, spot)
   }
@@ -146,6 +154,39 @@ fn create(edit nodes: Nodes, spot: Spot, take content: Content) {
   name = spot.name else fail Error.exists
   if nodes.child(spot.folder, name) is not none { fail Error.exists }
   _ = nodes.add(spot.folder, name, content)
+}
+
+fn rename(edit nodes: Nodes, scope: Scope, from: Spot, to: Spot) {
+  proved require from.is_inside(nodes, scope.root) and to.is_inside(nodes, scope.root)
+  claim if fails { identical(nodes, old nodes) }
+  claim nodes.keeps_outside_of(old nodes, scope.root)
+
+  id = entry_at(nodes, from)
+  name = to.name else fail Error.no_name
+  replaced = to.node(nodes)
+  if replaced == id { return }
+  if nodes.contains(id, to.folder) { fail Error.into_itself }
+  if replaced is some(other) { check_replacement(nodes, id, other) }
+  if scope.policy is :stay_inside {
+    // At the same depth, each `..` has as far to climb as it had.
+    depth = nodes.depth(scope.root, to.folder)
+    if depth != nodes.depth(scope.root, from.folder)
+        and not links.all_stay_inside(nodes, id, depth) {
+      fail Error.link_outside
+    }
+  }
+
+  if replaced is some(other) { nodes.remove(other) }
+  nodes.move(id, to.folder, name)
+}
+
+// A folder may replace an empty folder, and a file or a link may replace a file or a link.
+fn check_replacement(nodes: Nodes, moved: NodeId, replaced: NodeId) {
+  proved require nodes.has(replaced)
+
+  if nodes.is_folder(moved) and not nodes.is_folder(replaced) { fail Error.not_a_folder }
+  if not nodes.is_folder(moved) and nodes.is_folder(replaced) { fail Error.not_a_file }
+  if not nodes.at(replaced).entries.is_empty() { fail Error.not_empty }
 }
 
 fn remove(edit nodes: Nodes, spot: Spot) {

@@ -70,6 +70,20 @@ pub fn Nodes.child(self, folder: NodeId, name: Str) -> NodeId? {
   (try @by_id.get(folder)).entries.get(name)
 }
 
+pub fn Nodes.contains(self, root: NodeId, id: NodeId) -> Bool {
+  proved require @has(id)
+  claim result == @is_inside(root, id)
+
+  var at = id
+  loop {
+    invariant @has(at) and @is_inside(root, at) == @is_inside(root, id)
+
+    proof is_under_by_parent(@by_id, root, at)
+    if at == root { return true }
+    at = @at(at).parent else return false
+  }
+}
+
 // Returns a node and the folders above it, nearest first, up to but not including `root`.
 pub fn Nodes.lineage(self, root: NodeId, id: NodeId) -> List<NodeId> {
   proved require @has(id) and @is_inside(root, id)
@@ -122,11 +136,36 @@ pub fn Nodes.overwrite(edit self, file: NodeId, take bytes: List<u8>) {
   proof is_under_by_parent(@by_id, @top, file)
 }
 
+// Gives a node another name or folder. Whatever is under it goes along.
+pub fn Nodes.move(edit self, id: NodeId, folder: NodeId, name: Str) {
+  proved require @has(id) and @at(id).parent is not none and not @is_inside(id, folder)
+  proved require @is_folder(folder) and @child(folder, name) is none
+  claim @child(folder, name) == id and @at(id).content == (old self).at(id).content
+  claim every other: NodeId {
+    other == id
+      or other == folder
+      or other == parent_in(old @by_id, id)
+      or identical(@by_id.get(other), (old @by_id).get(other))
+  }
+
+  detach(edit @by_id, id)
+  @by_id.at(folder).entries[name] = id
+  @by_id.at(id).parent = folder
+  @by_id.at(id).name = name
+  proof stays_connected_after_move(old @by_id, @by_id, @top, id, folder)
+}
+
 // Removes a file, a link or an empty folder.
 pub fn Nodes.remove(edit self, id: NodeId) {
   proved require @has(id) and @at(id).parent is not none and @at(id).entries.is_empty()
   claim not @has(id)
   claim keeps_other_parents(old @by_id, @by_id, id)
+  claim every root: NodeId {
+    every other: NodeId {
+      other == id or @is_inside(root, other) == (old self).is_inside(root, other)
+    }
+  }
+
   claim every other: NodeId { other == id or @has(other) == (old self).has(other) }
   claim every other: NodeId {
     other == id
@@ -136,7 +175,13 @@ pub fn Nodes.remove(edit self, id: NodeId) {
 
   detach(edit @by_id, id)
   _ = @by_id.remove(id)
-  proof leaf_changes_no_other(old @by_id, @by_id, id, @top)
+  prove every root: NodeId {
+    every other: NodeId {
+      other == id or @is_inside(root, other) == (old self).is_inside(root, other)
+    }
+  } by {
+    leaf_changes_no_other(old @by_id, @by_id, id, root)
+  }
 }
 
 // Removes everything under a node, from the leaves up. It's a loop, since a tree can be deeper than

@@ -51,6 +51,7 @@ test "a handle whose folder was removed fails every call, even once the name is 
       :write(path, []),
       :make_folder(path),
       :make_link(path, "a"),
+      :rename(path, "a"),
       :remove(path),
       :remove_all(path),
     )
