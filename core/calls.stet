@@ -139,6 +139,7 @@ fn write(edit nodes: Nodes, spot: Spot, bytes: [u8]) {
 fn make_link(edit nodes: Nodes, scope: Scope, spot: Spot, target: Str) {
   proved require spot.is_inside(nodes, scope.root)
 
+  if spot.node(nodes) is not none { fail Error.exists }
   if not paths.is_well_formed(target) { fail Error.invalid_path }
   if scope.policy is :stay_inside
       and not links.stays_inside(target, nodes.depth(scope.root, spot.folder)) {

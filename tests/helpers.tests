@@ -1,4 +1,5 @@
-import capdir { Dir, Folders, LinkPolicy, Tree }
+import capdir { Call, Dir, Folders, LinkPolicy, Tree }
+import random
 
 // Returns a tree with the file `secret`, and the folder `jail` that holds `file` and `sub/`. With
 // it come handles for the top and for `jail`.
@@ -18,3 +19,33 @@ pub fn jailed(policy: LinkPolicy = :stay_inside) -> (Tree, Dir, Dir) {
 
 pub fn text_at(dir: Dir, path: Str) -> Text { dir.read(path).utf8_lossy() }
 pub fn names_in(dir: Dir, path: Str) -> List<Text> { dir.list(path).map(entry => entry.name) }
+
+// Paths are drawn from few names, so that calls often meet at the same entry.
+fn random_path(edit rng: random.Rng) -> Text {
+  if rng.below(50) == 0 {
+    return if rng.below(2) == 0 { "" } else { "/a" }
+  }
+
+  parts = ["a", "a", "a", "b", "b", "c", "..", "..", "."]
+  var path = "{parts[rng.below(parts.size)]}"
+  while rng.below(2) == 0 { path.add("/{parts[rng.below(parts.size)]}") }
+  path
+}
+
+// More calls add than remove, so that a tree grows.
+pub fn random_call(edit rng: random.Rng) -> Call {
+  path = random_path(edit rng)
+  match rng.below(20) {
+    0..=4 => :make_folder(path)
+    5..=7 => :make_link(path, "{"../".repeat(rng.below(3))}{random_path(edit rng)}")
+    8 => :make_link(path, random_path(edit rng))
+    9..=12 => :rename(path, random_path(edit rng))
+    13 => :write(path, [u8(rng.below(256))])
+    14 => :read(path)
+    15 => :read_link(path)
+    16 => :list(path)
+    17 => :open_folder(path)
+    18 => :remove(path)
+    else => :remove_all(path)
+  }
+}

@@ -1,0 +1,165 @@
+// A slow, plain version of the package, which shares no code with it. It has no ids or parent
+// links. Entries and handles are whole paths from the top, which a rename rewrites.
+import capdir { Call, Entry, Error, Kind, LinkPolicy, Reply }
+
+type Names = List<Text>
+type Item = folder | file(List<u8>) | link(Text)
+
+// A handle's root is none once it has been removed.
+pub type Model { policy: LinkPolicy, items: Map<Names, Item>, roots: List<Names?> }
+
+// Handle 0 is for the top, and each folder that's opened gets the next number.
+pub fn Model.new(policy: LinkPolicy) -> Model {
+  var model = Model { policy, items: Map(), roots: [Names()] }
+  model.items[Names()] = :folder
+  model
+}
+
+fn starts(path: [Text], prefix: [Text]) -> Bool { path.first_items(prefix.size) == prefix }
+fn words(path: Str) -> Names { path.split('/').filter(w => w != "").map(w => "{w}") }
+
+// Where a walk has got to, and whether its last step was to a name.
+data Walk { root: Names, at: Names, is_named: Bool = false, links: Int = 0 }
+
+fn Model.walk(self, edit walk: Walk, path: Str, follows: Bool, is_link: Bool) fails Error {
+  parts = words(path)
+  for index, part in parts {
+    if (@items.get(walk.at) else fail Error.missing) is not :folder { fail Error.not_a_folder }
+
+    walk.is_named = part != "." and part != ".."
+    if part == ".." and walk.at != walk.root {
+      _ = walk.at.pop()
+    } else if part == ".." and is_link and @policy is :may_point_outside {
+      fail Error.link_outside
+    } else if walk.is_named {
+      walk.at.push(part)
+      if @items.get(walk.at) is some(:link(target)) and (follows or index < parts.size - 1) {
+        walk.links += 1
+        if walk.links > 40 { fail Error.link_loop }
+        if target.starts_with("/") { fail Error.link_outside }
+        _ = walk.at.pop()
+        @walk(edit walk, target, follows: true, is_link: true)
+      }
+    }
+  }
+}
+
+fn Model.find(self, root: Names, path: Str, follows: Bool) -> Walk {
+  if path == "" { fail Error.invalid_path }
+  if path.starts_with("/") { fail Error.absolute_path }
+  var walk = Walk { root, at: root }
+  @walk(edit walk, path, follows, is_link: false)
+  walk
+}
+
+fn Model.item(self, walk: Walk) -> Item { @items.get(walk.at) else fail Error.missing }
+
+fn Model.under(self, folder: Names) -> List<Names> {
+  @items.keys().filter(path => path.size > folder.size and starts(path, folder))
+}
+
+fn Model.create(edit self, at: Names, item: Item) {
+  if @items.has(at) { fail Error.exists }
+  @items[at] = item
+}
+
+fn Model.delete(edit self, at: Names) {
+  @items.retain((path, _) => not starts(path, at))
+  for edit root in @roots {
+    if root is some(path) and starts(path, at) { root = none }
+  }
+}
+
+// Refuses a link at this path if it has to stay inside, and might not.
+fn Model.check_link(self, root: Names, at: Names, target: Str) {
+  if @policy is :may_point_outside { return }
+  if target.starts_with("/") { fail Error.link_outside }
+
+  var spare = at.size - 1 - root.size
+  for word in words(target) {
+    if word == ".." { spare -= 1 } else if word != "." { spare = 0 }
+    if spare < 0 { fail Error.link_outside }
+  }
+}
+
+fn Model.rename(edit self, from: Walk, to: Walk) {
+  if not from.is_named { fail Error.no_name }
+  is_folder = @item(from) is :folder
+  if not to.is_named { fail Error.no_name }
+  if from.at == to.at { return }
+  if starts(to.at, from.at) { fail Error.into_itself }
+  if @items.get(to.at) is some(other) {
+    if is_folder and other is not :folder { fail Error.not_a_folder }
+    if not is_folder and other is :folder { fail Error.not_a_file }
+    if not @under(to.at).is_empty() { fail Error.not_empty }
+  }
+
+  for path, item in @items {
+    if starts(path, from.at) and item is :link(target) and to.at.size != from.at.size {
+      @check_link(from.root, moved(path, from.at, to.at), target)
+    }
+  }
+
+  @delete(to.at)
+  @items = Map.of_pairs(@items.map((path, item) => (moved(path, from.at, to.at), item)))
+  @roots = @roots.map(root => root.map(path => moved(path, from.at, to.at)))
+}
+
+fn moved(path: Names, from: Names, to: Names) -> Names {
+  if starts(path, from) { to + path[from.size..] } else { path }
+}
+
+fn Model.entries(self, folder: Names) -> List<Entry> {
+  paths = @under(folder).filter(path => path.size == folder.size + 1).sorted()
+  paths.map(path => Entry {
+    name: path[folder.size],
+    kind: match @items[path] {
+      :folder => Kind.folder
+      :file(_) => :file
+      :link(_) => :link
+    },
+  })
+}
+
+pub fn Model.call(edit self, handle: Int, call: Call) -> Reply fails Error {
+  root = copy @roots[handle] else fail Error.root_removed
+  match call {
+    :read(path) => {
+      :file(bytes) = @item(@find(root, path, follows: true)) else fail Error.not_a_file
+      return :contents(bytes)
+    }
+    :read_link(path) => {
+      :link(target) = @item(@find(root, path, follows: false)) else fail Error.not_a_link
+      return :target(target)
+    }
+    :list(path) | :open_folder(path) => {
+      walk = @find(root, path, follows: true)
+      if @item(walk) is not :folder { fail Error.not_a_folder }
+      if call is :list(_) { return :entries(@entries(walk.at)) }
+      @roots.push(walk.at)
+    }
+    :write(path, bytes) => {
+      at = @find(root, path, follows: true).at
+      if @items.get(at) is some(:folder | :link(_)) { fail Error.not_a_file }
+      @items[at] = :file(bytes)
+    }
+    :make_folder(path) => @create(@find(root, path, follows: false).at, :folder)
+    :make_link(path, target) => {
+      walk = @find(root, path, follows: false)
+      if @items.has(walk.at) { fail Error.exists }
+      if target == "" { fail Error.invalid_path }
+      @check_link(root, walk.at, target)
+      @create(walk.at, :link(target))
+    }
+    :rename(from, to) => @rename(@find(root, from, follows: false), @find(root, to, follows: false))
+    :remove(path) | :remove_all(path) => {
+      walk = @find(root, path, follows: false)
+      if not walk.is_named { fail Error.no_name }
+      _ = @item(walk)
+      if call is :remove(_) and not @under(walk.at).is_empty() { fail Error.not_empty }
+      @delete(walk.at)
+    }
+  }
+
+  :done
+}

@@ -1,0 +1,67 @@
+import capdir { Call, Dir, Error, Folders, LinkPolicy, Reply, Tree }
+import random
+import ./helpers { jailed, names_in, random_call, text_at }
+import ./model { Model }
+
+type Outcome = ok(Reply) | refused(Error)
+
+// Makes a call, and keeps the handle if it opens one.
+fn outcome_of(edit dirs: List<Dir>, handle: Int, call: Call) -> Outcome {
+  answer = Folders.call(dirs[handle], call) catch e { return :refused(e) }
+  if answer.opened is some(dir) { dirs.push(dir) }
+  :ok(answer.reply)
+}
+
+fn expect_same(edit model: Model, edit dirs: List<Dir>, handle: Int, call: Call) {
+  expected = Outcome.ok(model.call(handle, call)) catch e { Outcome.refused(e) }
+  expect (call, outcome_of(edit dirs, handle, call)) == (call, expected)
+}
+
+// Every entry's path from a handle, found without following links.
+fn paths_under(dir: Dir, folder: Str) -> List<Text> fails Error {
+  var paths = List<Text>()
+  for entry in dir.list(folder) {
+    path = "{folder}/{entry.name}"
+    paths.push(path)
+    if entry.kind is :folder { paths.append(paths_under(dir, path)) }
+  }
+
+  paths
+}
+
+test "several handles that take turns agree with the model" (seed: u64, policy: LinkPolicy) {
+  var rng = random.new(seed), tree = Tree.new(policy), model = Model.new(policy)
+  var dirs: List<Dir> = [tree.root()]
+  with Folders = edit tree {
+    for _ in 0..400 {
+      // Old handles are soon removed, so the top and the newest get most of the turns.
+      handle = [0, dirs.size - 1, rng.below(dirs.size)][rng.below(3)]
+      expect_same(edit model, edit dirs, handle, random_call(edit rng))
+    }
+
+    for path in ["."] + paths_under(dirs[0], ".") {
+      for call in [Call.list(path), :read(path), :read_link(path)] {
+        expect_same(edit model, edit dirs, 0, call)
+      }
+    }
+  }
+}
+
+test "no plugin can touch the outside, or plant a link that leads the host there" (seed: u64) {
+  var (tree, host, jail) = jailed(:stay_inside)
+  var rng = random.new(seed), dirs: List<Dir> = [jail]
+  with Folders = edit tree {
+    for _ in 0..400 {
+      handle = [0, rng.below(dirs.size)][rng.below(2)]
+      _ = outcome_of(edit dirs, handle, random_call(edit rng))
+    }
+
+    expect names_in(host, ".") == ["jail", "secret"] and text_at(host, "secret") == "keep out"
+
+    // If a link led out, the host would find something there that the plugin doesn't.
+    var both: List<Dir> = [host, jail]
+    for path in paths_under(jail, ".") {
+      expect outcome_of(edit both, 0, :list("jail/{path}")) == outcome_of(edit both, 1, :list(path))
+    }
+  }
+}
