@@ -103,6 +103,17 @@ pub fn Tree.new(policy: LinkPolicy) -> Tree uses Random {
 // Returns a handle for the whole tree.
 pub fn Tree.root(self) -> Dir { dir_of((reveal @volume).root()) }
 
+// Returns a handle for the folder at this path from the top.
+pub fn Tree.open_folder(edit self, path: Str) -> Dir fails Error {
+  root = @root()
+  with Folders = edit self { root.open_folder(path) }
+}
+
+// Returns a separate copy of the tree. Neither one accepts the other's handles.
+pub fn Tree.snapshot(self) -> Tree uses Random {
+  Tree { volume: Hidden((reveal @volume).snapshot()) }
+}
+
 pub Tree is Folders {
   fn call(edit self, dir: Dir, call: Call) -> Answer fails Error {
     (done, opened) = (reveal @volume).call(reveal dir.key, call)

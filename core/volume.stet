@@ -20,6 +20,14 @@ pub fn Volume.new(policy: LinkPolicy) -> Volume {
   Volume { brand: Brand.fresh(), policy, nodes: Nodes.new() }
 }
 
+// A copy gets a brand of its own. Both trees go on to give the same ids to different nodes, so a
+// key from one could open anything in the other.
+pub fn Volume.snapshot(self) -> Volume {
+  claim identical(result.nodes, @nodes) and result.policy == @policy
+
+  Volume { ..self, brand: Brand.fresh() }
+}
+
 pub fn Volume.root(self) -> Key { Key { brand: @brand, root: @nodes.top } }
 
 // Carries out a call. If it opens a folder, this also returns the key to that folder.
