@@ -10,6 +10,7 @@ must only panic explicitly
 
 import ./core/calls
 import ./core/error
+import ./core/replay
 import ./core/resolve
 import ./core/volume { Key, Volume }
 
@@ -18,7 +19,9 @@ pub type Entry = calls.Entry
 pub type Error = error.Error
 pub type Kind = calls.Kind
 pub type LinkPolicy = resolve.LinkPolicy
+pub type Outcome = replay.Outcome
 pub type Reply = calls.Reply
+pub type Step = replay.Step
 
 // What's sealed can't be made, read, compared or printed outside this module, even by `trace`.
 sealed Hidden to Folders.call
@@ -112,6 +115,12 @@ pub fn Tree.open_folder(edit self, path: Str) -> Dir fails Error {
 // Returns a separate copy of the tree. Neither one accepts the other's handles.
 pub fn Tree.snapshot(self) -> Tree uses Random {
   Tree { volume: Hidden((reveal @volume).snapshot()) }
+}
+
+// Makes each call in turn, starting from `dir`, and returns how each one ended. It carries on after
+// a call that's refused, as the code that made the calls did.
+pub fn Tree.replay(edit self, dir: Dir, steps: [Step]) -> List<Outcome> {
+  replay.replay(edit reveal @volume, reveal dir.key, steps)
 }
 
 pub Tree is Folders {

@@ -202,3 +202,39 @@ proof fn still_reaches_top(
     still_reaches_top(before, after, top, moved, parent, levels - 1)
   }
 }
+
+// While the nodes outside `root` are left alone, none of them is under `root`, or under any folder
+// that was inside it or has been made since. This carries one call's claims over a whole sequence.
+pub proof fn outside_stays_outside(before: Nodes, after: Nodes, root: NodeId, folder: NodeId) {
+  require after.keeps_outside_of(before, root)
+  require folder == root or not before.is_outside(root, folder)
+  claim every id: NodeId {
+    if before.is_outside(root, id) { after.is_outside(folder, id) }
+  }
+
+  is_under_itself(before.by_id, root)
+  prove every id: NodeId {
+    every height: Height {
+      if before.is_outside(root, id) { ancestor(after.by_id, id, height.levels) != folder }
+    }
+  } by {
+    ancestors_stay_outside(before, after, root, id, height.levels)
+  }
+}
+
+proof fn ancestors_stay_outside(
+  before: Nodes,
+  after: Nodes,
+  root: NodeId,
+  id: NodeId,
+  levels: Int,
+) {
+  require after.keeps_outside_of(before, root), before.is_outside(root, id)
+  claim if ancestor(after.by_id, id, levels) is some(above) { before.is_outside(root, above) }
+  decreases max(levels, 0)
+
+  is_under_by_parent(before.by_id, root, id)
+  if levels > 0 and parent_in(before.by_id, id) is some(parent) {
+    ancestors_stay_outside(before, after, root, parent, levels - 1)
+  }
+}

@@ -53,12 +53,14 @@ pub fn Nodes.is_folder(self, id: NodeId) -> Bool { @has(id) and @at(id).content 
 // claim.
 pub spec fn Nodes.is_inside(self, root: NodeId, id: NodeId) -> Bool { is_under(@by_id, root, id) }
 
+pub spec fn Nodes.is_outside(self, root: NodeId, id: NodeId) -> Bool {
+  @has(id) and not @is_inside(root, id)
+}
+
 // Whether every node that was outside `root` still has its name, its place and its contents.
 pub spec fn Nodes.keeps_outside_of(self, before: Nodes, root: NodeId) -> Bool {
   every id: NodeId {
-    if before.has(id) and not before.is_inside(root, id) {
-      identical(@by_id.get(id), before.by_id.get(id))
-    }
+    if before.is_outside(root, id) { identical(@by_id.get(id), before.by_id.get(id)) }
   }
 }
 

@@ -1,9 +1,7 @@
-import capdir { Call, Dir, Error, Folders, LinkPolicy, Reply, Tree }
+import capdir { Call, Dir, Error, Folders, LinkPolicy, Outcome, Tree }
 import random
 import ./helpers { jailed, names_in, random_call, text_at }
 import ./model { Model }
-
-type Outcome = ok(Reply) | refused(Error)
 
 // Makes a call, and keeps the handle if it opens one.
 fn outcome_of(edit dirs: List<Dir>, handle: Int, call: Call) -> Outcome {

@@ -1,0 +1,41 @@
+// Runs a recorded sequence of calls, starting from one handle.
+import ./calls { Call, Reply }
+import ./error { Error }
+import ./nodes { outside_stays_outside }
+import ./volume { Key, Volume }
+
+// A recorded call. It's made on the handle that the step at position `opened_by` opened, or if
+// that's none, on the handle that the sequence starts from.
+pub data Step { call: Call, opened_by: Size? = none }
+
+pub type Outcome = ok(Reply) | refused(Error)
+
+// Steps are plain data that anyone may have written, so they get no more reach than `start` has.
+pub fn replay(edit volume: Volume, start: Key, steps: [Step]) -> List<Outcome> {
+  claim result.size == steps.size
+  claim volume.nodes.keeps_outside_of(old volume.nodes, start.root)
+
+  spec before = volume.nodes
+  var outcomes = List<Outcome>(), keys = Map<Size, Key>()
+  for position, step in steps {
+    invariant outcomes.size == position
+    invariant volume.nodes.keeps_outside_of(before, start.root)
+    invariant every _, key in keys { not before.is_outside(start.root, key.root) }
+
+    key = (if step.opened_by is some(opener) { keys.get(opener) } else { start }) else {
+      outcomes.push(:refused(:unknown_handle))
+      continue
+    }
+
+    proof outside_stays_outside(before, volume.nodes, start.root, key.root)
+    (done, opened) = volume.call(key, step.call) catch e {
+      outcomes.push(:refused(e))
+      continue
+    }
+
+    outcomes.push(:ok(done.reply))
+    if opened is some(new_key) { keys[position] = new_key }
+  }
+
+  outcomes
+}
