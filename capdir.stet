@@ -8,8 +8,9 @@ pub module
 must be proved
 must only panic explicitly
 
-import ./core/calls
+import ./core/calls { Done }
 import ./core/error
+import ./core/recording { Recording }
 import ./core/replay
 import ./core/resolve
 import ./core/volume { Key, Volume }
@@ -22,6 +23,7 @@ pub type LinkPolicy = resolve.LinkPolicy
 pub type Outcome = replay.Outcome
 pub type Reply = calls.Reply
 pub type Step = replay.Step
+pub type Touched = recording.Touched
 
 // What's sealed can't be made, read, compared or printed outside this module, even by `trace`.
 sealed Hidden to Folders.call
@@ -32,7 +34,7 @@ pub type Dir { key: Hidden<Key> }
 // `opened` is the new handle, if the call was `:open_folder`.
 pub data Answer { reply: Reply, opened: Dir? }
 
-// What a Dir's methods call. A Tree provides it.
+// What a Dir's methods call. A Tree or a Trial provides it.
 pub port Folders {
   call(dir: Dir, call: Call) -> Answer fails Error
 }
@@ -125,9 +127,39 @@ pub fn Tree.replay(edit self, dir: Dir, steps: [Step]) -> List<Outcome> {
 
 pub Tree is Folders {
   fn call(edit self, dir: Dir, call: Call) -> Answer fails Error {
-    (done, opened) = (reveal @volume).call(reveal dir.key, call)
-    Answer { reply: done.reply, opened: opened.map(key => dir_of(key)) }
+    answer_of((reveal @volume).call(reveal dir.key, call))
   }
+}
+
+// A snapshot to try untrusted code on, which records what that code does.
+pub type Trial { recording: Hidden<Recording> }
+
+// Starts a trial of code that would be given `dir`. Nothing in the trial changes this tree.
+pub fn Tree.trial(self, dir: Dir) -> Trial fails Error uses Random {
+  Trial { recording: Hidden(Recording.new(reveal @volume, reveal dir.key)) }
+}
+
+// Returns the handle to give to the code on trial. It stands for `dir`, and works only here.
+pub fn Trial.dir(self) -> Dir { dir_of((reveal @recording).start) }
+
+// Returns the calls that have been made so far, for `Tree.replay`. That includes refused ones.
+pub fn Trial.steps(self) -> List<Step> { (reveal @recording).steps }
+
+// Returns how each of those steps ended.
+pub fn Trial.outcomes(self) -> List<Outcome> { (reveal @recording).outcomes }
+
+// Returns what the calls that succeeded have read and changed.
+pub fn Trial.touched(self) -> Touched { (reveal @recording).touched() }
+
+pub Trial is Folders {
+  fn call(edit self, dir: Dir, call: Call) -> Answer fails Error {
+    answer_of((reveal @recording).call(reveal dir.key, call))
+  }
+}
+
+fn answer_of(take called: (Done, Key?)) -> Answer {
+  (done, opened) = take called
+  Answer { reply: done.reply, opened: opened.map(key => dir_of(key)) }
 }
 
 fn dir_of(key: Key) -> Dir { Dir { key: Hidden(key) } }

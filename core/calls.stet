@@ -33,6 +33,14 @@ pub fn Call.path(self) -> Str {
   }
 }
 
+pub fn Call.is_change(self) -> Bool {
+  match self {
+    :read(_) | :read_link(_) | :list(_) | :open_folder(_) => false
+    :write(_, _) | :make_folder(_) | :make_link(_, _) => true
+    :rename(_, _) | :remove(_) | :remove_all(_) => true
+  }
+}
+
 fn Call.last_link(self) -> LastLink {
   match self {
     :read(_) | :list(_) | :open_folder(_) | :write(_, _) => :follow

@@ -13,7 +13,9 @@ fn Brand.fresh() -> Brand {
   Brand { high: Random.below(Int.max_value()), low: Random.below(Int.max_value()) }
 }
 
-pub type Key { brand: Brand, pub readonly root: NodeId }
+// `opened_by` grants nothing. It's how a recording names this key, as a Step does.
+pub type Key { brand: Brand, pub readonly root: NodeId, pub opened_by: Size? = none }
+
 pub type Volume { brand: Brand, policy: LinkPolicy, pub readonly nodes: Nodes }
 
 pub fn Volume.new(policy: LinkPolicy) -> Volume {
@@ -28,6 +30,22 @@ pub fn Volume.snapshot(self) -> Volume {
   Volume { ..self, brand: Brand.fresh() }
 }
 
+// Returns a snapshot, and its key for the folder that `key` opens here.
+pub fn Volume.snapshot_with(self, key: Key) -> (Volume, Key) {
+  claim fails == (key.brand != @brand or not @nodes.has(key.root))
+  claim if succeeds { result.1.root == key.root }
+
+  @check_brand(key)
+  if not @nodes.has(key.root) { fail Error.root_removed }
+  snapshot = @snapshot()
+  twin = Key { brand: snapshot.brand, root: key.root }
+  (snapshot, twin)
+}
+
+pub fn Volume.check_brand(self, key: Key) {
+  if key.brand != @brand { fail Error.unknown_handle }
+}
+
 pub fn Volume.root(self) -> Key { Key { brand: @brand, root: @nodes.top } }
 
 // Carries out a call. If it opens a folder, this also returns the key to that folder.
@@ -38,7 +56,7 @@ pub fn Volume.call(edit self, key: Key, call: Call) -> (Done, Key?) {
   claim @nodes.keeps_outside_of(old @nodes, key.root)
   claim if succeeds and result.1 is some(opened) { (old @nodes).is_inside(key.root, opened.root) }
 
-  if key.brand != @brand { fail Error.unknown_handle }
+  @check_brand(key)
   done = perform(edit @nodes, Scope { root: key.root, policy: @policy }, call)
   if call is not :open_folder(_) { return (done, none) }
 

@@ -47,13 +47,8 @@ test "several handles that take turns agree with the model" (seed: u64, policy: 
 
 test "no plugin can touch the outside, or plant a link that leads the host there" (seed: u64) {
   var (tree, host, jail) = jailed(:stay_inside)
-  var rng = random.new(seed), dirs: List<Dir> = [jail]
   with Folders = edit tree {
-    for _ in 0..400 {
-      handle = [0, rng.below(dirs.size)][rng.below(2)]
-      _ = outcome_of(edit dirs, handle, random_call(edit rng))
-    }
-
+    _ = run_plugin(jail, seed)
     expect names_in(host, ".") == ["jail", "secret"] and text_at(host, "secret") == "keep out"
 
     // If a link led out, the host would find something there that the plugin doesn't.
@@ -62,4 +57,40 @@ test "no plugin can touch the outside, or plant a link that leads the host there
       expect outcome_of(edit both, 0, :list("jail/{path}")) == outcome_of(edit both, 1, :list(path))
     }
   }
+}
+
+test "a trial says just what a run does, and so does its replay" (seed: u64) {
+  var (tree, host, jail) = jailed(each(LinkPolicy.all))
+  var trial = tree.trial(jail), snapshot = tree.snapshot()
+  start = trial.dir()
+  tried = with Folders = edit trial { run_plugin(start, seed) }
+  ran = with Folders = edit tree { run_plugin(jail, seed) }
+  expect tried == ran and trial.outcomes() == ran
+
+  twin = snapshot.open_folder("jail")
+  top = snapshot.root()
+  expect snapshot.replay(twin, trial.steps()) == ran
+  after_run = with Folders = edit tree { dump(host) }
+  expect after_run == with Folders = edit snapshot { dump(top) }
+}
+
+fn run_plugin(dir: Dir, seed: u64) -> List<Outcome> {
+  var rng = random.new(seed), dirs: List<Dir> = [dir], outcomes = List<Outcome>()
+  for _ in 0..400 {
+    handle = [0, rng.below(dirs.size)][rng.below(2)]
+    outcomes.push(outcome_of(edit dirs, handle, random_call(edit rng)))
+  }
+
+  outcomes
+}
+
+fn dump(dir: Dir) -> List<(Text, Outcome)> {
+  var dirs: List<Dir> = [dir], found = List<(Text, Outcome)>()
+  for path in paths_under(dir, ".") {
+    for call in [Call.read(path), :read_link(path)] {
+      found.push((path, outcome_of(edit dirs, 0, call)))
+    }
+  }
+
+  found
 }

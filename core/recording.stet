@@ -1,0 +1,60 @@
+// A snapshot that keeps a record of the calls that are made on it, and of what they touched.
+import ./calls { Call, Done }
+import ./nodes { NodeId, Nodes }
+import ./replay { Outcome, Step }
+import ./resolve { Spot }
+import ./volume { Key, Volume }
+
+// Paths from the starting handle's folder, which is ".". Each list is sorted, with no path twice.
+// They say where calls ended up at the time, so they have no `..` and pass through no link.
+pub data Touched { read: List<Text>, changed: List<Text> }
+
+pub type Recording {
+  volume: Volume,
+  pub readonly start: Key,
+  pub readonly steps: List<Step> = [],
+  pub readonly outcomes: List<Outcome> = [],
+  read: Set<Text> = Set(),
+  changed: Set<Text> = Set(),
+}
+
+pub fn Recording.new(original: Volume, key: Key) -> Recording {
+  (volume, start) = original.snapshot_with(key)
+  Recording { volume, start }
+}
+
+pub fn Recording.call(edit self, key: Key, call: Call) -> (Done, Key?) {
+  // A step can't name another tree's handle, and a replay would take it for one of ours.
+  @volume.check_brand(key)
+
+  position = @steps.size
+  @steps.push(Step { call, opened_by: key.opened_by })
+  var (done, opened) = @volume.call(key, call) catch e {
+    @outcomes.push(:refused(e))
+    fail e
+  }
+
+  @outcomes.push(:ok(done.reply))
+  edit touched = if call.is_change() { @changed } else { @read }
+  touched.add(path_to(@volume.nodes, @start.root, done.spot))
+  if done.destination is some(to) { touched.add(path_to(@volume.nodes, @start.root, to)) }
+
+  if edit opened is some(new_key) { new_key.opened_by = position }
+  (done, opened)
+}
+
+pub fn Recording.touched(self) -> Touched {
+  Touched { read: @read.keys().sorted(), changed: @changed.keys().sorted() }
+}
+
+// No call moves or removes the folder that its own path ends in, so this can run after the call.
+fn path_to(nodes: Nodes, root: NodeId, spot: Spot) -> Text {
+  if not nodes.has(spot.folder) or not nodes.contains(root, spot.folder) {
+    panic("every handle of a recording is derived from its first")
+  }
+
+  var names = List<Str>()
+  for id in reverse nodes.lineage(root, spot.folder) { names.push(nodes.at(id).name) }
+  if spot.name is some(name) { names.push(name) }
+  if names.is_empty() { "." } else { names.join("/") }
+}

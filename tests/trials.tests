@@ -1,0 +1,38 @@
+import capdir { Folders, Step, Touched }
+import ./helpers { jailed, names_in }
+
+test "a trial tells where calls really led, and leaves the tree alone" {
+  var (tree, host, jail) = jailed()
+  with Folders = edit tree { host.make_link("jail/shortcut", "sub") }
+  var trial = tree.trial(jail)
+  dir = trial.dir()
+  with Folders = edit trial {
+    _ = dir.list("..")
+    dir.open_folder("shortcut").write("../out", dir.read("../file"))
+    dir.rename("file", "shortcut/old")
+    dir.write("sub/out", "again")
+    expect dir.remove("../secret") fails :missing
+  }
+
+  expect trial.touched()
+    == Touched { read: [".", "file", "sub"], changed: ["file", "sub/old", "sub/out"] }
+  expect trial.steps().last() == Step { call: :remove("../secret") }
+  expect trial.outcomes().last() == :refused(:missing)
+  with Folders = edit tree { expect names_in(jail, "sub") == [] }
+}
+
+test "a trial and its tree refuse each other's handles, and such a call isn't recorded" {
+  var (tree, host, jail) = jailed()
+  var trial = tree.trial(jail)
+  dir = trial.dir()
+  with Folders = edit trial { expect host.remove("file") fails :unknown_handle }
+  with Folders = edit tree { expect dir.remove("file") fails :unknown_handle }
+  expect trial.steps() == [] and trial.outcomes() == []
+  expect tree.trial(dir) fails :unknown_handle
+}
+
+test "a handle whose folder was removed can't start a trial" {
+  var (tree, host, jail) = jailed()
+  with Folders = edit tree { host.remove_all("jail") }
+  expect tree.trial(jail) fails :root_removed
+}
