@@ -34,6 +34,8 @@ pub type Dir { key: Hidden<Key> }
 // `opened` is the new handle, if the call was `:open_folder`.
 pub data Answer { reply: Reply, opened: Dir? }
 
+fn Answer.dir(self) -> Dir { @opened else panic("opening a folder gives a handle") }
+
 // What a Dir's methods call. A Tree or a Trial provides it.
 pub port Folders {
   call(dir: Dir, call: Call) -> Answer fails Error
@@ -94,11 +96,12 @@ pub fn Dir.remove_all(self, path: Str) fails Error uses Folders {
 
 // Returns a handle that reaches only the folder at this path.
 pub fn Dir.open_folder(self, path: Str) -> Dir fails Error uses Folders {
-  Folders.call(self, :open_folder(path)).opened else panic("opening a folder gives a handle")
+  Folders.call(self, :open_folder(path)).dir()
 }
 
-// The host's side. Whoever holds a Tree can reach all of it.
-pub type Tree { volume: Hidden<Volume> }
+// The host's side. Whoever holds a Tree can reach all of it. Tasks may share one, and each of their
+// calls happens as a single step.
+pub shared type Tree { volume: Hidden<Volume> }
 
 // Returns a tree that has just an empty top folder.
 pub fn Tree.new(policy: LinkPolicy) -> Tree uses Random {
@@ -110,8 +113,8 @@ pub fn Tree.root(self) -> Dir { dir_of((reveal @volume).root()) }
 
 // Returns a handle for the folder at this path from the top.
 pub fn Tree.open_folder(edit self, path: Str) -> Dir fails Error {
-  root = @root()
-  with Folders = edit self { root.open_folder(path) }
+  edit volume = reveal @volume
+  answer_of(volume.call(volume.root(), :open_folder(path))).dir()
 }
 
 // Returns a separate copy of the tree. Neither one accepts the other's handles.
@@ -132,7 +135,7 @@ pub Tree is Folders {
 }
 
 // A snapshot to try untrusted code on, which records what that code does.
-pub type Trial { recording: Hidden<Recording> }
+pub shared type Trial { recording: Hidden<Recording> }
 
 // Starts a trial of code that would be given `dir`. Nothing in the trial changes this tree.
 pub fn Tree.trial(self, dir: Dir) -> Trial fails Error uses Random {
