@@ -86,28 +86,27 @@ pub fn Nodes.contains(self, root: NodeId, id: NodeId) -> Bool {
   }
 }
 
-// Returns a node and the folders above it, nearest first, up to but not including `root`.
-pub fn Nodes.lineage(self, root: NodeId, id: NodeId) -> List<NodeId> {
+// Returns the names that lead from `root` down to a node.
+pub fn Nodes.names_down_to(self, root: NodeId, id: NodeId) -> List<Str> {
   proved require @has(id) and @is_inside(root, id)
-  claim every above in result { @has(above) }
 
-  var lineage = List<NodeId>(), at = id
+  var names = List<Str>(), at = id
   while at != root {
     invariant @has(at) and @is_inside(root, at)
-    invariant every above in lineage { @has(above) }
 
     proof is_under_by_parent(@by_id, root, at)
-    lineage.push(at)
+    names.push(@at(at).name)
     at = @at(at).parent else panic("a node below the root has a parent")
   }
 
-  lineage
+  names.reverse()
+  names
 }
 
 pub fn Nodes.depth(self, root: NodeId, id: NodeId) -> Size {
   proved require @has(id) and @is_inside(root, id)
 
-  @lineage(root, id).size
+  @names_down_to(root, id).size
 }
 
 pub fn Nodes.add(edit self, folder: NodeId, name: Str, take content: Content) -> NodeId {

@@ -53,8 +53,7 @@ fn path_to(nodes: Nodes, root: NodeId, spot: Spot) -> Text {
     panic("every handle of a recording is derived from its first")
   }
 
-  var names = List<Str>()
-  for id in reverse nodes.lineage(root, spot.folder) { names.push(nodes.at(id).name) }
+  var names = nodes.names_down_to(root, spot.folder)
   if spot.name is some(name) { names.push(name) }
   if names.is_empty() { "." } else { names.join("/") }
 }

@@ -1,0 +1,70 @@
+// Runs calls on a tree that's very deep, and on one that's very wide.
+import capdir { Folders, Tree }
+
+// A development build has IdMap check all of its slots at each change, so the time here grows with
+// the square of this. An optimized build takes a second for 200,000.
+const count = 40_000
+
+fn ensure(holds: Bool, what: Str) {
+  if not holds {
+    Log.line("wrong: {what}")
+    panic("a large tree gave a wrong answer")
+  }
+}
+
+fn deep(edit tree: Tree) {
+  root = tree.root()
+  down = "d/".repeat(count)
+  with Folders = edit tree {
+    var bottom = root
+    for _ in 0..count {
+      bottom.make_folder("d")
+      bottom = bottom.open_folder("d")
+    }
+
+    root.write("top", "top")
+    root.make_link("{down}up", "{"../".repeat(count)}top")
+    ensure(root.read("{down}up") == "top".bytes, "a long link leads back to the top")
+    ensure(
+      root.read("{down}{"../".repeat(2 * count)}top") == "top".bytes,
+      "dot-dots stop at the root",
+    )
+    root.make_folder("e")
+    root.rename("d", "e/d")
+    root.rename("e/d", "d")
+  }
+
+  var trial = tree.trial(root)
+  dir = trial.dir()
+  with Folders = edit trial { dir.write("{down}file", "x") }
+  ensure(trial.touched().changed == ["{down}file"], "a trial reports a long path")
+
+  with Folders = edit tree {
+    root.remove_all("d")
+    ensure(root.list(".").size == 2, "a deep folder is removed")
+  }
+}
+
+fn wide(edit tree: Tree) {
+  root = tree.root()
+  var trial = tree.trial(root)
+  dir = trial.dir()
+  with Folders = edit trial {
+    dir.make_folder("wide")
+    for n in 0..count { dir.write("wide/{n}", "{n}") }
+    for n in 0..count { dir.rename("wide/{n}", "wide/file {n}") }
+  }
+
+  ensure(tree.replay(root, trial.steps()) == trial.outcomes(), "a long recording is replayed")
+  with Folders = edit tree {
+    ensure(root.list("wide").size == count, "a wide folder is listed")
+    root.remove_all("wide")
+    ensure(root.list(".").is_empty(), "a wide folder is removed")
+  }
+}
+
+fn main() {
+  var deep_tree = Tree.new(:stay_inside), wide_tree = Tree.new(:stay_inside)
+  deep(edit deep_tree)
+  wide(edit wide_tree)
+}
