@@ -12,3 +12,18 @@
 5. If the host lets links point outside, following such a link is refused. If it doesn't, every link resolves inside.
 6. A call that fails changes nothing, and no rename cuts a folder off from the tree.
 7. Trying a plugin out never changes the real tree, and replaying its calls on the same snapshot does the same again.
+
+## Other rules
+- Doubled and trailing slashes are ignored, so `a/` is `a`, even if that's a file.
+- An empty path, an absolute path and one with a NUL are refused. Any other character may be in a name, even a backslash, and names are compared byte for byte.
+- A `..` goes to the real parent of where the path has got to, and not back along a link.
+- `read`, `write`, `list` and `open_folder` follow a link at the end of a path, and the other calls act on the link itself. A write through a dangling link creates its target.
+- An absolute link counts as outside for every handle, even the one for the top. So does a link that climbs out and comes back in.
+- A path to rename or remove has to end in a name, so a handle can't move or remove its own root.
+- A rename replaces a file or link with a file or link, or an empty folder with a folder. That ends the handles for the folder that's replaced. Renaming an entry to itself does nothing.
+- Under `:stay_inside`, a rename that changes an entry's depth is refused if any link that it moves would then lead outside the renaming handle, even a link that a wider handle made.
+- A handle keeps its folder when that's moved out from under the handle that it was derived from.
+- A replay carries on after a refused step. A step whose handle was never opened fails with `:unknown_handle`.
+- A trial doesn't record a call that's made with another tree's handle.
+- `touched()` has the place where each successful call ended. It leaves out the links on the way, and what's under a folder that was moved or removed.
+- Errors never hold a path. What a call returns, and what a trial recorded, is ordinary data that its holder may print.

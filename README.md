@@ -1,3 +1,74 @@
 # capdir
+A file tree in memory, for giving untrusted code one folder and nothing more. The host owns a `Tree` of folders, files and symbolic links, and hands out `Dir` handles. No mix of `..`, links and renames takes a handle outside its folder. You can also try a plugin on a snapshot, see what it would touch, and replay its calls.
 
-A file tree in memory, for giving untrusted code one folder and nothing more. SPEC.md describes it.
+Add it with `stet add PATH local/capdir`, and put `may use Random` under its entry in package.stet. Each tree takes a random mark, so that it can refuse another tree's handles.
+
+```stet
+import local/capdir { Dir, Folders, Tree }
+
+// Untrusted code gets a Dir, and never the Tree.
+fn plugin(dir: Dir) {
+  dir.write("../../notes.txt", "hello")  // A `..` at the handle's root stays there.
+}
+
+fn main() {
+  var tree = Tree.new(:stay_inside)
+  root = tree.root()
+  with Folders = edit tree { root.make_folder("plugin") }  // Handles work inside this `with`.
+  dir = tree.open_folder("plugin")
+
+  // Try it on a snapshot first.
+  var trial = tree.trial(dir)
+  trial_dir = trial.dir()
+  with Folders = edit trial { plugin(trial_dir) }
+  Console.print(trial.touched().changed.join(", "))  // notes.txt
+
+  // Then run it for real. `tree.replay(dir, trial.steps())` would do the same.
+  with Folders = edit tree {
+    plugin(dir)
+    Console.print(root.read("plugin/notes.txt").utf8_lossy())  // hello
+  }
+}
+```
+demo/main.stet is a longer example.
+
+## Calls
+Paths are relative, with `/` between names. A call that's refused fails with an `Error`, such as `:missing`, `:link_outside`, `:link_loop` or `:root_removed`.
+
+| On a `Dir` | What it does |
+|-|-|
+| `read(path)`, `write(path, bytes)` | Reads a whole file, or creates or replaces one. |
+| `list(path)` | Lists a folder's names and kinds, sorted by name. `"."` is the handle's own folder. |
+| `make_folder(path)` | Makes one empty folder. |
+| `make_link(path, target)`, `read_link(path)` | Makes a symbolic link, or returns its target. |
+| `rename(path, new_path)` | Moves an entry. Handles go along with their folders. |
+| `remove(path)`, `remove_all(path)` | Removes a file, link or empty folder, or an entry with all that's under it. |
+| `open_folder(path)` | Returns a handle for a subfolder. |
+
+| For the host | What it does |
+|-|-|
+| `Tree.new(policy)` | Makes an empty tree. |
+| `tree.root()`, `tree.open_folder(path)` | Returns a handle for the top, or for a folder. |
+| `tree.snapshot()` | Returns a separate copy, which has handles of its own. |
+| `tree.trial(dir)` | Returns a snapshot that records. Its `dir()` is the handle to give out, and `steps()`, `outcomes()` and `touched()` say what happened. |
+| `tree.replay(dir, steps)` | Makes recorded calls starting from `dir`, and returns each outcome. Steps are plain data, so you can save them in a record of your own. |
+
+Several tasks may share a tree or a trial. There are no quotas, and a trial keeps all that was read and written in memory.
+
+## Links
+One path may go through 40 links. One more fails with `:link_loop`.
+- **`:may_point_outside`** lets a handle make a link to anywhere. Following one that's absolute, or that climbs above the handle's root, fails with `:link_outside`. Take care when you follow a plugin's links with a wider handle, since they may be inside for that one.
+- **`:stay_inside`** refuses to let a handle make a link that leads out of its folder, or rename one until it does. A target has to be relative, with any `..` at its start. If a wider handle made a link that climbs above a narrower one's root, the narrower one is held at its root.
+
+## What's proved
+These hold for every tree, path and call. They're proved of the code in core/. The few lines of capdir.stet that seal and unseal handles are only tested.
+- A path ends inside the handle's folder, and a `..` at its root stays there. What a call reads or lists, and any folder that it opens, is inside too.
+- No call changes anything outside its handle's folder. Nor does any replayed sequence of calls, through any handles that it derives.
+- Resolving a path always ends, and follows at most 40 links.
+- A handle fails every call if its folder is gone, or if it has another tree's mark.
+- A call that fails leaves the tree as it was, and no call cuts a folder off from the top.
+
+The compiler keeps other code from making a `Dir`, and from opening or printing a `Dir`, a `Tree` or a `Trial`. Two trees have different marks only by chance (126 bits), so don't give real trees a fake `Random`.
+
+## What's only tested
+The proofs say what can't happen. That each call does its job and gives the right error is tested, with examples and against a plain model. So are both link policies, that a removed folder never comes back for an old handle, what a trial records, and that a replay repeats it. Walks over the tree, as in `rename` and `remove_all`, aren't proved to end, and are tested on trees 40,000 deep and wide.
