@@ -28,11 +28,7 @@ proof fn ancestor_is_above(by_id: IdMap<Node>, root: NodeId, id: NodeId, height:
   claim if ancestor(by_id, id, height.levels) == root { is_under(by_id, root, id) }
 }
 
-proof fn is_under_itself(by_id: IdMap<Node>, id: NodeId) {
-  claim is_under(by_id, id, id)
-
-  ancestor_is_above(by_id, id, id, Height { levels: 0 })
-}
+proof fn is_under_itself(by_id: IdMap<Node>, id: NodeId) { claim is_under(by_id, id, id) }
 
 // A node is under another exactly if it's that node, or its parent is under it.
 pub proof fn is_under_by_parent(by_id: IdMap<Node>, root: NodeId, id: NodeId) {

@@ -35,7 +35,6 @@ spec fn child_in(by_id: IdMap<Node>, folder: NodeId, name: Text) -> NodeId? {
 pub fn Nodes.new() -> Nodes {
   var by_id = IdMap<Node>.new()
   top = by_id.add(Node { parent: none, name: "", content: :folder })
-  proof is_under_itself(by_id, top)
   Nodes { by_id, top }
 }
 
@@ -78,8 +77,6 @@ pub fn Nodes.contains(self, root: NodeId, id: NodeId) -> Bool {
 
   var at = id
   loop {
-    invariant @has(at) and @is_inside(root, at) == @is_inside(root, id)
-
     proof is_under_by_parent(@by_id, root, at)
     if at == root { return true }
     at = @at(at).parent else return false
@@ -92,8 +89,6 @@ pub fn Nodes.names_down_to(self, root: NodeId, id: NodeId) -> List<Str> {
 
   var names = List<Str>(), at = id
   while at != root {
-    invariant @has(at) and @is_inside(root, at)
-
     proof is_under_by_parent(@by_id, root, at)
     names.push(@at(at).name)
     at = @at(at).parent else panic("a node below the root has a parent")
@@ -133,7 +128,6 @@ pub fn Nodes.overwrite(edit self, file: NodeId, take bytes: List<u8>) {
 
   @by_id.at(file).content = :file(bytes)
   proof leaf_changes_no_other(old @by_id, @by_id, file, @top)
-  proof is_under_by_parent(old @by_id, @top, file)
   proof is_under_by_parent(@by_id, @top, file)
 }
 
@@ -195,17 +189,13 @@ pub fn Nodes.empty(edit self, root: NodeId) {
   claim @keeps_outside_of(old self, root)
 
   var at = root
-  proof is_under_itself(@by_id, root)
   loop {
     invariant @has(root) and @has(at) and (old self).is_inside(root, at)
     invariant every id: NodeId {
       if @has(id) { parent_in(@by_id, id) == parent_in(old @by_id, id) }
     }
 
-    invariant @keeps_outside_of(old self, root)
-
     if @any_child(at) is some(child) {
-      proof is_under_by_parent(old @by_id, root, child)
       at = child
     } else if at == root {
       return

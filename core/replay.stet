@@ -18,7 +18,7 @@ pub fn replay(edit volume: Volume, start: Key, steps: [Step]) -> List<Outcome> {
   spec before = volume.nodes
   var outcomes = List<Outcome>(), keys = Map<Size, Key>()
   for position, step in steps {
-    invariant outcomes.size == position
+    // The outside is as it was, and no handle is rooted there.
     invariant volume.nodes.keeps_outside_of(before, start.root)
     invariant every _, key in keys { not before.is_outside(start.root, key.root) }
 

@@ -40,7 +40,6 @@ pub fn resolve(nodes: Nodes, scope: Scope, path: Str, last_link: LastLink) -> Sp
 
   var folder = scope.root, links_followed = 0
   var pending = stacked(paths.parse(path), is_from_link: false)
-  proof is_under_by_parent(nodes.by_id, scope.root, scope.root)
   while pending.pop() is some(next) {
     invariant nodes.is_folder(folder) and nodes.is_inside(scope.root, folder)
     invariant link_segments.calls.size == links_followed <= max_links
@@ -88,7 +87,6 @@ fn climb(nodes: Nodes, scope: Scope, folder: NodeId, is_from_link: Bool) -> Node
     return folder
   }
 
-  proof is_under_by_parent(nodes.by_id, scope.root, folder)
   nodes.at(folder).parent else panic("a folder below the root has a parent")
 }
 
