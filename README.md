@@ -1,7 +1,7 @@
 # capdir
 A file tree in memory, for giving untrusted code one folder and nothing more. The host owns a `Tree` of folders, files and symbolic links, and hands out `Dir` handles. No mix of `..`, links and renames takes a handle outside its folder. You can also try a plugin on a snapshot, see what it would touch, and replay its calls.
 
-Add it with `stet add PATH local/capdir`, and put `may use Random` under its entry in package.stet. Each tree takes a random mark, so that it can refuse another tree's handles.
+Add it with `stet add PATH local/capdir`, and put `may use Random` under its entry in package.stet. Each tree takes a random mark, so that it can refuse another tree's handles. A plugin that's a package of its own needs just `may use capdir.Folders`.
 
 ```stet
 import local/capdir { Dir, Folders, Tree }
@@ -61,7 +61,7 @@ One path may go through 40 links. One more fails with `:link_loop`.
 - **`:stay_inside`** refuses to let a handle make a link that leads out of its folder, or rename one until it does. A target has to be relative, with any `..` at its start. If a wider handle made a link that climbs above a narrower one's root, the narrower one is held at its root.
 
 ## What's proved
-These hold for every tree, path and call. They're proved of the code in core/. The few lines of capdir.stet that seal and unseal handles are only tested.
+These hold for every tree, path and call. They're proved of the code that carries a call out. The few lines that unseal a handle and pass its call and the reply along are only tested.
 - A path ends inside the handle's folder, and a `..` at its root stays there. What a call reads or lists, and any folder that it opens, is inside too.
 - No call changes anything outside its handle's folder. Nor does any replayed sequence of calls, through any handles that it derives.
 - Resolving a path always ends, and follows at most 40 links.

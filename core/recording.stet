@@ -24,6 +24,13 @@ pub fn Recording.new(original: Volume, key: Key) -> Recording {
 }
 
 pub fn Recording.call(edit self, key: Key, call: Call) -> (Done, Key?) {
+  claim if not (old @volume.nodes).has(key.root) { fails }
+  claim if fails { identical(@volume, old @volume) }
+  claim @volume.nodes.keeps_outside_of(old @volume.nodes, key.root)
+  claim if succeeds and result.1 is some(opened) {
+    (old @volume.nodes).is_inside(key.root, opened.root)
+  }
+
   // A step can't name another tree's handle, and a replay would take it for one of ours.
   @volume.check_brand(key)
 
