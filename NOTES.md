@@ -21,7 +21,7 @@
 - An absolute link counts as outside for every handle, even the one for the top. So does a link that climbs out and comes back in.
 - A path to rename or remove has to end in a name, so a handle can't move or remove its own root.
 - A rename replaces a file or link with a file or link, or an empty folder with a folder. That ends the handles for the folder that's replaced. Renaming an entry to itself does nothing.
-- Under `:stay_inside`, a rename that changes an entry's depth is refused if any link that it moves would then lead outside the renaming handle, even a link that a wider handle made.
+- Under `:stay_inside`, a rename is refused if any link that it moves would then lead outside the renaming handle, even a link that a wider handle made.
 - A handle keeps its folder when that's moved out from under the handle that it was derived from.
 - A replay carries on after a refused step. A step whose handle was never opened fails with `:unknown_handle`.
 - A trial doesn't record a call that's made with another tree's handle.

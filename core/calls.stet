@@ -176,13 +176,12 @@ fn rename(edit nodes: Nodes, scope: Scope, from: Spot, to: Spot) {
   if replaced == id { return }
   if nodes.contains(id, to.folder) { fail Error.into_itself }
   if replaced is some(other) { check_replacement(nodes, id, other) }
-  if scope.policy is :stay_inside {
-    // At the same depth, each `..` has as far to climb as it had.
-    depth = nodes.depth(scope.root, to.folder)
-    if depth != nodes.depth(scope.root, from.folder)
-        and not links.all_stay_inside(nodes, id, depth) {
-      fail Error.link_outside
-    }
+
+  // The depth needn't change, since a wider handle may have left a link here that already leads
+  // out.
+  if scope.policy is :stay_inside
+      and not links.all_stay_inside(nodes, id, nodes.depth(scope.root, to.folder)) {
+    fail Error.link_outside
   }
 
   if replaced is some(other) { nodes.remove(other) }

@@ -95,7 +95,7 @@ fn Model.rename(edit self, from: Walk, to: Walk) {
   }
 
   for path, item in @items {
-    if starts(path, from.at) and item is :link(target) and to.at.size != from.at.size {
+    if starts(path, from.at) and item is :link(target) {
       @check_link(from.root, moved(path, from.at, to.at), target)
     }
   }

@@ -72,6 +72,18 @@ test "where links stay inside, a rename can't lift one until it points outside" 
   }
 }
 
+test "where links stay inside, a wider handle's link to the outside can't be given a new path" {
+  var (tree, host, jail) = jailed(:stay_inside)
+  with Folders = edit tree {
+    host.make_link("jail/settings", "../secret")
+    host.make_link("jail/sub/settings", "../../secret")
+    expect jail.rename(each("settings", "sub"), "out") fails :link_outside
+
+    // One level down, the same target is inside.
+    jail.rename("settings", "sub/out")
+  }
+}
+
 test "where links may point outside, one that a rename has lifted is refused" {
   var (tree, _, jail) = jailed(:may_point_outside)
   with Folders = edit tree {
