@@ -3,7 +3,7 @@ import ./error { Error }
 import ./links
 import ./nodes { Content, NodeId, Nodes, is_under_is_transitive }
 import ./paths
-import ./resolve { LastLink, Scope, Spot, resolve }
+import ./resolve { LastLink, Scope, Spot, leads_out, resolve }
 
 // Each case is one of Dir's methods, with its arguments.
 pub type Call =
@@ -150,7 +150,8 @@ fn make_link(edit nodes: Nodes, scope: Scope, spot: Spot, target: Str) {
   if spot.node(nodes) is not none { fail Error.exists }
   if not paths.is_well_formed(target) { fail Error.invalid_path }
   if scope.policy is :stay_inside
-      and not links.stays_inside(target, nodes.depth(scope.root, spot.folder)) {
+      and (not links.stays_inside(target, nodes.depth(scope.root, spot.folder))
+        or leads_out(nodes, scope.root, spot.folder, target)) {
     fail Error.link_outside
   }
 

@@ -38,8 +38,35 @@ pub fn resolve(nodes: Nodes, scope: Scope, path: Str, last_link: LastLink) -> Sp
   claim link_segments.calls.size <= 40
   claim terminates
 
-  var folder = scope.root, links_followed = 0
-  var pending = stacked(paths.parse(path), is_from_link: false)
+  walk(nodes, scope, scope.root, stacked(paths.parse(path), is_from_link: false), last_link)
+}
+
+// Whether a link in `folder` with this target would climb above `root`, as the tree is now. That
+// may be by way of other links.
+pub fn leads_out(nodes: Nodes, root: NodeId, folder: NodeId, target: Str) -> Bool {
+  proved require nodes.is_folder(folder) and nodes.is_inside(root, folder)
+
+  scope = Scope { root, policy: :may_point_outside }
+  _ = walk(nodes, scope, folder, link_segments(target), :follow) catch e {
+    return e is :link_outside
+  }
+
+  false
+}
+
+fn walk(
+  nodes: Nodes,
+  scope: Scope,
+  start: NodeId,
+  take segments: List<Pending>,
+  last_link: LastLink,
+) -> Spot {
+  proved require nodes.is_folder(start) and nodes.is_inside(scope.root, start)
+  claim if succeeds { result.is_inside(nodes, scope.root) }
+  claim link_segments.calls.size <= 40
+  claim terminates
+
+  var folder = start, pending = segments, links_followed = 0
   while pending.pop() is some(next) {
     invariant nodes.is_folder(folder) and nodes.is_inside(scope.root, folder)
     invariant link_segments.calls.size == links_followed <= max_links

@@ -48,6 +48,23 @@ test "where links stay inside, one to the outside can't be made" {
   }
 }
 
+test "where links stay inside, one can't be made that leaves by way of a wider handle's link" {
+  var (tree, host, jail) = jailed(:stay_inside)
+  with Folders = edit tree {
+    host.make_link("jail/up", "..")
+    host.make_link("jail/alias", "up")
+    host.make_link("jail/latest", "file")
+    expect jail.make_link("out.txt", each("up/secret", "up", "alias/secret")) fails :link_outside
+    expect jail.make_link("sub/out.txt", "../up/secret") fails :link_outside
+
+    host.write("jail/out.txt", "output")
+    expect text_at(host, "secret") == "keep out"
+
+    jail.make_link("fine", "latest")
+    expect text_at(host, "jail/fine") == "hello"
+  }
+}
+
 test "where links stay inside, a wider handle's link resolves inside a narrower one" {
   var (tree, host, jail) = jailed(:stay_inside)
   with Folders = edit tree {

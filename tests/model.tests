@@ -82,6 +82,15 @@ fn Model.check_link(self, root: Names, at: Names, target: Str) {
   }
 }
 
+// Refuses a new link that would leave the root by way of a link that's already there.
+fn Model.check_route(self, root: Names, at: Names, target: Str) {
+  strict = Model { ..self, policy: :may_point_outside }
+  var walk = Walk { root, at: at[..at.size - 1] }
+  strict.walk(edit walk, target, follows: true, is_link: true) catch e {
+    if e is :link_outside { fail e }
+  }
+}
+
 fn Model.rename(edit self, from: Walk, to: Walk) {
   if not from.is_named { fail Error.no_name }
   is_folder = @item(from) is :folder
@@ -149,6 +158,7 @@ pub fn Model.call(edit self, handle: Int, call: Call) -> Reply fails Error {
       if @items.has(walk.at) { fail Error.exists }
       if target == "" { fail Error.invalid_path }
       @check_link(root, walk.at, target)
+      if @policy is :stay_inside { @check_route(root, walk.at, target) }
       @create(walk.at, :link(target))
     }
     :rename(from, to) => @rename(@find(root, from, follows: false), @find(root, to, follows: false))
