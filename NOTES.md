@@ -1,7 +1,7 @@
 # Notes
 
 ## Open questions
-- **What does "if they may not, every link must resolve inside" ask for?** It could mean that a link to the outside can't be made, or that following one is held at the handle's root. Under `:stay_inside` we do both. A handle can't make a link that leaves its folder, or rename one so that it does. A link can still be inside for a wide handle and outside for a narrower one, and there its extra `..` segments stay at the narrower handle's root.
+- **What does "if they may not, every link must resolve inside" ask for?** It could mean that a link to the outside can't be made, or that following one is held at the handle's root. Under `:stay_inside` we do both. A handle can't make a link that leaves its folder, or rename one so that it does. A link can still be inside for a wide handle and outside for a narrower one, and there its extra `..` segments stay at the narrower handle's root. A link that a handle made or moved is held in that handle's folder for every handle that follows it, even the host's.
 - **Does "open" mean a handle for a file?** We took it to mean reading or writing a whole file by its path. Only folders have handles.
 
 ## Rules that must always hold
@@ -9,7 +9,7 @@
 2. Nobody can forge a handle, look inside one or print one.
 3. Following links always ends, and a loop is reported.
 4. Once a handle's folder is removed, every call on it fails, for good.
-5. If the host lets links point outside, following such a link is refused. If it doesn't, every link resolves inside.
+5. If the host lets links point outside, following such a link is refused. If it doesn't, every link resolves inside, and no link that a handle makes or moves leads a wider handle out of its folder.
 6. A call that fails changes nothing, and no rename cuts a folder off from the tree.
 7. Trying a plugin out never changes the real tree, and replaying its calls on the same snapshot does the same again.
 
@@ -21,7 +21,8 @@
 - An absolute link counts as outside for every handle, even the one for the top. So does a link that climbs out and comes back in.
 - A path to rename or remove has to end in a name, so a handle can't move or remove its own root.
 - A rename replaces a file or link with a file or link, or an empty folder with a folder. That ends the handles for the folder that's replaced. Renaming an entry to itself does nothing.
-- Under `:stay_inside`, a rename is refused if any link that it moves would then lead outside the renaming handle, even a link that a wider handle made.
+- Under `:stay_inside`, a rename is refused if any link that it moves would then lead outside the renaming handle, even a link that a wider handle made. A rename looks at just each link's own target, and `make_link` also follows the links that its target goes through.
+- A rename makes the renaming handle's folder the fence of every link that it moves, unless the link is still under a narrower fence. So a link of the host's can end somewhere else once a plugin has moved it, or a folder above it.
 - A handle keeps its folder when that's moved out from under the handle that it was derived from.
 - A replay carries on after a refused step. A step whose handle was never opened fails with `:unknown_handle`.
 - A trial doesn't record a call that's made with another tree's handle.

@@ -60,6 +60,8 @@ One path may go through 40 links. One more fails with `:link_loop`.
 - **`:may_point_outside`** lets a handle make a link to anywhere. Following one that's absolute, or that climbs above the handle's root, fails with `:link_outside`. Take care when you follow a plugin's links with a wider handle, since they may be inside for that one.
 - **`:stay_inside`** refuses to let a handle make a link that leads out of its folder, or rename one until it does. A target has to be relative, with any `..` at its start. If a wider handle made a link that climbs above a narrower one's root, the narrower one is held at its root.
 
+A target that looks harmless can come to lead out, if one of its names later becomes a link of the host's. So under `:stay_inside` a link also has a *fence*, which is the folder of the handle that made it or moved it. Whoever follows the link is held at its fence, just as that handle would be. A plugin's links are then safe for the host to follow, unless the host moves them out of the plugin's folder. Fences belong to the tree, so links that you copy to a real disk lose them.
+
 ## What's proved
 These hold for every tree, path and call. They're proved of the code that carries a call out. The few lines that unseal a handle and pass its call and the reply along are only tested.
 - A path ends inside the handle's folder, and a `..` at its root stays there. What a call reads or lists, and any folder that it opens, is inside too.

@@ -1,7 +1,7 @@
 // What a handle can ask for, as plain data, and the one function that carries it out.
 import ./error { Error }
 import ./links
-import ./nodes { Content, NodeId, Nodes, is_under_is_transitive }
+import ./nodes { Content, Link, NodeId, Nodes, is_under_is_transitive }
 import ./paths
 import ./resolve { LastLink, Scope, Spot, leads_out, resolve }
 
@@ -54,7 +54,7 @@ spec fn Reply.is_about(self, nodes: Nodes, id: NodeId) -> Bool {
   match self {
     :done => true
     :contents(bytes) => nodes.by_id.get(id)?.content is :file(stored) and stored == bytes
-    :target(target) => nodes.by_id.get(id)?.content is :link(stored) and stored == target
+    :target(target) => nodes.by_id.get(id)?.content is :link(link) and link.target == target
     :entries(entries) => every entry in entries { nodes.child(id, entry.name) is not none }
   }
 }
@@ -117,8 +117,8 @@ fn contents_of(nodes: Nodes, spot: Spot) -> List<u8> {
 fn target_of(nodes: Nodes, spot: Spot) -> Text {
   proved require nodes.is_folder(spot.folder)
 
-  :link(target) = nodes.at(node_at(nodes, spot)).content else fail Error.not_a_link
-  target
+  :link(link) = nodes.at(node_at(nodes, spot)).content else fail Error.not_a_link
+  link.target
 }
 
 fn entries_of(nodes: Nodes, folder: NodeId) -> List<Entry> {
@@ -141,7 +141,7 @@ fn write(edit nodes: Nodes, spot: Spot, bytes: [u8]) {
 
   id = spot.node(nodes) else return create(edit nodes, spot, :file(copy bytes))
   if nodes.at(id).content is not :file(_) { fail Error.not_a_file }
-  nodes.overwrite(id, copy bytes)
+  nodes.overwrite(id, :file(copy bytes))
 }
 
 fn make_link(edit nodes: Nodes, scope: Scope, spot: Spot, target: Str) {
@@ -155,7 +155,8 @@ fn make_link(edit nodes: Nodes, scope: Scope, spot: Spot, target: Str) {
     fail Error.link_outside
   }
 
-  create(edit nodes, spot, :link(target))
+  fence = if scope.policy is :stay_inside { some(scope.root) } else { none }
+  create(edit nodes, spot, :link(Link { target, fence }))
 }
 
 fn create(edit nodes: Nodes, spot: Spot, take content: Content) {
@@ -180,13 +181,16 @@ fn rename(edit nodes: Nodes, scope: Scope, from: Spot, to: Spot) {
 
   // The depth needn't change, since a wider handle may have left a link here that already leads
   // out.
-  if scope.policy is :stay_inside
-      and not links.all_stay_inside(nodes, id, nodes.depth(scope.root, to.folder)) {
+  moved_links = if scope.policy is :stay_inside { links.under(nodes, id) } else { [] }
+  if not moved_links.is_empty()
+      and not links.all_stay_inside(moved_links, nodes.depth(scope.root, to.folder)) {
     fail Error.link_outside
   }
 
+  proof is_under_is_transitive(nodes.by_id, scope.root, id)
   if replaced is some(other) { nodes.remove(other) }
   nodes.move(id, to.folder, name)
+  links.fence_in(edit nodes, scope.root, moved_links)
 }
 
 // A folder may replace an empty folder, and a file or a link may replace a file or a link.

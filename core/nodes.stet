@@ -5,7 +5,10 @@ part ancestry
 import idmap { Id, IdMap }
 
 pub type NodeId = Id<Node>
-pub type Content = folder | file(List<u8>) | link(Text)
+pub type Content = folder | file(List<u8>) | link(Link)
+
+// Following a link never climbs above its `fence`, if it has one. That's a folder that it's under.
+pub data Link { target: Text, fence: NodeId? = none }
 
 // Only the top folder has no parent, and its name is empty. Only a folder has entries.
 pub data Node { parent: NodeId?, name: Text, content: Content, entries: Map<Text, NodeId> = Map() }
@@ -48,6 +51,11 @@ pub fn Nodes.at(self, id: NodeId) -> read Node {
 
 pub fn Nodes.is_folder(self, id: NodeId) -> Bool { @has(id) and @at(id).content is :folder }
 
+pub fn Nodes.link(self, id: NodeId) -> read Link? {
+  :link(link) = (try @by_id.get(id)).content else return none
+  link
+}
+
 // Whether a node is `root` itself, or anywhere below it. This is what "inside" means in every
 // claim.
 pub spec fn Nodes.is_inside(self, root: NodeId, id: NodeId) -> Bool { is_under(@by_id, root, id) }
@@ -69,6 +77,16 @@ pub fn Nodes.child(self, folder: NodeId, name: Str) -> NodeId? {
   }
 
   (try @by_id.get(folder)).entries.get(name)
+}
+
+// Returns the entries of all these folders.
+pub fn Nodes.children_of(self, folders: [NodeId]) -> List<NodeId> {
+  proved require every folder in folders { @has(folder) }
+  claim every id in result {
+    parent_in(@by_id, id) is some(parent) and folders.has(parent)
+  }
+
+  folders.flat_map(folder => @at(folder).entries.values())
 }
 
 pub fn Nodes.contains(self, root: NodeId, id: NodeId) -> Bool {
@@ -119,16 +137,17 @@ pub fn Nodes.add(edit self, folder: NodeId, name: Str, take content: Content) ->
   id
 }
 
-pub fn Nodes.overwrite(edit self, file: NodeId, take bytes: List<u8>) {
-  proved require @has(file) and @at(file).content is :file(_)
-  claim @at(file).content == :file(old bytes)
+// Replaces what a file or a link holds.
+pub fn Nodes.overwrite(edit self, id: NodeId, take content: Content) {
+  proved require @has(id) and @at(id).content is not :folder
+  claim @at(id).content == old content
   claim every other: NodeId {
-    other == file or identical(@by_id.get(other), (old @by_id).get(other))
+    other == id or identical(@by_id.get(other), (old @by_id).get(other))
   }
 
-  @by_id.at(file).content = :file(bytes)
-  proof leaf_changes_no_other(old @by_id, @by_id, file, @top)
-  proof is_under_by_parent(@by_id, @top, file)
+  @by_id.at(id).content = content
+  proof leaf_changes_no_other(old @by_id, @by_id, id, @top)
+  proof is_under_by_parent(@by_id, @top, id)
 }
 
 // Gives a node another name or folder. Whatever is under it goes along.

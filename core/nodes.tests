@@ -5,6 +5,6 @@ test "a node is found by its folder and name, and knows both" {
   expect nodes.child(docs, "a") == file and nodes.child(nodes.top, "a") is none
   expect nodes.at(file).parent == docs and nodes.at(file).name == "a"
 
-  nodes.overwrite(file, [2, 3])
+  nodes.overwrite(file, :file([2, 3]))
   expect nodes.at(file).content == :file([2, 3])
 }

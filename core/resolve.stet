@@ -29,8 +29,8 @@ pub spec fn Spot.is_inside(self, nodes: Nodes, root: NodeId) -> Bool {
     and (if @node(nodes) is some(id) { nodes.has(id) and nodes.is_inside(root, id) })
 }
 
-// A segment that's still to be walked.
-data Pending { segment: Segment, is_from_link: Bool }
+// A segment that's still to be walked. `fence_count` is how many links with fences led to it.
+data Pending { segment: Segment, is_from_link: Bool, fence_count: Size }
 
 pub fn resolve(nodes: Nodes, scope: Scope, path: Str, last_link: LastLink) -> Spot {
   proved require nodes.is_folder(scope.root)
@@ -38,7 +38,13 @@ pub fn resolve(nodes: Nodes, scope: Scope, path: Str, last_link: LastLink) -> Sp
   claim link_segments.calls.size <= 40
   claim terminates
 
-  walk(nodes, scope, scope.root, stacked(paths.parse(path), is_from_link: false), last_link)
+  walk(
+    nodes,
+    scope,
+    scope.root,
+    stacked(paths.parse(path), is_from_link: false, fence_count: 0),
+    last_link,
+  )
 }
 
 // Whether a link in `folder` with this target would climb above `root`, as the tree is now. That
@@ -47,7 +53,7 @@ pub fn leads_out(nodes: Nodes, root: NodeId, folder: NodeId, target: Str) -> Boo
   proved require nodes.is_folder(folder) and nodes.is_inside(root, folder)
 
   scope = Scope { root, policy: :may_point_outside }
-  _ = walk(nodes, scope, folder, link_segments(target), :follow) catch e {
+  _ = walk(nodes, scope, folder, link_segments(target, fence_count: 0), :follow) catch e {
     return e is :link_outside
   }
 
@@ -67,14 +73,16 @@ fn walk(
   claim terminates
 
   var folder = start, pending = segments, links_followed = 0
+  var fences = List<NodeId>()  // Those of the links that are being followed, outermost first.
   while pending.pop() is some(next) {
     invariant nodes.is_folder(folder) and nodes.is_inside(scope.root, folder)
     invariant link_segments.calls.size == links_followed <= max_links
     decreases (max_links - links_followed, pending.size)
 
+    fences.truncate(next.fence_count)
     match next.segment {
       :stay => {}
-      :up => folder = climb(nodes, scope, folder, next.is_from_link)
+      :up => if not fences.has(folder) { folder = climb(nodes, scope, folder, next.is_from_link) }
       :name(name) => {
         is_last = pending.is_empty()
         child = nodes.child(folder, name) else {
@@ -83,10 +91,11 @@ fn walk(
         }
 
         proof is_under_by_parent(nodes.by_id, scope.root, child)
-        if nodes.at(child).content is :link(target) and (not is_last or last_link is :follow) {
+        if nodes.at(child).content is :link(link) and (not is_last or last_link is :follow) {
           if links_followed == max_links { fail Error.link_loop }
           links_followed += 1
-          pending.append(link_segments(target))
+          if link.fence is some(fence) { fences.push(fence) }
+          pending.append(link_segments(link.target, fences.size))
         } else if is_last {
           return Spot { folder, name }
         } else {
@@ -118,12 +127,12 @@ fn climb(nodes: Nodes, scope: Scope, folder: NodeId, is_from_link: Bool) -> Node
 }
 
 // A handle has no name for anything above its root, so an absolute target is always outside.
-fn link_segments(target: Str) -> List<Pending> {
+fn link_segments(target: Str, fence_count: Size) -> List<Pending> {
   if paths.is_absolute(target) { fail Error.link_outside }
-  stacked(paths.segments(target), is_from_link: true)
+  stacked(paths.segments(target), is_from_link: true, fence_count)
 }
 
 // Puts the first segment last, where `pop` finds it.
-fn stacked(segments: [Segment], is_from_link: Bool) -> List<Pending> {
-  segments.reversed().map(segment => Pending { segment, is_from_link })
+fn stacked(segments: [Segment], is_from_link: Bool, fence_count: Size) -> List<Pending> {
+  segments.reversed().map(segment => Pending { segment, is_from_link, fence_count })
 }

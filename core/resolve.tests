@@ -1,3 +1,5 @@
+import ./nodes { Link }
+
 // secret, and jail/ with file and sub/ in it. Each link is made in jail/, with its name and target.
 fn jail_with(links: [(Str, Str)]) -> (Nodes, NodeId) {
   var nodes = Nodes.new()
@@ -5,7 +7,7 @@ fn jail_with(links: [(Str, Str)]) -> (Nodes, NodeId) {
   jail = nodes.add(nodes.top, "jail", :folder)
   _ = nodes.add(jail, "file", :file([]))
   _ = nodes.add(jail, "sub", :folder)
-  for (name, target) in links { _ = nodes.add(jail, name, :link(target)) }
+  for (name, target) in links { _ = nodes.add(jail, name, :link(Link { target })) }
   (nodes, jail)
 }
 

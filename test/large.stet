@@ -58,6 +58,11 @@ fn wide(edit tree: Tree) {
   ensure(tree.replay(root, trial.steps()) == trial.outcomes(), "a long recording is replayed")
   with Folders = edit tree {
     ensure(root.list("wide").size == count, "a wide folder is listed")
+    root.make_folder("links")
+    for n in 0..count { root.make_link("links/{n}", "../wide/file {n}") }
+    root.rename("links", "renamed")
+    ensure(root.read("renamed/7") == "7".bytes, "a wide folder of links is renamed")
+    root.remove_all("renamed")
     root.remove_all("wide")
     ensure(root.list(".").is_empty(), "a wide folder is removed")
   }

@@ -3,7 +3,9 @@
 import capdir { Call, Entry, Error, Kind, LinkPolicy, Reply }
 
 type Names = List<Text>
-type Item = folder | file(List<u8>) | link(Text)
+
+// A link has a target, and a folder that it can't climb above. That's none if it may point outside.
+type Item = folder | file(List<u8>) | link(Text, Names?)
 
 // A handle's root is none once it has been removed.
 pub type Model { policy: LinkPolicy, items: Map<Names, Item>, roots: List<Names?> }
@@ -21,24 +23,26 @@ fn words(path: Str) -> Names { path.split('/').filter(w => w != "").map(w => "{w
 // Where a walk has got to, and whether its last step was to a name.
 data Walk { root: Names, at: Names, is_named: Bool = false, links: Int = 0 }
 
-fn Model.walk(self, edit walk: Walk, path: Str, follows: Bool, is_link: Bool) fails Error {
+fn Model.walk(self, edit walk: Walk, path: Str, follows: Bool, is_link: Bool, fences: [Names?] = [])
+    fails Error {
   parts = words(path)
   for index, part in parts {
     if (@items.get(walk.at) else fail Error.missing) is not :folder { fail Error.not_a_folder }
 
     walk.is_named = part != "." and part != ".."
+    if part == ".." and fences.has(walk.at) { continue }
     if part == ".." and walk.at != walk.root {
       _ = walk.at.pop()
     } else if part == ".." and is_link and @policy is :may_point_outside {
       fail Error.link_outside
     } else if walk.is_named {
       walk.at.push(part)
-      if @items.get(walk.at) is some(:link(target)) and (follows or index < parts.size - 1) {
+      if @items.get(walk.at) is some(:link(target, fence)) and (follows or index < parts.size - 1) {
         walk.links += 1
         if walk.links > 40 { fail Error.link_loop }
         if target.starts_with("/") { fail Error.link_outside }
         _ = walk.at.pop()
-        @walk(edit walk, target, follows: true, is_link: true)
+        @walk(edit walk, target, follows: true, is_link: true, fences + [fence])
       }
     }
   }
@@ -104,7 +108,7 @@ fn Model.rename(edit self, from: Walk, to: Walk) {
   }
 
   for path, item in @items {
-    if starts(path, from.at) and item is :link(target) {
+    if starts(path, from.at) and item is :link(target, _) {
       @check_link(from.root, moved(path, from.at, to.at), target)
     }
   }
@@ -112,6 +116,13 @@ fn Model.rename(edit self, from: Walk, to: Walk) {
   @delete(to.at)
   @items = Map.of_pairs(@items.map((path, item) => (moved(path, from.at, to.at), item)))
   @roots = @roots.map(root => root.map(path => moved(path, from.at, to.at)))
+  for path, edit item in @items {
+    if starts(path, to.at) and item is :link(target, some(old_fence)) {
+      fence = moved(old_fence, from.at, to.at)
+      is_kept = starts(fence, from.root) and starts(path, fence)
+      item = :link(target, if is_kept { fence } else { from.root })
+    }
+  }
 }
 
 fn moved(path: Names, from: Names, to: Names) -> Names {
@@ -125,7 +136,7 @@ fn Model.entries(self, folder: Names) -> List<Entry> {
     kind: match @items[path] {
       :folder => Kind.folder
       :file(_) => :file
-      :link(_) => :link
+      :link(_, _) => :link
     },
   })
 }
@@ -138,7 +149,7 @@ pub fn Model.call(edit self, handle: Int, call: Call) -> Reply fails Error {
       return :contents(bytes)
     }
     :read_link(path) => {
-      :link(target) = @item(@find(root, path, follows: false)) else fail Error.not_a_link
+      :link(target, _) = @item(@find(root, path, follows: false)) else fail Error.not_a_link
       return :target(target)
     }
     :list(path) | :open_folder(path) => {
@@ -149,7 +160,7 @@ pub fn Model.call(edit self, handle: Int, call: Call) -> Reply fails Error {
     }
     :write(path, bytes) => {
       at = @find(root, path, follows: true).at
-      if @items.get(at) is some(:folder | :link(_)) { fail Error.not_a_file }
+      if @items.get(at) is some(:folder | :link(_, _)) { fail Error.not_a_file }
       @items[at] = :file(bytes)
     }
     :make_folder(path) => @create(@find(root, path, follows: false).at, :folder)
@@ -159,7 +170,7 @@ pub fn Model.call(edit self, handle: Int, call: Call) -> Reply fails Error {
       if target == "" { fail Error.invalid_path }
       @check_link(root, walk.at, target)
       if @policy is :stay_inside { @check_route(root, walk.at, target) }
-      @create(walk.at, :link(target))
+      @create(walk.at, :link(target, if @policy is :stay_inside { root } else { none }))
     }
     :rename(from, to) => @rename(@find(root, from, follows: false), @find(root, to, follows: false))
     :remove(path) | :remove_all(path) => {

@@ -27,6 +27,11 @@ fn paths_under(dir: Dir, folder: Str) -> List<Text> fails Error {
   paths
 }
 
+fn is_real_folder(dir: Dir, path: Str) -> Bool fails Error {
+  (folder, name) = path.cut_last('/')
+  dir.list(folder).any(entry => entry.name == name and entry.kind is :folder)
+}
+
 test "several handles that take turns agree with the model" (seed: u64, policy: LinkPolicy) {
   var rng = random.new(seed), tree = Tree.new(policy), model = Model.new(policy)
   var dirs: List<Dir> = [tree.root()]
@@ -55,6 +60,35 @@ test "no plugin can touch the outside, or plant a link that leads the host there
     var both: List<Dir> = [host, jail]
     for path in paths_under(jail, ".") {
       expect outcome_of(edit both, 0, :list("jail/{path}")) == outcome_of(edit both, 1, :list(path))
+    }
+  }
+}
+
+test "no plugin can lead the host out by way of the host's own links" (seed: u64) {
+  var (tree, host, jail) = jailed(:stay_inside)
+  var rng = random.new(seed), dirs: List<Dir> = [host, jail], planted = Set<(Text, Outcome)>()
+  with Folders = edit tree {
+    for _ in 0..30 {
+      // The host links a name to the top, if that name is free. Its path goes through no link, so
+      // that it's the one that `paths_under` finds.
+      folders = ["."] + paths_under(jail, ".").filter(path => is_real_folder(jail, path))
+      name = "{folders[rng.below(folders.size)]}/{["a", "b", "c"][rng.below(3)]}"
+      target = "../".repeat(name.count("/"))
+      if outcome_of(edit dirs, 0, :make_link("jail/{name}", target)) is :ok(_) {
+        planted.add((name, :ok(:target(target))))
+      }
+
+      for _ in 0..12 {
+        handle = [1, 1 + rng.below(dirs.size - 1)][rng.below(2)]
+        _ = outcome_of(edit dirs, handle, random_call(edit rng))
+      }
+
+      // Any other path in the folder has to show the host just what it shows the plugin.
+      for path in paths_under(jail, ".") {
+        if planted.has((path, outcome_of(edit dirs, 1, :read_link(path)))) { continue }
+        seen = outcome_of(edit dirs, 0, :list("jail/{path}"))
+        expect (path, seen) == (path, outcome_of(edit dirs, 1, :list(path)))
+      }
     }
   }
 }
