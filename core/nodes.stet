@@ -31,7 +31,7 @@ pub type Nodes { pub readonly by_id: IdMap<Node>, pub readonly top: NodeId }
   // Nothing is cut off from the top, so the parent links have no cycle.
   claim is_connected(@by_id, @top)
 
-spec fn child_in(by_id: IdMap<Node>, folder: NodeId, name: Text) -> NodeId? {
+pub spec fn child_in(by_id: IdMap<Node>, folder: NodeId, name: Text) -> NodeId? {
   (try by_id.get(folder)).entries.get(name)
 }
 

@@ -17,6 +17,16 @@ pub fn parse(path: Str) -> List<Segment> {
 
 // Splits a path at its slashes. Doubled and trailing slashes mean nothing.
 pub fn segments(path: Str) -> List<Segment> {
+  spec words = path.parts('/').filter(part => part.size > 0)
+  claim result.size == words.size
+  claim every i, word in words {
+    match result[i] {
+      :stay => word == "."
+      :up => word == ".."
+      :name(name) => word == name and word != "." and word != ".."
+    }
+  }
+
   path.split('/').filter(part => not part.is_empty()).map(part => match part {
     "." => Segment.stay
     ".." => Segment.up

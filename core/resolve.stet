@@ -1,7 +1,9 @@
 // Path resolution. Every path that a handle is given goes through `resolve`, and nothing else
 // turns a path into a node.
+part routes
+
 import ./error { Error }
-import ./nodes { NodeId, Nodes, is_under_by_parent }
+import ./nodes { Link, NodeId, Nodes, child_in, is_under_by_parent, parent_in }
 import ./paths { Segment }
 
 // The most links that one path may go through. It's the number that Linux uses.
@@ -35,16 +37,14 @@ data Pending { segment: Segment, is_from_link: Bool, fence_count: Size }
 pub fn resolve(nodes: Nodes, scope: Scope, path: Str, last_link: LastLink) -> Spot {
   proved require nodes.is_folder(scope.root)
   claim if succeeds { result.is_inside(nodes, scope.root) }
+  claim if succeeds { end_of_path(nodes, scope, path, last_link) == :at(result) }
+  claim if fails e { end_of_path(nodes, scope, path, last_link) == :refused(e) }
   claim link_segments.calls.size <= 40
   claim terminates
 
-  walk(
-    nodes,
-    scope,
-    scope.root,
-    stacked(paths.parse(path), is_from_link: false, fence_count: 0),
-    last_link,
-  )
+  pending = stacked(paths.parse(path), is_from_link: false, fence_count: 0)
+  proof ahead_of_stacked(pending, paths.segments(path), false, [])
+  walk(nodes, scope, scope.root, pending, last_link)
 }
 
 // Whether a link in `folder` with this target would climb above `root`, as the tree is now. That
@@ -68,17 +68,25 @@ fn walk(
   last_link: LastLink,
 ) -> Spot {
   proved require nodes.is_folder(start) and nodes.is_inside(scope.root, start)
-  claim if succeeds { result.is_inside(nodes, scope.root) }
+  proved require every next in segments { next.fence_count == 0 }
+  spec end = route(nodes, scope, last_link, start, ahead(old segments, []), 40)
+  claim if succeeds { result.is_inside(nodes, scope.root) and end == :at(result) }
+  claim if fails e { end == :refused(e) }
   claim link_segments.calls.size <= 40
   claim terminates
 
   var folder = start, pending = segments, links_followed = 0
   var fences = List<NodeId>()  // Those of the links that are being followed, outermost first.
-  while pending.pop() is some(next) {
+  loop {
     invariant nodes.is_folder(folder) and nodes.is_inside(scope.root, folder)
     invariant link_segments.calls.size == links_followed <= max_links
+    invariant is_nested(pending, fences.size)
+    invariant end
+      == route(nodes, scope, last_link, folder, ahead(pending, fences), 40 - links_followed)
     decreases (max_links - links_followed, pending.size)
 
+    proof if pending.size > 0 { ahead_after_pop(pending, fences) }
+    next = pending.pop() else return Spot { folder }
     fences.truncate(next.fence_count)
     match next.segment {
       :stay => {}
@@ -94,8 +102,12 @@ fn walk(
         if nodes.at(child).content is :link(link) and (not is_last or last_link is :follow) {
           if links_followed == max_links { fail Error.link_loop }
           links_followed += 1
+          spec outer = fences
           if link.fence is some(fence) { fences.push(fence) }
-          pending.append(link_segments(link.target, fences.size))
+          onward = link_segments(link.target, fences.size)
+          proof ahead_of_stacked(onward, paths.segments(link.target), true, fences)
+          proof ahead_after_push(pending, outer, onward, fences)
+          pending.append(onward)
         } else if is_last {
           return Spot { folder, name }
         } else {
@@ -105,8 +117,6 @@ fn walk(
       }
     }
   }
-
-  Spot { folder }
 }
 
 // Takes one `..`, which is the only way to move toward the outside.
@@ -134,5 +144,7 @@ fn link_segments(target: Str, fence_count: Size) -> List<Pending> {
 
 // Puts the first segment last, where `pop` finds it.
 fn stacked(segments: [Segment], is_from_link: Bool, fence_count: Size) -> List<Pending> {
+  claim is_stack_of(result, segments, is_from_link, fence_count)
+
   segments.reversed().map(segment => Pending { segment, is_from_link, fence_count })
 }

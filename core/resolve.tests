@@ -1,5 +1,3 @@
-import ./nodes { Link }
-
 // secret, and jail/ with file and sub/ in it. Each link is made in jail/, with its name and target.
 fn jail_with(links: [(Str, Str)]) -> (Nodes, NodeId) {
   var nodes = Nodes.new()
