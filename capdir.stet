@@ -125,11 +125,24 @@ pub fn Tree.snapshot(self) -> Tree uses Random {
 // Makes each call in turn, starting from `dir`, and returns how each one ended. It carries on after
 // a call that's refused, as the code that made the calls did.
 pub fn Tree.replay(edit self, dir: Dir, steps: [Step]) -> List<Outcome> {
+  spec before = (old self).unsealed()
+  claim @unsealed().nodes.keeps_outside_of(before.nodes, dir.unsealed().root)
+  claim if not before.owns(dir.unsealed()) {
+    identical(@unsealed(), before)
+      and every outcome in result { outcome == :refused(:unknown_handle) }
+  }
+
   replay.replay(edit reveal @volume, reveal dir.key, steps)
 }
 
 pub Tree is Folders {
   fn call(edit self, dir: Dir, call: Call) -> Answer fails Error {
+    spec before = (old self).unsealed()
+    claim if not before.owns(dir.unsealed()) { fails Error.unknown_handle }
+    claim if not before.nodes.has(dir.unsealed().root) { fails }
+    claim if fails { identical(@unsealed(), before) }
+    claim @unsealed().nodes.keeps_outside_of(before.nodes, dir.unsealed().root)
+
     answer_of((reveal @volume).call(reveal dir.key, call))
   }
 }
@@ -139,6 +152,8 @@ pub shared type Trial { recording: Hidden<Recording> }
 
 // Starts a trial of code that would be given `dir`. Nothing in the trial changes this tree.
 pub fn Tree.trial(self, dir: Dir) -> Trial fails Error uses Random {
+  claim if not @unsealed().owns(dir.unsealed()) { fails Error.unknown_handle }
+
   Trial { recording: Hidden(Recording.new(reveal @volume, reveal dir.key)) }
 }
 
@@ -156,6 +171,12 @@ pub fn Trial.touched(self) -> Touched { (reveal @recording).touched() }
 
 pub Trial is Folders {
   fn call(edit self, dir: Dir, call: Call) -> Answer fails Error {
+    spec before = (old self).unsealed()
+    claim if not before.owns(dir.unsealed()) { fails Error.unknown_handle }
+    claim if not before.nodes.has(dir.unsealed().root) { fails }
+    claim if fails { identical(@unsealed(), before) }
+    claim @unsealed().nodes.keeps_outside_of(before.nodes, dir.unsealed().root)
+
     answer_of((reveal @recording).call(reveal dir.key, call))
   }
 }
@@ -166,3 +187,8 @@ fn answer_of(take called: (Done, Key?)) -> Answer {
 }
 
 fn dir_of(key: Key) -> Dir { Dir { key: Hidden(key) } }
+
+// A claim can't say `reveal`, so it reads a seal through these.
+fn Dir.unsealed(self) -> Key { reveal @key }
+fn Tree.unsealed(self) -> Volume { reveal @volume }
+fn Trial.unsealed(self) -> Volume { (reveal @recording).volume }

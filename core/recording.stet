@@ -1,5 +1,6 @@
 // A snapshot that keeps a record of the calls that are made on it, and of what they touched.
 import ./calls { Call, Done }
+import ./error { Error }
 import ./nodes { NodeId, Nodes }
 import ./replay { Outcome, Step }
 import ./resolve { Spot }
@@ -10,7 +11,7 @@ import ./volume { Key, Volume }
 pub data Touched { read: List<Text>, changed: List<Text> }
 
 pub type Recording {
-  volume: Volume,
+  pub readonly volume: Volume,
   pub readonly start: Key,
   pub readonly steps: List<Step> = [],
   pub readonly outcomes: List<Outcome> = [],
@@ -19,11 +20,18 @@ pub type Recording {
 }
 
 pub fn Recording.new(original: Volume, key: Key) -> Recording {
+  claim if not original.owns(key) { fails Error.unknown_handle }
+  claim fails == (not original.owns(key) or not original.nodes.has(key.root))
+  claim if succeeds {
+    identical(result.volume.nodes, original.nodes) and result.start.root == key.root
+  }
+
   (volume, start) = original.snapshot_with(key)
   Recording { volume, start }
 }
 
 pub fn Recording.call(edit self, key: Key, call: Call) -> (Done, Key?) {
+  claim if not (old @volume).owns(key) { fails Error.unknown_handle and identical(self, old self) }
   claim if not (old @volume.nodes).has(key.root) { fails }
   claim if fails { identical(@volume, old @volume) }
   claim @volume.nodes.keeps_outside_of(old @volume.nodes, key.root)

@@ -14,6 +14,14 @@ pub type Outcome = ok(Reply) | refused(Error)
 pub fn replay(edit volume: Volume, start: Key, steps: [Step]) -> List<Outcome> {
   claim result.size == steps.size
   claim volume.nodes.keeps_outside_of(old volume.nodes, start.root)
+  claim if not (old volume).owns(start) {
+    identical(volume, old volume)
+      and every outcome in result { outcome == :refused(:unknown_handle) }
+  }
+
+  claim if not (old volume.nodes).has(start.root) {
+    identical(volume, old volume) and every outcome in result { outcome is :refused(_) }
+  }
 
   spec before = volume.nodes
   var outcomes = List<Outcome>(), keys = Map<Size, Key>()
@@ -21,6 +29,11 @@ pub fn replay(edit volume: Volume, start: Key, steps: [Step]) -> List<Outcome> {
     // The outside is as it was, and no handle is rooted there.
     invariant volume.nodes.keeps_outside_of(before, start.root)
     invariant every _, key in keys { not before.is_outside(start.root, key.root) }
+    invariant if not (old volume).owns(start) or not before.has(start.root) {
+      identical(volume, old volume) and keys.is_empty() and every outcome in outcomes {
+        outcome is :refused(why) and (why is :unknown_handle or (old volume).owns(start))
+      }
+    }
 
     key = (if step.opened_by is some(opener) { keys.get(opener) } else { start }) else {
       outcomes.push(:refused(:unknown_handle))

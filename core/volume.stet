@@ -33,7 +33,10 @@ pub fn Volume.snapshot(self) -> Volume {
 // Returns a snapshot, and its key for the folder that `key` opens here.
 pub fn Volume.snapshot_with(self, key: Key) -> (Volume, Key) {
   claim fails == (key.brand != @brand or not @nodes.has(key.root))
-  claim if succeeds { result.1.root == key.root }
+  claim if succeeds { result.1.root == key.root and result.0.owns(result.1) }
+  claim if succeeds {
+    identical(result.0.nodes, @nodes) and result.0.policy == @policy
+  }
 
   @check_brand(key)
   if not @nodes.has(key.root) { fail Error.root_removed }
@@ -41,6 +44,9 @@ pub fn Volume.snapshot_with(self, key: Key) -> (Volume, Key) {
   twin = Key { brand: snapshot.brand, root: key.root }
   (snapshot, twin)
 }
+
+// Whether a key has this tree's mark.
+pub spec fn Volume.owns(self, key: Key) -> Bool { key.brand == @brand }
 
 pub fn Volume.check_brand(self, key: Key) {
   if key.brand != @brand { fail Error.unknown_handle }
@@ -55,6 +61,7 @@ pub fn Volume.call(edit self, key: Key, call: Call) -> (Done, Key?) {
   claim if fails { identical(self, old self) }
   claim @nodes.keeps_outside_of(old @nodes, key.root)
   claim if succeeds and result.1 is some(opened) { (old @nodes).is_inside(key.root, opened.root) }
+  claim @brand == old @brand and @policy == old @policy
 
   @check_brand(key)
   done = perform(edit @nodes, Scope { root: key.root, policy: @policy }, call)
