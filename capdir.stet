@@ -36,6 +36,13 @@ pub data Answer { reply: Reply, opened: Dir? }
 
 fn Answer.dir(self) -> Dir { @opened else panic("opening a folder gives a handle") }
 
+// Whether the reply, and any handle that comes with it, are from inside `dir`.
+spec fn Answer.is_from_inside(self, volume: Volume, dir: Dir) -> Bool {
+  root = dir.unsealed().root
+  calls.is_from_inside(@reply, volume.nodes, root)
+    and (if @opened is some(opened) { volume.nodes.is_inside(root, opened.unsealed().root) })
+}
+
 // What a Dir's methods call. A Tree or a Trial provides it.
 pub port Folders {
   call(dir: Dir, call: Call) -> Answer fails Error
@@ -142,6 +149,7 @@ pub Tree is Folders {
     claim if not before.nodes.has(dir.unsealed().root) { fails }
     claim if fails { identical(@unsealed(), before) }
     claim @unsealed().nodes.keeps_outside_of(before.nodes, dir.unsealed().root)
+    claim if succeeds { result.is_from_inside(before, dir) }
 
     answer_of((reveal @volume).call(reveal dir.key, call))
   }
@@ -176,6 +184,7 @@ pub Trial is Folders {
     claim if not before.nodes.has(dir.unsealed().root) { fails }
     claim if fails { identical(@unsealed(), before) }
     claim @unsealed().nodes.keeps_outside_of(before.nodes, dir.unsealed().root)
+    claim if succeeds { result.is_from_inside(before, dir) }
 
     answer_of((reveal @recording).call(reveal dir.key, call))
   }

@@ -59,6 +59,11 @@ spec fn Reply.is_about(self, nodes: Nodes, id: NodeId) -> Bool {
   }
 }
 
+// Whether all that a reply says comes from one node that's inside `root`.
+pub spec fn is_from_inside(reply: Reply, nodes: Nodes, root: NodeId) -> Bool {
+  reply is :done or any id: NodeId { nodes.is_inside(root, id) and reply.is_about(nodes, id) }
+}
+
 pub fn perform(edit nodes: Nodes, scope: Scope, call: Call) -> Done {
   claim if not (old nodes).has(scope.root) { fails Error.root_removed }
   claim if fails { identical(nodes, old nodes) }
@@ -68,6 +73,8 @@ pub fn perform(edit nodes: Nodes, scope: Scope, call: Call) -> Done {
   claim if succeeds and result.reply is not :done {
     result.spot.node(old nodes) is some(id) and result.reply.is_about(old nodes, id)
   }
+
+  claim if succeeds { is_from_inside(result.reply, old nodes, scope.root) }
 
   if not nodes.is_folder(scope.root) { fail Error.root_removed }
   spot = resolve(nodes, scope, call.path(), call.last_link())

@@ -1,5 +1,5 @@
 // A snapshot that keeps a record of the calls that are made on it, and of what they touched.
-import ./calls { Call, Done }
+import ./calls { Call, Done, is_from_inside }
 import ./error { Error }
 import ./nodes { NodeId, Nodes }
 import ./replay { Outcome, Step }
@@ -35,6 +35,7 @@ pub fn Recording.call(edit self, key: Key, call: Call) -> (Done, Key?) {
   claim if not (old @volume.nodes).has(key.root) { fails }
   claim if fails { identical(@volume, old @volume) }
   claim @volume.nodes.keeps_outside_of(old @volume.nodes, key.root)
+  claim if succeeds { is_from_inside(result.0.reply, old @volume.nodes, key.root) }
   claim if succeeds and result.1 is some(opened) {
     (old @volume.nodes).is_inside(key.root, opened.root)
   }

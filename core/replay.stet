@@ -1,7 +1,7 @@
 // Runs a recorded sequence of calls, starting from one handle.
 import ./calls { Call, Reply }
 import ./error { Error }
-import ./nodes { outside_stays_outside }
+import ./nodes { NodeId, outside_stays_outside }
 import ./volume { Key, Volume }
 
 // A recorded call. It's made on the handle that the step at position `opened_by` opened, or if
@@ -21,6 +21,20 @@ pub fn replay(edit volume: Volume, start: Key, steps: [Step]) -> List<Outcome> {
 
   claim if not (old volume.nodes).has(start.root) {
     identical(volume, old volume) and every outcome in result { outcome is :refused(_) }
+  }
+
+  // Each reply is one that a call gave, and so is from inside that call's handle. No such handle
+  // reaches a node that was outside `start` when the replay began.
+  claim every outcome in result {
+    if outcome is :ok(reply) {
+      any Volume.call returned called { called.0.reply == reply }
+    }
+  }
+
+  claim before Volume.call(now, key, _) {
+    every id: NodeId {
+      if (old volume.nodes).is_outside(start.root, id) { now.nodes.is_outside(key.root, id) }
+    }
   }
 
   spec before = volume.nodes

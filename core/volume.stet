@@ -1,5 +1,5 @@
 // A tree together with the keys that open it. A key is what a handle holds under its seal.
-import ./calls { Call, Done, perform }
+import ./calls { Call, Done, is_from_inside, perform }
 import ./error { Error }
 import ./nodes { NodeId, Nodes }
 import ./resolve { LinkPolicy, Scope }
@@ -60,6 +60,7 @@ pub fn Volume.call(edit self, key: Key, call: Call) -> (Done, Key?) {
   claim if not (old @nodes).has(key.root) { fails }
   claim if fails { identical(self, old self) }
   claim @nodes.keeps_outside_of(old @nodes, key.root)
+  claim if succeeds { is_from_inside(result.0.reply, old @nodes, key.root) }
   claim if succeeds and result.1 is some(opened) { (old @nodes).is_inside(key.root, opened.root) }
   claim @brand == old @brand and @policy == old @policy
 
