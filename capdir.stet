@@ -145,6 +145,8 @@ pub fn Tree.replay(edit self, dir: Dir, steps: [Step]) -> List<Outcome> {
 pub Tree is Folders {
   fn call(edit self, dir: Dir, call: Call) -> Answer fails Error {
     spec before = (old self).unsealed()
+    claim if succeeds { before.verdict(dir.unsealed(), call) == :ok(result.reply) }
+    claim if fails e { before.verdict(dir.unsealed(), call) == :refused(e) }
     claim if not before.owns(dir.unsealed()) { fails Error.unknown_handle }
     claim if not before.nodes.has(dir.unsealed().root) { fails }
     claim if fails { identical(@unsealed(), before) }
@@ -180,6 +182,8 @@ pub fn Trial.touched(self) -> Touched { (reveal @recording).touched() }
 pub Trial is Folders {
   fn call(edit self, dir: Dir, call: Call) -> Answer fails Error {
     spec before = (old self).unsealed()
+    claim if succeeds { before.verdict(dir.unsealed(), call) == :ok(result.reply) }
+    claim if fails e { before.verdict(dir.unsealed(), call) == :refused(e) }
     claim if not before.owns(dir.unsealed()) { fails Error.unknown_handle }
     claim if not before.nodes.has(dir.unsealed().root) { fails }
     claim if fails { identical(@unsealed(), before) }

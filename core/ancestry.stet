@@ -18,6 +18,20 @@ pub spec fn is_under(by_id: IdMap<Node>, root: NodeId, id: NodeId) -> Bool {
   any height: Height { ancestor(by_id, id, height.levels) == root }
 }
 
+// Whether a node is exactly this many levels below `root`.
+pub spec fn is_below(by_id: IdMap<Node>, root: NodeId, id: NodeId, levels: Int) -> Bool {
+  levels >= 0 and ancestor(by_id, id, levels) == root
+}
+
+// Whether this many steps up from a node include one that's taken from `root`.
+pub spec fn passes(by_id: IdMap<Node>, root: NodeId, id: NodeId, steps: Int) -> Bool {
+  decreases max(steps, 0)
+
+  steps > 0
+    and (id == root
+      or (parent_in(by_id, id) is some(parent) and passes(by_id, root, parent, steps - 1)))
+}
+
 spec fn is_connected(by_id: IdMap<Node>, top: NodeId) -> Bool {
   every id: NodeId {
     if by_id.has(id) { is_under(by_id, top, id) }
@@ -232,5 +246,22 @@ proof fn ancestors_stay_outside(
   is_under_by_parent(before.by_id, root, id)
   if levels > 0 and parent_in(before.by_id, id) is some(parent) {
     ancestors_stay_outside(before, after, root, parent, levels - 1)
+  }
+}
+
+// Below a level that has no nodes, there are no more.
+pub proof fn nothing_is_deeper(
+  by_id: IdMap<Node>,
+  root: NodeId,
+  last: Int,
+  id: NodeId,
+  levels: Int,
+) {
+  require last >= 0, every other: NodeId { not is_below(by_id, root, other, last) }
+  claim if is_below(by_id, root, id, levels) { levels < last }
+  decreases max(levels, 0)
+
+  if levels > last and parent_in(by_id, id) is some(parent) {
+    nothing_is_deeper(by_id, root, last, parent, levels - 1)
   }
 }

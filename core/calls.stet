@@ -1,9 +1,11 @@
 // What a handle can ask for, as plain data, and the one function that carries it out.
+part verdicts
+
 import ./error { Error }
 import ./links
-import ./nodes { Content, Link, NodeId, Nodes, is_under_is_transitive }
+import ./nodes { Content, Link, Node, NodeId, Nodes, child_in, is_under_is_transitive }
 import ./paths
-import ./resolve { LastLink, Scope, Spot, leads_out, resolve }
+import ./resolve { LastLink, Scope, Spot, end_of_path, leads_out, leaves_by_route, resolve }
 
 // Each case is one of Dir's methods, with its arguments.
 pub type Call =
@@ -65,6 +67,8 @@ pub spec fn is_from_inside(reply: Reply, nodes: Nodes, root: NodeId) -> Bool {
 }
 
 pub fn perform(edit nodes: Nodes, scope: Scope, call: Call) -> Done {
+  claim if succeeds { verdict(old nodes, scope, call) == :ok(result.reply) }
+  claim if fails e { verdict(old nodes, scope, call) == :refused(e) }
   claim if not (old nodes).has(scope.root) { fails Error.root_removed }
   claim if fails { identical(nodes, old nodes) }
   claim nodes.keeps_outside_of(old nodes, scope.root)
@@ -130,9 +134,16 @@ fn target_of(nodes: Nodes, spot: Spot) -> Text {
 
 fn entries_of(nodes: Nodes, folder: NodeId) -> List<Entry> {
   proved require nodes.has(folder)
+  claim result == by_name(listing(nodes, nodes.at(folder)))
 
-  var entries =
+  entries =
     nodes.at(folder).entries.map((name, id) => Entry { name, kind: kind_of(nodes.at(id).content) })
+  prove entries == listing(nodes, nodes.at(folder))
+  by_name(entries)
+}
+
+fn by_name(take unsorted: List<Entry>) -> List<Entry> {
+  var entries = unsorted
   entries.sort_by(entry => entry.name[..])
   entries
 }
@@ -153,6 +164,8 @@ fn write(edit nodes: Nodes, spot: Spot, bytes: [u8]) {
 
 fn make_link(edit nodes: Nodes, scope: Scope, spot: Spot, target: Str) {
   proved require spot.is_inside(nodes, scope.root)
+  claim if succeeds { link_verdict(old nodes, scope, spot, target) == :ok(:done) }
+  claim if fails e { link_verdict(old nodes, scope, spot, target) == :refused(e) }
 
   if spot.node(nodes) is not none { fail Error.exists }
   if not paths.is_well_formed(target) { fail Error.invalid_path }
@@ -176,6 +189,8 @@ fn create(edit nodes: Nodes, spot: Spot, take content: Content) {
 
 fn rename(edit nodes: Nodes, scope: Scope, from: Spot, to: Spot) {
   proved require from.is_inside(nodes, scope.root) and to.is_inside(nodes, scope.root)
+  claim if succeeds { rename_verdict(old nodes, scope, from, to) == :ok(:done) }
+  claim if fails e { rename_verdict(old nodes, scope, from, to) == :refused(e) }
   claim if fails { identical(nodes, old nodes) }
   claim nodes.keeps_outside_of(old nodes, scope.root)
 
@@ -189,8 +204,7 @@ fn rename(edit nodes: Nodes, scope: Scope, from: Spot, to: Spot) {
   // The depth needn't change, since a wider handle may have left a link here that already leads
   // out.
   moved_links = if scope.policy is :stay_inside { links.under(nodes, id) } else { [] }
-  if not moved_links.is_empty()
-      and not links.all_stay_inside(moved_links, nodes.depth(scope.root, to.folder)) {
+  if not links.all_stay_inside(nodes, scope.root, to.folder, moved_links) {
     fail Error.link_outside
   }
 

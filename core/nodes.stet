@@ -82,8 +82,8 @@ pub fn Nodes.child(self, folder: NodeId, name: Str) -> NodeId? {
 // Returns the entries of all these folders.
 pub fn Nodes.children_of(self, folders: [NodeId]) -> List<NodeId> {
   proved require every folder in folders { @has(folder) }
-  claim every id in result {
-    parent_in(@by_id, id) is some(parent) and folders.has(parent)
+  claim every id: NodeId {
+    result.has(id) == (parent_in(@by_id, id) is some(parent) and folders.has(parent))
   }
 
   folders.flat_map(folder => @at(folder).entries.values())
@@ -104,9 +104,18 @@ pub fn Nodes.contains(self, root: NodeId, id: NodeId) -> Bool {
 // Returns the names that lead from `root` down to a node.
 pub fn Nodes.names_down_to(self, root: NodeId, id: NodeId) -> List<Str> {
   proved require @has(id) and @is_inside(root, id)
+  claim every height: Height {
+    passes(@by_id, root, id, height.levels) == (height.levels > result.size)
+  }
 
   var names = List<Str>(), at = id
   while at != root {
+    invariant @has(at) and @is_inside(root, at)
+    invariant every height: Height {
+      passes(@by_id, root, id, height.levels)
+        == passes(@by_id, root, at, height.levels - names.size)
+    }
+
     proof is_under_by_parent(@by_id, root, at)
     names.push(@at(at).name)
     at = @at(at).parent else panic("a node below the root has a parent")

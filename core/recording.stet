@@ -31,6 +31,8 @@ pub fn Recording.new(original: Volume, key: Key) -> Recording {
 }
 
 pub fn Recording.call(edit self, key: Key, call: Call) -> (Done, Key?) {
+  claim if succeeds { (old @volume).verdict(key, call) == :ok(result.0.reply) }
+  claim if fails e { (old @volume).verdict(key, call) == :refused(e) }
   claim if not (old @volume).owns(key) { fails Error.unknown_handle and identical(self, old self) }
   claim if not (old @volume.nodes).has(key.root) { fails }
   claim if fails { identical(@volume, old @volume) }

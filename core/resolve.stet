@@ -51,11 +51,12 @@ pub fn resolve(nodes: Nodes, scope: Scope, path: Str, last_link: LastLink) -> Sp
 // may be by way of other links.
 pub fn leads_out(nodes: Nodes, root: NodeId, folder: NodeId, target: Str) -> Bool {
   proved require nodes.is_folder(folder) and nodes.is_inside(root, folder)
+  claim if succeeds { result == leaves_by_route(nodes, root, folder, target) }
 
   scope = Scope { root, policy: :may_point_outside }
-  _ = walk(nodes, scope, folder, link_segments(target, fence_count: 0), :follow) catch e {
-    return e is :link_outside
-  }
+  pending = link_segments(target, fence_count: 0)
+  proof ahead_of_stacked(pending, paths.segments(target), true, [])
+  _ = walk(nodes, scope, folder, pending, :follow) catch e { return e is :link_outside }
 
   false
 }

@@ -17,6 +17,13 @@ pub spec fn end_of_path(nodes: Nodes, scope: Scope, path: Str, last_link: LastLi
   route(nodes, scope, last_link, scope.root, legs_of(paths.segments(path), false, []), 40)
 }
 
+// Whether following a link in `folder` with this relative target would climb above `root`.
+pub spec fn leaves_by_route(nodes: Nodes, root: NodeId, folder: NodeId, target: Str) -> Bool {
+  legs = legs_of(paths.segments(target), true, [])
+  route(nodes, Scope { root, policy: :may_point_outside }, :follow, folder, legs, 40)
+    == :refused(:link_outside)
+}
+
 // Where these legs lead from `folder`, if only so many more links may be followed.
 pub spec fn route(
   nodes: Nodes,

@@ -1,5 +1,5 @@
 // A tree together with the keys that open it. A key is what a handle holds under its seal.
-import ./calls { Call, Done, is_from_inside, perform }
+import ./calls { Call, Done, Verdict, is_from_inside, perform }
 import ./error { Error }
 import ./nodes { NodeId, Nodes }
 import ./resolve { LinkPolicy, Scope }
@@ -54,8 +54,16 @@ pub fn Volume.check_brand(self, key: Key) {
 
 pub fn Volume.root(self) -> Key { Key { brand: @brand, root: @nodes.top } }
 
+// What a call with this key replies, or why it's refused.
+pub spec fn Volume.verdict(self, key: Key, call: Call) -> Verdict {
+  if not @owns(key) { return :refused(:unknown_handle) }
+  calls.verdict(@nodes, Scope { root: key.root, policy: @policy }, call)
+}
+
 // Carries out a call. If it opens a folder, this also returns the key to that folder.
 pub fn Volume.call(edit self, key: Key, call: Call) -> (Done, Key?) {
+  claim if succeeds { (old self).verdict(key, call) == :ok(result.0.reply) }
+  claim if fails e { (old self).verdict(key, call) == :refused(e) }
   claim if key.brand != old @brand { fails Error.unknown_handle }
   claim if not (old @nodes).has(key.root) { fails }
   claim if fails { identical(self, old self) }
