@@ -1,11 +1,17 @@
 // What a handle can ask for, as plain data, and the one function that carries it out.
-part verdicts
+part privacy, verdicts
 
 import ./error { Error }
 import ./links
-import ./nodes { Content, Link, Node, NodeId, Nodes, child_in, is_under_is_transitive }
+import ./nodes {
+  Content, Height, Link, Node, NodeId, Nodes, ancestor, child_in, is_below, is_under_by_parent,
+  is_under_is_transitive, parent_in, passes,
+}
 import ./paths
-import ./resolve { LastLink, Scope, Spot, end_of_path, leads_out, leaves_by_route, resolve }
+import ./resolve {
+  LastLink, Leg, Scope, Spot, end_of_path, leads_out, leaves_by_route, legs_of, legs_through,
+  resolve, route,
+}
 
 // Each case is one of Dir's methods, with its arguments.
 pub type Call =

@@ -17,7 +17,7 @@ spec fn is_unsafe(target: Str) -> Bool {
   }
 }
 
-spec fn climb_of(target: Str) -> Int { paths.segments(target).count(segment => segment is :up) }
+pub spec fn climb_of(target: Str) -> Int { paths.segments(target).count(segment => segment is :up) }
 
 // Whether a target alone could take a link out of `root`, from `levels` below `folder`.
 pub spec fn may_leave(
@@ -33,12 +33,21 @@ pub spec fn may_leave(
 // The same, of any link at or under a node, if that were moved to `folder`.
 pub spec fn any_may_leave(nodes: Nodes, root: NodeId, folder: NodeId, moved: NodeId) -> Bool {
   any id: NodeId {
-    any height: Height {
-      is_below(nodes.by_id, moved, id, height.levels)
-        and nodes.link(id) is some(link)
-        and may_leave(nodes, root, folder, link.target, height.levels)
-    }
+    any height: Height { would_leave(nodes, root, folder, moved, id, height) }
   }
+}
+
+pub spec fn would_leave(
+  nodes: Nodes,
+  root: NodeId,
+  folder: NodeId,
+  moved: NodeId,
+  id: NodeId,
+  height: Height,
+) -> Bool {
+  is_below(nodes.by_id, moved, id, height.levels)
+    and nodes.link(id) is some(link)
+    and may_leave(nodes, root, folder, link.target, height.levels)
 }
 
 // Whether a link with this target stays inside, from a folder that's `depth` levels below the root.

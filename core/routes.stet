@@ -74,7 +74,7 @@ pub spec fn route(
 }
 
 // What takes the place of a link's name, if that name came with these fences.
-spec fn legs_through(link: Link, outer: [NodeId]) -> [Leg] {
+pub spec fn legs_through(link: Link, outer: [NodeId]) -> [Leg] {
   fences = if link.fence is some(fence) { outer + [fence] } else { outer }
   legs_of(paths.segments(link.target), is_from_link: true, fences)
 }

@@ -60,6 +60,15 @@ pub spec fn Volume.verdict(self, key: Key, call: Call) -> Verdict {
   calls.verdict(@nodes, Scope { root: key.root, policy: @policy }, call)
 }
 
+// A key gets the same from any two trees that it opens, if they hold the same in its folder.
+pub proof fn outside_is_hidden(a: Volume, b: Volume, key_a: Key, key_b: Key, call: Call) {
+  require a.owns(key_a), b.owns(key_b), key_a.root == key_b.root, a.policy == b.policy
+  require calls.are_alike_inside(a.nodes, b.nodes, key_a.root)
+  claim a.verdict(key_a, call) == b.verdict(key_b, call)
+
+  calls.outside_is_hidden(a.nodes, b.nodes, Scope { root: key_a.root, policy: a.policy }, call)
+}
+
 // Carries out a call. If it opens a folder, this also returns the key to that folder.
 pub fn Volume.call(edit self, key: Key, call: Call) -> (Done, Key?) {
   claim if succeeds { (old self).verdict(key, call) == :ok(result.0.reply) }

@@ -1,4 +1,4 @@
-import capdir { Call, Dir, Folders, LinkPolicy, Tree }
+import capdir { Call, Dir, Folders, LinkPolicy, Outcome, Tree }
 import random
 
 // Returns a tree with the file `secret`, and the folder `jail` that holds `file` and `sub/`. With
@@ -19,6 +19,13 @@ pub fn jailed(policy: LinkPolicy = :stay_inside) -> (Tree, Dir, Dir) {
 
 pub fn text_at(dir: Dir, path: Str) -> Text { dir.read(path).utf8_lossy() }
 pub fn names_in(dir: Dir, path: Str) -> List<Text> { dir.list(path).map(entry => entry.name) }
+
+// Makes a call, and keeps the handle if it opens one.
+pub fn outcome_of(edit dirs: List<Dir>, handle: Int, call: Call) -> Outcome {
+  answer = Folders.call(dirs[handle], call) catch e { return :refused(e) }
+  if answer.opened is some(dir) { dirs.push(dir) }
+  :ok(answer.reply)
+}
 
 // Paths are drawn from few names, so that calls often meet at the same entry.
 fn random_path(edit rng: random.Rng) -> Text {

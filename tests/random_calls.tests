@@ -1,14 +1,7 @@
 import capdir { Call, Dir, Error, Folders, LinkPolicy, Outcome, Tree }
 import random
-import ./helpers { jailed, names_in, random_call, text_at }
+import ./helpers { jailed, names_in, outcome_of, random_call, text_at }
 import ./model { Model }
-
-// Makes a call, and keeps the handle if it opens one.
-fn outcome_of(edit dirs: List<Dir>, handle: Int, call: Call) -> Outcome {
-  answer = Folders.call(dirs[handle], call) catch e { return :refused(e) }
-  if answer.opened is some(dir) { dirs.push(dir) }
-  :ok(answer.reply)
-}
 
 fn expect_same(edit model: Model, edit dirs: List<Dir>, handle: Int, call: Call) {
   expected = Outcome.ok(model.call(handle, call)) catch e { Outcome.refused(e) }
