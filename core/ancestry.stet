@@ -93,7 +93,7 @@ proof fn is_under_by_ancestor(by_id: IdMap<Node>, root: NodeId, id: NodeId, leve
 }
 
 // Every node but `changed` has the parent that it had.
-spec fn keeps_other_parents(before: IdMap<Node>, after: IdMap<Node>, changed: NodeId) -> Bool {
+pub spec fn keeps_other_parents(before: IdMap<Node>, after: IdMap<Node>, changed: NodeId) -> Bool {
   every id: NodeId {
     id == changed or parent_in(after, id) == parent_in(before, id)
   }
@@ -170,7 +170,7 @@ proof fn leaf_changes_no_other(
 }
 
 // Moving a node cuts nothing off, so long as its new folder isn't under it.
-proof fn stays_connected_after_move(
+pub proof fn stays_connected_after_move(
   before: IdMap<Node>,
   after: IdMap<Node>,
   top: NodeId,

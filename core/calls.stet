@@ -5,7 +5,7 @@ import ./error { Error }
 import ./links
 import ./nodes {
   Content, Height, Link, Node, NodeId, Nodes, ancestor, child_in, is_below, is_under_by_parent,
-  is_under_is_transitive, parent_in, passes,
+  is_under_is_transitive, parent_in, passes, stays_connected_after_move,
 }
 import ./paths
 import ./resolve {
@@ -72,12 +72,22 @@ pub spec fn is_from_inside(reply: Reply, nodes: Nodes, root: NodeId) -> Bool {
   reply is :done or any id: NodeId { nodes.is_inside(root, id) and reply.is_about(nodes, id) }
 }
 
+// Whether every link that a rename carried is now held inside `root`.
+spec fn holds_moved_links(before: Nodes, after: Nodes, root: NodeId, from: Spot, to: Spot) -> Bool {
+  moved = id_at(before, from) else return false
+  id_at(before, to) == moved or every id: NodeId {
+    if before.link(id) is not none and before.is_inside(moved, id) {
+      links.is_held_in(after, root, id)
+    }
+  }
+}
+
 pub fn perform(edit nodes: Nodes, scope: Scope, call: Call) -> Done {
   claim if succeeds { verdict(old nodes, scope, call) == :ok(result.reply) }
   claim if fails e { verdict(old nodes, scope, call) == :refused(e) }
   claim if not (old nodes).has(scope.root) { fails Error.root_removed }
   claim if fails { identical(nodes, old nodes) }
-  claim nodes.keeps_outside_of(old nodes, scope.root)
+  claim nodes.keeps_outside_of(old nodes, scope.root) by { cases call }
   claim if succeeds { result.spot.is_inside(old nodes, scope.root) }
   claim if succeeds and result.destination is some(to) { to.is_inside(old nodes, scope.root) }
   claim if succeeds and result.reply is not :done {
@@ -85,6 +95,14 @@ pub fn perform(edit nodes: Nodes, scope: Scope, call: Call) -> Done {
   }
 
   claim if succeeds { is_from_inside(result.reply, old nodes, scope.root) }
+  claim if succeeds and scope.policy is :stay_inside and call is :make_link(_, _) {
+    id_at(nodes, result.spot) is some(id) and links.is_held_in(nodes, scope.root, id)
+  }
+
+  claim if succeeds and scope.policy is :stay_inside and call is :rename(_, _) {
+    result.destination is some(to)
+      and holds_moved_links(old nodes, nodes, scope.root, result.spot, to)
+  }
 
   if not nodes.is_folder(scope.root) { fail Error.root_removed }
   spot = resolve(nodes, scope, call.path(), call.last_link())
@@ -172,6 +190,11 @@ fn make_link(edit nodes: Nodes, scope: Scope, spot: Spot, target: Str) {
   proved require spot.is_inside(nodes, scope.root)
   claim if succeeds { link_verdict(old nodes, scope, spot, target) == :ok(:done) }
   claim if fails e { link_verdict(old nodes, scope, spot, target) == :refused(e) }
+  claim if fails { identical(nodes, old nodes) }
+  claim nodes.keeps_outside_of(old nodes, scope.root)
+  claim if succeeds and scope.policy is :stay_inside {
+    id_at(nodes, spot) is some(id) and links.is_held_in(nodes, scope.root, id)
+  }
 
   if spot.node(nodes) is not none { fail Error.exists }
   if not paths.is_well_formed(target) { fail Error.invalid_path }
@@ -183,6 +206,7 @@ fn make_link(edit nodes: Nodes, scope: Scope, spot: Spot, target: Str) {
 
   fence = if scope.policy is :stay_inside { some(scope.root) } else { none }
   create(edit nodes, spot, :link(Link { target, fence }))
+  proof is_under_by_parent(nodes.by_id, scope.root, scope.root)
 }
 
 fn create(edit nodes: Nodes, spot: Spot, take content: Content) {
@@ -199,6 +223,9 @@ fn rename(edit nodes: Nodes, scope: Scope, from: Spot, to: Spot) {
   claim if fails e { rename_verdict(old nodes, scope, from, to) == :refused(e) }
   claim if fails { identical(nodes, old nodes) }
   claim nodes.keeps_outside_of(old nodes, scope.root)
+  claim if succeeds and scope.policy is :stay_inside {
+    holds_moved_links(old nodes, nodes, scope.root, from, to)
+  }
 
   id = entry_at(nodes, from)
   name = to.name else fail Error.no_name
@@ -215,8 +242,11 @@ fn rename(edit nodes: Nodes, scope: Scope, from: Spot, to: Spot) {
   }
 
   proof is_under_is_transitive(nodes.by_id, scope.root, id)
+  proof if replaced is some(other) { is_under_by_parent(nodes.by_id, id, other) }
   if replaced is some(other) { nodes.remove(other) }
+  spec unmoved = nodes.by_id
   nodes.move(id, to.folder, name)
+  proof stays_connected_after_move(unmoved, nodes.by_id, scope.root, id, to.folder)
   links.fence_in(edit nodes, scope.root, moved_links)
 }
 
@@ -237,6 +267,7 @@ fn remove(edit nodes: Nodes, spot: Spot) {
 
 fn remove_all(edit nodes: Nodes, scope: Scope, spot: Spot) {
   proved require spot.is_inside(nodes, scope.root)
+  claim nodes.keeps_outside_of(old nodes, scope.root)
 
   id = entry_at(nodes, spot)
   proof is_under_is_transitive(nodes.by_id, scope.root, id)

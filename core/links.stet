@@ -80,6 +80,12 @@ pub fn under(nodes: Nodes, start: NodeId) -> List<Found> {
   claim every link in result { nodes.has(link.id) and nodes.is_inside(start, link.id) }
   claim every link in result { link.is_right(nodes, start) }
   claim every id: NodeId {
+    if nodes.is_inside(start, id) and nodes.link(id) is not none {
+      result.any(link => link.id == id)
+    }
+  }
+
+  claim every id: NodeId {
     every height: Height {
       if is_below(nodes.by_id, start, id, height.levels) and nodes.link(id) is not none {
         result.any(link => link.id == id and link.levels == height.levels)
@@ -149,22 +155,45 @@ pub fn all_stay_inside(nodes: Nodes, root: NodeId, folder: NodeId, found: [Found
   found.all(link => stays_inside(link.target, depth + link.levels))
 }
 
+// Whether this is a link that's under its fence, which is `root` or a folder under it.
+pub spec fn is_held_in(nodes: Nodes, root: NodeId, id: NodeId) -> Bool {
+  nodes.link(id)?.fence is some(fence)
+    and nodes.is_inside(root, fence)
+    and nodes.is_inside(fence, id)
+}
+
 // Makes `root` the fence of the links that its handle has moved. A narrower fence is kept if its
 // link is still under it, so that moving a plugin's folder doesn't set its links free.
 pub fn fence_in(edit nodes: Nodes, root: NodeId, moved: [Found]) {
+  proved require every found in moved {
+    nodes.link(found.id) is not none and nodes.is_inside(root, found.id)
+  }
+
+  claim every found in moved { is_held_in(nodes, root, found.id) }
   claim every id: NodeId {
     moved.any(link => link.id == id) or identical(nodes.by_id.get(id), (old nodes).by_id.get(id))
   }
 
-  for found in moved {
-    if nodes.link(found.id) is some(link) and not is_fenced_in(nodes, root, found.id) {
+  proof is_under_by_parent(nodes.by_id, root, root)
+  for done, found in moved {
+    invariant every other in moved {
+      nodes.link(other.id) is not none and nodes.is_inside(root, other.id)
+    }
+
+    invariant nodes.is_inside(root, root)
+    invariant every i in 0..done { is_held_in(nodes, root, moved[i].id) }
+
+    if nodes.link(found.id) is some(link) and not has_fence_in(nodes, root, found.id) {
       nodes.overwrite(found.id, :link(Link { ..link, fence: root }))
     }
   }
 }
 
-// Whether this is a link whose fence is `root`, or a folder between the two.
-fn is_fenced_in(nodes: Nodes, root: NodeId, id: NodeId) -> Bool {
+fn has_fence_in(nodes: Nodes, root: NodeId, id: NodeId) -> Bool {
+  proved require nodes.is_inside(root, id)
+  claim if result { is_held_in(nodes, root, id) }
+
+  proof is_under_by_parent(nodes.by_id, root, root)
   fence = nodes.link(id)?.fence else return false
   fence == root or (nodes.has(fence) and nodes.contains(root, fence) and nodes.contains(fence, id))
 }

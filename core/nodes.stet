@@ -139,10 +139,21 @@ pub fn Nodes.add(edit self, folder: NodeId, name: Str, take content: Content) ->
     other == folder or other == result or identical(@by_id.get(other), (old @by_id).get(other))
   }
 
+  claim every root: NodeId {
+    if (old self).is_inside(root, folder) { @is_inside(root, result) }
+  }
+
   id = @by_id.add(Node { parent: folder, name, content })
   @by_id.at(folder).entries[name] = id
   proof leaf_changes_no_other(old @by_id, @by_id, id, @top)
   proof is_under_by_parent(@by_id, @top, id)
+  prove every root: NodeId {
+    if (old self).is_inside(root, folder) { @is_inside(root, id) }
+  } by {
+    leaf_changes_no_other(old @by_id, @by_id, id, root)
+    is_under_by_parent(@by_id, root, id)
+  }
+
   id
 }
 
@@ -154,7 +165,19 @@ pub fn Nodes.overwrite(edit self, id: NodeId, take content: Content) {
     other == id or identical(@by_id.get(other), (old @by_id).get(other))
   }
 
+  claim every root: NodeId {
+    every other: NodeId { @is_inside(root, other) == (old self).is_inside(root, other) }
+  }
+
   @by_id.at(id).content = content
+  prove every root: NodeId {
+    every other: NodeId { @is_inside(root, other) == (old self).is_inside(root, other) }
+  } by {
+    leaf_changes_no_other(old @by_id, @by_id, id, root)
+    is_under_by_parent(@by_id, root, id)
+    is_under_by_parent(old @by_id, root, id)
+  }
+
   proof leaf_changes_no_other(old @by_id, @by_id, id, @top)
   proof is_under_by_parent(@by_id, @top, id)
 }
@@ -170,6 +193,9 @@ pub fn Nodes.move(edit self, id: NodeId, folder: NodeId, name: Str) {
       or other == parent_in(old @by_id, id)
       or identical(@by_id.get(other), (old @by_id).get(other))
   }
+
+  claim every other: NodeId { @link(other) == (old self).link(other) }
+  claim keeps_other_parents(old @by_id, @by_id, id)
 
   detach(edit @by_id, id)
   @by_id.at(folder).entries[name] = id
