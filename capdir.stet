@@ -139,6 +139,10 @@ pub fn Tree.replay(edit self, dir: Dir, steps: [Step]) -> List<Outcome> {
       and every outcome in result { outcome == :refused(:unknown_handle) }
   }
 
+  // What's claimed of `replay.replay` holds here too.
+  claim before replay.replay(_, start, given) { start == dir.unsealed() and given == steps }
+  claim last replay.replay returned outcomes and outcomes == result
+
   replay.replay(edit reveal @volume, reveal dir.key, steps)
 }
 

@@ -42,6 +42,14 @@ pub fn Recording.call(edit self, key: Key, call: Call) -> (Done, Key?) {
     (old @volume.nodes).is_inside(key.root, opened.root)
   }
 
+  // Every call with one of the recording's own keys is recorded, along with how it ended.
+  claim if (old @volume).owns(key) {
+    @steps == old @steps + [Step { call, opened_by: key.opened_by }]
+  }
+
+  claim if succeeds { @outcomes == old @outcomes + [Outcome.ok(result.0.reply)] }
+  claim if fails e and (old @volume).owns(key) { @outcomes == old @outcomes + [Outcome.refused(e)] }
+
   // A step can't name another tree's handle, and a replay would take it for one of ours.
   @volume.check_brand(key)
 

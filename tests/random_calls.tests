@@ -101,6 +101,31 @@ test "a trial says just what a run does, and so does its replay" (seed: u64) {
   expect after_run == with Folders = edit snapshot { dump(top) }
 }
 
+test "a trial names all that a plugin changed, and leaves the real tree alone" (seed: u64) {
+  var (tree, host, jail) = jailed(each(LinkPolicy.all)), rng = random.new(seed)
+
+  // Short trials are used, since a long one touches every name.
+  for _ in 0..20 {
+    (whole, before) = with Folders = edit tree { (stored_in(host), stored_in(jail)) }
+    var trial = tree.trial(jail), dirs: List<Dir> = [trial.dir()]
+    after = with Folders = edit trial {
+      for _ in 0..10 {
+        _ = outcome_of(edit dirs, rng.below(dirs.size), random_call(edit rng))
+      }
+
+      stored_in(dirs[0])
+    }
+
+    changed = trial.touched().changed
+    for (path, _) in (before + after).filter(seen => before.has(seen) != after.has(seen)) {
+      expect changed.any(named => "{path}/".starts_with("./{named}/"))
+    }
+
+    expect whole == with Folders = edit tree { stored_in(host) }
+    _ = tree.replay(jail, trial.steps())
+  }
+}
+
 fn run_plugin(dir: Dir, seed: u64) -> List<Outcome> {
   var rng = random.new(seed), dirs: List<Dir> = [dir], outcomes = List<Outcome>()
   for _ in 0..400 {
@@ -117,6 +142,19 @@ fn dump(dir: Dir) -> List<(Text, Outcome)> {
     for call in [Call.read(path), :read_link(path)] {
       found.push((path, outcome_of(edit dirs, 0, call)))
     }
+  }
+
+  found
+}
+
+// What each entry itself holds. Unlike `dump`, this doesn't read through a link.
+fn stored_in(dir: Dir) -> List<(Text, Outcome)> {
+  var dirs: List<Dir> = [dir], found = List<(Text, Outcome)>()
+  for path in paths_under(dir, ".") {
+    target = outcome_of(edit dirs, 0, :read_link(path))
+    found.push(
+      (path, if target is :ok(_) { target } else { outcome_of(edit dirs, 0, :read(path)) })
+    )
   }
 
   found
