@@ -162,7 +162,6 @@ fn entries_of(nodes: Nodes, folder: NodeId) -> List<Entry> {
 
   entries =
     nodes.at(folder).entries.map((name, id) => Entry { name, kind: kind_of(nodes.at(id).content) })
-  prove entries == listing(nodes, nodes.at(folder))
   by_name(entries)
 }
 

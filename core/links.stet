@@ -60,8 +60,6 @@ pub fn stays_inside(target: Str, depth: Int) -> Bool {
 
   moves = paths.segments(target).filter(segment => segment is not :stay)
   climb = moves.find_where(segment => segment is not :up) else moves.size
-  prove climb_of(target) == moves.count(segment => segment is :up)
-  prove moves == moves[..climb] + moves[climb..]
   prove moves[..climb].count(segment => segment is :up) == climb
   prove climb_of(target) == climb + moves[climb..].count(segment => segment is :up)
   climb <= depth and moves[climb..].all(segment => segment is not :up)
@@ -94,13 +92,7 @@ pub fn under(nodes: Nodes, start: NodeId) -> List<Found> {
   }
 
   var found = List<Found>(), level: List<NodeId> = [start], levels: Size = 0
-  proof is_under_by_parent(nodes.by_id, start, start)
   while not level.is_empty() {
-    invariant every id in level { nodes.has(id) and nodes.is_inside(start, id) }
-    invariant every link in found {
-      nodes.has(link.id) and nodes.is_inside(start, link.id) and link.is_right(nodes, start)
-    }
-
     invariant every id: NodeId { level.has(id) == is_below(nodes.by_id, start, id, levels) }
     invariant every id: NodeId {
       every height: Height {
@@ -180,7 +172,6 @@ pub fn fence_in(edit nodes: Nodes, root: NodeId, moved: [Found]) {
       nodes.link(other.id) is not none and nodes.is_inside(root, other.id)
     }
 
-    invariant nodes.is_inside(root, root)
     invariant every i in 0..done { is_held_in(nodes, root, moved[i].id) }
 
     if nodes.link(found.id) is some(link) and not has_fence_in(nodes, root, found.id) {

@@ -110,7 +110,6 @@ pub fn Nodes.names_down_to(self, root: NodeId, id: NodeId) -> List<Str> {
 
   var names = List<Str>(), at = id
   while at != root {
-    invariant @has(at) and @is_inside(root, at)
     invariant every height: Height {
       passes(@by_id, root, id, height.levels)
         == passes(@by_id, root, at, height.levels - names.size)
@@ -175,11 +174,7 @@ pub fn Nodes.overwrite(edit self, id: NodeId, take content: Content) {
   } by {
     leaf_changes_no_other(old @by_id, @by_id, id, root)
     is_under_by_parent(@by_id, root, id)
-    is_under_by_parent(old @by_id, root, id)
   }
-
-  proof leaf_changes_no_other(old @by_id, @by_id, id, @top)
-  proof is_under_by_parent(@by_id, @top, id)
 }
 
 // Gives a node another name or folder. Whatever is under it goes along.

@@ -42,7 +42,6 @@ proof fn same_link_verdict(a: Nodes, b: Nodes, scope: Scope, spot: Spot, target:
   require are_alike_inside(a, b, scope.root), a.is_inside(scope.root, spot.folder)
   claim link_verdict(a, scope, spot, target) == link_verdict(b, scope, spot, target)
 
-  same_spot(a, b, scope.root, spot)
   same_passes(a, b, scope.root, spot.folder, links.climb_of(target))
   strict = Scope { ..scope, policy: :may_point_outside }
   same_route(a, b, strict, :follow, spot.folder, legs_of(paths.segments(target), true, []), 40)
@@ -104,7 +103,6 @@ proof fn same_end(a: Nodes, b: Nodes, scope: Scope, path: Str, last_link: LastLi
     a.is_inside(scope.root, spot.folder)
   }
 
-  is_under_by_parent(a.by_id, scope.root, scope.root)
   same_route(a, b, scope, last_link, scope.root, legs_of(paths.segments(path), false, []), 40)
 }
 
@@ -192,9 +190,6 @@ proof fn same_parent(a: Nodes, b: Nodes, root: NodeId, id: NodeId) {
     and a.is_inside(root, parent)
 
   is_under_by_parent(a.by_id, root, id)
-  if a.by_id.get(id) is some(node) and node.parent is some(parent) {
-    same_child(a, b, root, parent, node.name)
-  }
 }
 
 proof fn same_child(a: Nodes, b: Nodes, root: NodeId, folder: NodeId, name: Str) {

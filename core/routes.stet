@@ -90,7 +90,6 @@ pub proof fn dot_dot_stays_at_root(
   require longer == "../" + path, path.size > 0, not path.starts_with("/")
   claim end_of_path(nodes, scope, longer, last_link) == end_of_path(nodes, scope, path, last_link)
 
-  prove longer.parts('/') == [".."] + path.parts('/')
   prove paths.segments(longer) == [Segment.up] + paths.segments(path)
   prove legs_of(paths.segments(longer), false, [])[1..] == legs_of(paths.segments(path), false, [])
 }
@@ -132,7 +131,6 @@ pub proof fn links_are_never_bent(
   }
 
   if legs[0].segment is :name(name) and child_in(nodes.by_id, folder, name) is some(id) {
-    is_under_by_parent(nodes.by_id, root, id)
     links_are_never_bent(nodes, root, last_link, id, rest, links_left)
     if links_left > 0 and nodes.by_id.get(id)?.content is some(:link(link)) {
       links_are_never_bent(
@@ -200,7 +198,6 @@ proof fn stays_inside_fence(
   }
 
   if legs[0].segment is :name(name) and child_in(nodes.by_id, folder, name) is some(id) {
-    is_under_by_parent(nodes.by_id, fence, id)
     stays_inside_fence(nodes, scope, id, rest, links_left, fence)
     if links_left > 0 and nodes.by_id.get(id)?.content is some(:link(link)) {
       stays_inside_fence(
