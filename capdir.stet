@@ -167,6 +167,8 @@ pub shared type Trial { recording: Hidden<Recording> }
 // Starts a trial of code that would be given `dir`. Nothing in the trial changes this tree.
 pub fn Tree.trial(self, dir: Dir) -> Trial fails Error uses Random {
   claim if not @unsealed().owns(dir.unsealed()) { fails Error.unknown_handle }
+  claim if not @unsealed().nodes.has(dir.unsealed().root) { fails }
+  claim if succeeds { result.unsealed().is_copy_of(@unsealed()) }
 
   Trial { recording: Hidden(Recording.new(reveal @volume, reveal dir.key)) }
 }

@@ -37,6 +37,7 @@ pub spec fn any_may_leave(nodes: Nodes, root: NodeId, folder: NodeId, moved: Nod
   }
 }
 
+// Whether `id` is such a link, and is that far below `moved`.
 pub spec fn would_leave(
   nodes: Nodes,
   root: NodeId,
@@ -124,6 +125,7 @@ pub fn under(nodes: Nodes, start: NodeId) -> List<Found> {
   found
 }
 
+// Returns the links among one level's nodes.
 fn among(nodes: Nodes, level: [NodeId], levels: Size) -> List<Found> {
   claim every link in result {
     level.has(link.id) and link.levels == levels and nodes.link(link.id)?.target == link.target

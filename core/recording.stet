@@ -23,7 +23,7 @@ pub fn Recording.new(original: Volume, key: Key) -> Recording {
   claim if not original.owns(key) { fails Error.unknown_handle }
   claim fails == (not original.owns(key) or not original.nodes.has(key.root))
   claim if succeeds {
-    identical(result.volume.nodes, original.nodes) and result.start.root == key.root
+    result.volume.is_copy_of(original) and result.start.root == key.root
   }
 
   (volume, start) = original.snapshot_with(key)

@@ -1,5 +1,5 @@
-// Path resolution. Every path that a handle is given goes through `resolve`, and nothing else
-// turns a path into a node.
+// Path resolution. Every path that a handle is given goes through `resolve`, and only `walk` turns
+// a path into a node.
 part routes
 
 import ./error { Error }
@@ -61,6 +61,7 @@ pub fn leads_out(nodes: Nodes, root: NodeId, folder: NodeId, target: Str) -> Boo
   false
 }
 
+// Takes the segments one at a time, from the end of their list, starting in the folder `start`.
 fn walk(
   nodes: Nodes,
   scope: Scope,

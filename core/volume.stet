@@ -30,13 +30,15 @@ pub fn Volume.snapshot(self) -> Volume {
   Volume { ..self, brand: Brand.fresh() }
 }
 
+pub spec fn Volume.is_copy_of(self, original: Volume) -> Bool {
+  identical(@nodes, original.nodes) and @policy == original.policy
+}
+
 // Returns a snapshot, and its key for the folder that `key` opens here.
 pub fn Volume.snapshot_with(self, key: Key) -> (Volume, Key) {
   claim fails == (key.brand != @brand or not @nodes.has(key.root))
   claim if succeeds { result.1.root == key.root and result.0.owns(result.1) }
-  claim if succeeds {
-    identical(result.0.nodes, @nodes) and result.0.policy == @policy
-  }
+  claim if succeeds { result.0.is_copy_of(self) }
 
   @check_brand(key)
   if not @nodes.has(key.root) { fail Error.root_removed }
