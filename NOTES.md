@@ -5,7 +5,7 @@
 - **Does "open" mean a handle for a file?** We took it to mean reading or writing a whole file by its path. Only folders have handles.
 
 ## Rules that must always hold
-1. A handle never reaches anything outside its folder, whatever mix of `..`, links and renames it tries. A `..` at its root stays there.
+1. A handle never reaches anything outside its folder, whatever mix of `..`, links and renames it tries. A `..` at its root stays there. No reply or refusal depends on what's outside.
 2. Nobody can forge a handle, look inside one or print one.
 3. Following links always ends, and a loop is reported.
 4. Once a handle's folder is removed, every call on it fails, for good.

@@ -58,19 +58,35 @@ Several tasks may share a tree or a trial. There are no quotas, and a trial keep
 ## Links
 One path may go through 40 links. One more fails with `:link_loop`.
 - **`:may_point_outside`** lets a handle make a link to anywhere. Following one that's absolute, or that climbs above the handle's root, fails with `:link_outside`. Take care when you follow a plugin's links with a wider handle, since they may be inside for that one.
-- **`:stay_inside`** refuses to let a handle make a link that leads out of its folder, or rename one until it does. A target has to be relative, with any `..` at its start. If a wider handle made a link that climbs above a narrower one's root, the narrower one is held at its root.
+- **`:stay_inside`** refuses to let a handle make a link that leads out of its folder, or rename one until it does. A target has to be relative, with any `..` at its start. To check that, a rename looks at everything that it moves. If a wider handle made a link that climbs above a narrower one's root, the narrower one is held at its root.
 
-A target that looks harmless can come to lead out, if one of its names later becomes a link of the host's. So under `:stay_inside` a link also has a *fence*, which is the folder of the handle that made it or moved it. Whoever follows the link is held at its fence, just as that handle would be. A plugin's links are then safe for the host to follow, unless the host moves them out of the plugin's folder. Fences belong to the tree, so links that you copy to a real disk lose them.
+A target that looks harmless can come to lead out, if one of its names later becomes a link of the host's. So under `:stay_inside` a link also has a *fence*, which is the folder of the handle that made it or moved it. Whoever follows the link is held at its fence, just as that handle would be. A plugin's links are then safe for the host to follow, unless a wider handle moves them out of the plugin's folder. Fences belong to the tree, so links that you copy to a real disk lose them.
 
 ## What's proved
-These hold for every tree, path and call. They're proved of the code that carries a call out. The few lines that unseal a handle and pass its call and the reply along are only tested.
-- A path ends inside the handle's folder, and a `..` at its root stays there. What a call reads or lists, and any folder that it opens, is inside too.
-- No call changes anything outside its handle's folder. Nor does any replayed sequence of calls, through any handles that it derives.
-- Resolving a path always ends, and follows at most 40 links.
-- A handle fails every call if its folder is gone, or if it has another tree's mark.
-- A call that fails leaves the tree as it was, and no call cuts a folder off from the top.
+These hold for every tree, path and call, on a `Tree` and on a `Trial`.
+- **Paths.** A path ends inside the handle's folder, just where `route` in core/routes.stet says. A `..` at the root stays there, so putting `../` before a path changes nothing. Resolving one always ends, and follows at most 40 links.
+- **Replies.** A call gives just the reply or the error that core/verdicts.stet says, so a valid one is never refused. What it reads or lists, and any folder that it opens, is inside.
+- **The outside is hidden.** A call gets the same reply or error from any two trees that have the same policy and the same entries under the handle's folder. The proof is about one call, on entries that have the same internal ids, and it says nothing of timing.
+- **The outside is safe.** No call changes anything outside its handle's folder. A call that fails leaves the tree as it was, and no call cuts a folder off from the top.
+- **Dead and foreign handles.** A handle fails every call if its folder is gone, or if it has another tree's mark. It can't start a trial either, and a replay from it refuses every step and changes nothing.
+- **Replays.** Whatever handles a replay derives, it neither reaches nor changes anything that was outside when it began. Each reply that it returns is one that a call of its own gave.
+- **Trials.** A trial starts from an exact copy, and records each call on its handles and how it ended.
+- **`:may_point_outside`.** Following a link that climbs above the root is refused. It's never bent to end somewhere else than it would for the host.
+- **`:stay_inside`.** A handle can't make or move a link whose own target leads out, or make one that leads out through the links that are there. Each link that it does make or move ends up under a fence that's inside its folder. Whoever follows such a link at the end of a path ends inside that fence.
 
-The compiler keeps other code from making a `Dir`, and from opening or printing a `Dir`, a `Tree` or a `Trial`. Two trees have different marks only by chance (126 bits), so don't give real trees a fake `Random`.
+Most of these are claimed of the public methods, so they cover the lines that unseal a handle. Where a path ends, where fences go and what a trial records are claimed of the code under those methods, and the lines that pass them along are only tested.
+
+The compiler keeps other code from making a `Dir`, and from opening, comparing or printing a `Dir`, a `Tree` or a `Trial`. test/sealed.sh tries each of those, and checks that `trace` shows only a seal. Two trees have different marks only by chance (126 bits), so don't give real trees a fake `Random`.
 
 ## What's only tested
-The proofs say what can't happen. That each call does its job and gives the right error is tested, with examples and against a plain model. So are both link policies, that a removed folder never comes back for an old handle, what a trial records, and that a replay repeats it. Walks over the tree, as in `rename` and `remove_all`, aren't proved to end, and are tested on trees 40,000 deep and wide.
+These are tested with examples, and most also with random calls or against a plain model.
+- What a change leaves inside the folder, such as that a write stores its bytes, and that an opened handle is for the very folder that was named.
+- That a listing is sorted, and that each of `Dir`'s methods sends the right `Call`.
+- That a whole sequence of calls can't tell two trees apart, when they differ only outside.
+- That a link keeps its fence through later calls, and that the fence holds in the middle of a path.
+- That a removed folder never comes back for an old handle.
+- That a trial leaves the real tree alone, that `touched()` names what changed, and that a replay repeats a trial.
+- That tasks can share a tree or a trial.
+- That walks over the tree end, as in `rename` and `remove_all`. They're run on trees 40,000 deep and wide.
+
+A few things are checked at run time, and would panic if they were wrong: that a reply is of the kind that its call asks for, that what a trial touched is inside its folder, and that a count of levels doesn't overflow.
