@@ -63,3 +63,20 @@ test "a plugin can't free a link by making it in a subfolder, and moving it out"
     expect_held(host, jail, "jail/out.txt")
   }
 }
+
+test "a plugin can't give a link of the host's a new path, by linking to its folder" {
+  var (tree, host, jail) = jailed(:stay_inside)
+  with Folders = edit tree {
+    host.make_link("jail/sub/index.html", "../../secret")
+    jail.make_link("out", "sub")
+    expect_held(host, jail, "jail/out/index.html")
+  }
+}
+
+test "a plugin's link can't make a dot-dot of the host's climb out" {
+  var (tree, host, jail) = jailed(:stay_inside)
+  with Folders = edit tree {
+    jail.make_link("out", ".")
+    expect_held(host, jail, "jail/out/../secret")
+  }
+}
