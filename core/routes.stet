@@ -145,32 +145,27 @@ pub proof fn links_are_never_bent(
   }
 }
 
-// Whoever follows a link from inside its fence ends inside that fence, whatever other links it goes
-// through.
-pub proof fn link_ends_inside_fence(
+// A path that follows a link ends inside that link's fence, whatever comes after the link.
+pub proof fn path_ends_inside_fence(
   nodes: Nodes,
   scope: Scope,
+  last_link: LastLink,
   folder: NodeId,
-  leg: Leg,
+  legs: [Leg],
   links_left: Int,
   id: NodeId,
   fence: NodeId,
 ) {
-  require leg.segment is :name(name) and child_in(nodes.by_id, folder, name) == id
+  require legs.size > 0, legs.size > 1 or last_link is :follow
+  require legs[0].segment is :name(name) and child_in(nodes.by_id, folder, name) == id
   require nodes.link(id)?.fence == fence, nodes.is_inside(fence, folder)
-  claim if route(nodes, scope, :follow, folder, [leg], links_left) is :at(spot) {
+  claim if route(nodes, scope, last_link, folder, legs, links_left) is :at(spot) {
     nodes.is_inside(fence, spot.folder)
   }
 
   if nodes.link(id) is some(link) {
-    stays_inside_fence(
-      nodes,
-      scope,
-      folder,
-      legs_through(link, leg.fences) + [leg][1..],
-      links_left - 1,
-      fence,
-    )
+    onward = legs_through(link, legs[0].fences) + legs[1..]
+    stays_inside_fence(nodes, scope, folder, onward, links_left - 1, fence)
   }
 }
 

@@ -28,7 +28,7 @@ pub fn outcome_of(edit dirs: List<Dir>, handle: Int, call: Call) -> Outcome {
 }
 
 // Paths are drawn from few names, so that calls often meet at the same entry.
-fn random_path(edit rng: random.Rng) -> Text {
+pub fn random_path(edit rng: random.Rng) -> Text {
   if rng.below(50) == 0 {
     return if rng.below(2) == 0 { "" } else { "/a" }
   }

@@ -1,6 +1,6 @@
 import capdir { Call, Dir, Error, Folders, LinkPolicy, Outcome, Tree }
 import random
-import ./helpers { jailed, names_in, outcome_of, random_call, text_at }
+import ./helpers { jailed, names_in, outcome_of, random_call, random_path, text_at }
 import ./model { Model }
 
 fn expect_same(edit model: Model, edit dirs: List<Dir>, handle: Int, call: Call) {
@@ -23,6 +23,12 @@ fn paths_under(dir: Dir, folder: Str) -> List<Text> fails Error {
 fn is_real_folder(dir: Dir, path: Str) -> Bool fails Error {
   (folder, name) = path.cut_last('/')
   dir.list(folder).any(entry => entry.name == name and entry.kind is :folder)
+}
+
+// The first handle is the host's, and the second is for `jail`.
+fn expect_same_view(edit dirs: List<Dir>, path: Str) {
+  seen = outcome_of(edit dirs, 0, :list("jail/{path}"))
+  expect (path, seen) == (path, outcome_of(edit dirs, 1, :list(path)))
 }
 
 test "several handles that take turns agree with the model" (seed: u64, policy: LinkPolicy) {
@@ -79,8 +85,12 @@ test "no plugin can lead the host out by way of the host's own links" (seed: u64
       // Any other path in the folder has to show the host just what it shows the plugin.
       for path in paths_under(jail, ".") {
         if planted.has((path, outcome_of(edit dirs, 1, :read_link(path)))) { continue }
-        seen = outcome_of(edit dirs, 0, :list("jail/{path}"))
-        expect (path, seen) == (path, outcome_of(edit dirs, 1, :list(path)))
+        expect_same_view(edit dirs, path)
+
+        // So does any path that goes on from such a link.
+        if outcome_of(edit dirs, 1, :read_link(path)) is :ok(_) {
+          expect_same_view(edit dirs, "{path}/{random_path(edit rng)}")
+        }
       }
     }
   }
