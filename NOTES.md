@@ -16,7 +16,7 @@
 ## Other rules
 - Doubled and trailing slashes are ignored, so `a/` is `a`, even if that's a file.
 - An empty path, an absolute path and one with a NUL are refused. Any other character may be in a name, even a backslash, and names are compared byte for byte.
-- A `..` goes to the real parent of where the path has got to, and not back along a link.
+- A `..` goes to the real parent of where the path has got to, and not back along a link. Under `:stay_inside`, once a path has followed a link, even its own `..` stays at that link's fence.
 - `read`, `write`, `list` and `open_folder` follow a link at the end of a path, and the other calls act on the link itself. A write through a dangling link creates its target.
 - An absolute link counts as outside for every handle, even the one for the top. So does a link that climbs out and comes back in.
 - A path to rename or remove has to end in a name, so a handle can't move or remove its own root.

@@ -9,8 +9,8 @@ import ./nodes {
 }
 import ./paths
 import ./resolve {
-  LastLink, Leg, Scope, Spot, end_of_path, leads_out, leaves_by_route, legs_of, legs_through,
-  resolve, route,
+  LastLink, Leg, Scope, Spot, end_of_path, fences_after, leads_out, leaves_by_route, legs_of,
+  legs_through, resolve, route,
 }
 
 // Each case is one of Dir's methods, with its arguments.

@@ -7,7 +7,8 @@ import idmap { Id, IdMap }
 pub type NodeId = Id<Node>
 pub type Content = folder | file(List<u8>) | link(Link)
 
-// Following a link never climbs above its `fence`, if it has one. That's a folder that it's under.
+// A path that has followed a link never climbs above its `fence`, if it has one. That's a folder
+// that the link is under.
 pub data Link { target: Text, fence: NodeId? = none }
 
 // Only the top folder has no parent, and its name is empty. Only a folder has entries.

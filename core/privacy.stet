@@ -44,7 +44,7 @@ proof fn same_link_verdict(a: Nodes, b: Nodes, scope: Scope, spot: Spot, target:
 
   same_passes(a, b, scope.root, spot.folder, links.climb_of(target))
   strict = Scope { ..scope, policy: :may_point_outside }
-  same_route(a, b, strict, :follow, spot.folder, legs_of(paths.segments(target), true, []), 40)
+  same_route(a, b, strict, :follow, spot.folder, [], legs_of(paths.segments(target), true), 40)
 }
 
 proof fn same_rename_verdict(a: Nodes, b: Nodes, scope: Scope, from: Spot, to: Spot) {
@@ -103,7 +103,7 @@ proof fn same_end(a: Nodes, b: Nodes, scope: Scope, path: Str, last_link: LastLi
     a.is_inside(scope.root, spot.folder)
   }
 
-  same_route(a, b, scope, last_link, scope.root, legs_of(paths.segments(path), false, []), 40)
+  same_route(a, b, scope, last_link, scope.root, [], legs_of(paths.segments(path), false), 40)
 }
 
 proof fn same_route(
@@ -112,34 +112,35 @@ proof fn same_route(
   scope: Scope,
   last_link: LastLink,
   folder: NodeId,
+  fences: [NodeId],
   legs: [Leg],
   links_left: Int,
 ) {
   require are_alike_inside(a, b, scope.root), a.is_inside(scope.root, folder)
 
-  spec end = route(a, scope, last_link, folder, legs, links_left)
-  claim end == route(b, scope, last_link, folder, legs, links_left)
+  spec end = route(a, scope, last_link, folder, fences, legs, links_left)
+  claim end == route(b, scope, last_link, folder, fences, legs, links_left)
   claim if end is :at(spot) { a.is_inside(scope.root, spot.folder) }
 
   decreases (max(links_left, 0), legs.size)
 
   if legs.size == 0 { return }
   rest = legs[1..]
-  same_route(a, b, scope, last_link, folder, rest, links_left)
+  same_route(a, b, scope, last_link, folder, fences, rest, links_left)
   if folder != scope.root {
     same_parent(a, b, scope.root, folder)
     if parent_in(a.by_id, folder) is some(parent) {
-      same_route(a, b, scope, last_link, parent, rest, links_left)
+      same_route(a, b, scope, last_link, parent, fences, rest, links_left)
     }
   }
 
   :name(name) = legs[0].segment else return
   same_child(a, b, scope.root, folder, name)
   id = child_in(a.by_id, folder, name) else return
-  same_route(a, b, scope, last_link, id, rest, links_left)
+  same_route(a, b, scope, last_link, id, fences, rest, links_left)
   if links_left > 0 and a.link(id) is some(link) {
-    onward = legs_through(link, legs[0].fences) + rest
-    same_route(a, b, scope, last_link, folder, onward, links_left - 1)
+    onward = legs_through(link) + rest
+    same_route(a, b, scope, last_link, folder, fences_after(link, fences), onward, links_left - 1)
   }
 }
 

@@ -31,8 +31,8 @@ pub spec fn Spot.is_inside(self, nodes: Nodes, root: NodeId) -> Bool {
     and (if @node(nodes) is some(id) { nodes.has(id) and nodes.is_inside(root, id) })
 }
 
-// A segment that's still to be walked. `fence_count` is how many links with fences led to it.
-data Pending { segment: Segment, is_from_link: Bool, fence_count: Size }
+// A segment that's still to be walked.
+pub data Leg { segment: Segment, is_from_link: Bool }
 
 pub fn resolve(nodes: Nodes, scope: Scope, path: Str, last_link: LastLink) -> Spot {
   proved require nodes.is_folder(scope.root)
@@ -42,8 +42,7 @@ pub fn resolve(nodes: Nodes, scope: Scope, path: Str, last_link: LastLink) -> Sp
   claim link_segments.calls.size <= 40
   claim terminates
 
-  pending = stacked(paths.parse(path), is_from_link: false, fence_count: 0)
-  proof ahead_of_stacked(pending, paths.segments(path), false, [])
+  pending = stacked(paths.parse(path), is_from_link: false)
   walk(nodes, scope, scope.root, pending, last_link)
 }
 
@@ -54,8 +53,7 @@ pub fn leads_out(nodes: Nodes, root: NodeId, folder: NodeId, target: Str) -> Boo
   claim if succeeds { result == leaves_by_route(nodes, root, folder, target) }
 
   scope = Scope { root, policy: :may_point_outside }
-  pending = link_segments(target, fence_count: 0)
-  proof ahead_of_stacked(pending, paths.segments(target), true, [])
+  pending = link_segments(target)
   _ = walk(nodes, scope, folder, pending, :follow) catch e { return e is :link_outside }
 
   false
@@ -66,30 +64,27 @@ fn walk(
   nodes: Nodes,
   scope: Scope,
   start: NodeId,
-  take segments: List<Pending>,
+  take segments: List<Leg>,
   last_link: LastLink,
 ) -> Spot {
   proved require nodes.is_folder(start) and nodes.is_inside(scope.root, start)
-  proved require every next in segments { next.fence_count == 0 }
-  spec end = route(nodes, scope, last_link, start, ahead(old segments, []), 40)
+  spec end = route(nodes, scope, last_link, start, [], (old segments).reversed(), 40)
   claim if succeeds { result.is_inside(nodes, scope.root) and end == :at(result) }
   claim if fails e { end == :refused(e) }
   claim link_segments.calls.size <= 40
   claim terminates
 
   var folder = start, pending = segments, links_followed = 0
-  var fences = List<NodeId>()  // Those of the links that are being followed, outermost first.
+  var fences = List<NodeId>()  // Those of the links that have been followed.
   loop {
     invariant nodes.is_folder(folder) and nodes.is_inside(scope.root, folder)
     invariant link_segments.calls.size == links_followed <= max_links
-    invariant is_nested(pending, fences.size)
     invariant end
-      == route(nodes, scope, last_link, folder, ahead(pending, fences), 40 - links_followed)
+      == route(nodes, scope, last_link, folder, fences, pending.reversed(), 40 - links_followed)
     decreases (max_links - links_followed, pending.size)
 
-    proof if pending.size > 0 { ahead_after_pop(pending, fences) }
+    proof if pending.size > 0 { reversed_after_pop(pending) }
     next = pending.pop() else return Spot { folder }
-    fences.truncate(next.fence_count)
     match next.segment {
       :stay => {}
       :up => if not fences.has(folder) { folder = climb(nodes, scope, folder, next.is_from_link) }
@@ -104,11 +99,9 @@ fn walk(
         if nodes.at(child).content is :link(link) and (not is_last or last_link is :follow) {
           if links_followed == max_links { fail Error.link_loop }
           links_followed += 1
-          spec outer = fences
           if link.fence is some(fence) { fences.push(fence) }
-          onward = link_segments(link.target, fences.size)
-          proof ahead_of_stacked(onward, paths.segments(link.target), true, fences)
-          proof ahead_after_push(pending, outer, onward, fences)
+          onward = link_segments(link.target)
+          proof reversed_after_append(pending, onward)
           pending.append(onward)
         } else if is_last {
           return Spot { folder, name }
@@ -139,14 +132,14 @@ fn climb(nodes: Nodes, scope: Scope, folder: NodeId, is_from_link: Bool) -> Node
 }
 
 // A handle has no name for anything above its root, so an absolute target is always outside.
-fn link_segments(target: Str, fence_count: Size) -> List<Pending> {
+fn link_segments(target: Str) -> List<Leg> {
   if paths.is_absolute(target) { fail Error.link_outside }
-  stacked(paths.segments(target), is_from_link: true, fence_count)
+  stacked(paths.segments(target), is_from_link: true)
 }
 
 // Puts the first segment last, where `pop` finds it.
-fn stacked(segments: [Segment], is_from_link: Bool, fence_count: Size) -> List<Pending> {
-  claim is_stack_of(result, segments, is_from_link, fence_count)
+fn stacked(segments: [Segment], is_from_link: Bool) -> List<Leg> {
+  claim result.reversed() == legs_of(segments, is_from_link)
 
-  segments.reversed().map(segment => Pending { segment, is_from_link, fence_count })
+  segments.reversed().map(segment => Leg { segment, is_from_link })
 }

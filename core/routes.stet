@@ -3,33 +3,32 @@ part of resolve
 
 pub spec type End = at(Spot) | refused(Error)
 
-// A segment that's ahead, with the fences of all the links that led to it.
-pub spec data Leg { segment: Segment, is_from_link: Bool, fences: List<NodeId> }
-
-pub spec fn legs_of(segments: [Segment], is_from_link: Bool, fences: [NodeId]) -> [Leg] {
-  segments.map(segment => Leg { segment, is_from_link, fences })
+pub spec fn legs_of(segments: [Segment], is_from_link: Bool) -> [Leg] {
+  segments.map(segment => Leg { segment, is_from_link })
 }
 
 // Where a handle's path ends.
 pub spec fn end_of_path(nodes: Nodes, scope: Scope, path: Str, last_link: LastLink) -> End {
   if path.size == 0 or path.has(0) { return :refused(:invalid_path) }
   if path.starts_with("/") { return :refused(:absolute_path) }
-  route(nodes, scope, last_link, scope.root, legs_of(paths.segments(path), false, []), 40)
+  route(nodes, scope, last_link, scope.root, [], legs_of(paths.segments(path), false), 40)
 }
 
 // Whether following a link in `folder` with this relative target would climb above `root`.
 pub spec fn leaves_by_route(nodes: Nodes, root: NodeId, folder: NodeId, target: Str) -> Bool {
-  legs = legs_of(paths.segments(target), true, [])
-  route(nodes, Scope { root, policy: :may_point_outside }, :follow, folder, legs, 40)
+  legs = legs_of(paths.segments(target), true)
+  route(nodes, Scope { root, policy: :may_point_outside }, :follow, folder, [], legs, 40)
     == :refused(:link_outside)
 }
 
-// Where these legs lead from `folder`, if only so many more links may be followed.
+// Where these legs lead from `folder`, within these fences, if only so many more links may be
+// followed.
 pub spec fn route(
   nodes: Nodes,
   scope: Scope,
   last_link: LastLink,
   folder: NodeId,
+  fences: [NodeId],
   legs: [Leg],
   links_left: Int,
 ) -> End {
@@ -39,10 +38,10 @@ pub spec fn route(
   leg = legs[0]
   rest = legs[1..]
   match leg.segment {
-    :stay => route(nodes, scope, last_link, folder, rest, links_left)
+    :stay => route(nodes, scope, last_link, folder, fences, rest, links_left)
     :up => {
-      is_held = leg.fences.has(folder) or folder == scope.root
-      if not leg.fences.has(folder)
+      is_held = fences.has(folder) or folder == scope.root
+      if not fences.has(folder)
           and folder == scope.root
           and leg.is_from_link
           and scope.policy is :may_point_outside {
@@ -50,7 +49,7 @@ pub spec fn route(
       }
 
       above = if is_held { folder } else { parent_in(nodes.by_id, folder) else folder }
-      route(nodes, scope, last_link, above, rest, links_left)
+      route(nodes, scope, last_link, above, fences, rest, links_left)
     }
     :name(name) => {
       is_last = rest.size == 0
@@ -62,21 +61,34 @@ pub spec fn route(
       if content is some(:link(link)) and (not is_last or last_link is :follow) {
         if links_left <= 0 { return :refused(:link_loop) }
         if link.target.starts_with("/") { return :refused(:link_outside) }
-        onward = legs_through(link, leg.fences) + rest
-        return route(nodes, scope, last_link, folder, onward, links_left - 1)
+        held = fences_after(link, fences)
+        return route(
+          nodes,
+          scope,
+          last_link,
+          folder,
+          held,
+          legs_through(link) + rest,
+          links_left - 1,
+        )
       }
 
       if is_last { return :at(Spot { folder, name }) }
       if content is not some(:folder) { return :refused(:not_a_folder) }
-      route(nodes, scope, last_link, id, rest, links_left)
+      route(nodes, scope, last_link, id, fences, rest, links_left)
     }
   }
 }
 
-// What takes the place of a link's name, if that name came with these fences.
-pub spec fn legs_through(link: Link, outer: [NodeId]) -> [Leg] {
-  fences = if link.fence is some(fence) { outer + [fence] } else { outer }
-  legs_of(paths.segments(link.target), is_from_link: true, fences)
+// What takes the place of a link's name.
+pub spec fn legs_through(link: Link) -> [Leg] {
+  legs_of(paths.segments(link.target), is_from_link: true)
+}
+
+// A link's fence holds all the rest of a path. Otherwise the link could bring that path to a `..`,
+// or to a wider handle's link, that it would never have met.
+pub spec fn fences_after(link: Link, fences: [NodeId]) -> [NodeId] {
+  if link.fence is some(fence) { fences + [fence] } else { fences }
 }
 
 // Putting `../` before a path makes no difference to where it ends, or to why it's refused.
@@ -91,7 +103,7 @@ pub proof fn dot_dot_stays_at_root(
   claim end_of_path(nodes, scope, longer, last_link) == end_of_path(nodes, scope, path, last_link)
 
   prove paths.segments(longer) == [Segment.up] + paths.segments(path)
-  prove legs_of(paths.segments(longer), false, [])[1..] == legs_of(paths.segments(path), false, [])
+  prove legs_of(paths.segments(longer), false)[1..] == legs_of(paths.segments(path), false)
 }
 
 // Where links may point outside, a link is never bent to fit a handle. Unless it's refused as
@@ -102,45 +114,35 @@ pub proof fn links_are_never_bent(
   root: NodeId,
   last_link: LastLink,
   folder: NodeId,
+  fences: [NodeId],
   legs: [Leg],
   links_left: Int,
 ) {
   require nodes.is_inside(root, folder)
   require every leg in legs { leg.is_from_link or leg.segment is not :up }
 
-  spec end =
-    route(nodes, Scope { root, policy: :may_point_outside }, last_link, folder, legs, links_left)
+  spec narrow = Scope { root, policy: :may_point_outside }
+  spec whole = Scope { root: nodes.top, policy: :may_point_outside }
+  spec end = route(nodes, narrow, last_link, folder, fences, legs, links_left)
   claim end == :refused(:link_outside)
-    or end == route(
-      nodes,
-      Scope { root: nodes.top, policy: :may_point_outside },
-      last_link,
-      folder,
-      legs,
-      links_left,
-    )
+    or end == route(nodes, whole, last_link, folder, fences, legs, links_left)
 
   decreases (max(links_left, 0), legs.size)
 
   if legs.size == 0 { return }
   rest = legs[1..]
   is_under_by_parent(nodes.by_id, root, folder)
-  links_are_never_bent(nodes, root, last_link, folder, rest, links_left)
+  links_are_never_bent(nodes, root, last_link, folder, fences, rest, links_left)
   if folder != root and parent_in(nodes.by_id, folder) is some(parent) {
-    links_are_never_bent(nodes, root, last_link, parent, rest, links_left)
+    links_are_never_bent(nodes, root, last_link, parent, fences, rest, links_left)
   }
 
   if legs[0].segment is :name(name) and child_in(nodes.by_id, folder, name) is some(id) {
-    links_are_never_bent(nodes, root, last_link, id, rest, links_left)
+    links_are_never_bent(nodes, root, last_link, id, fences, rest, links_left)
     if links_left > 0 and nodes.by_id.get(id)?.content is some(:link(link)) {
-      links_are_never_bent(
-        nodes,
-        root,
-        last_link,
-        folder,
-        legs_through(link, legs[0].fences) + rest,
-        links_left - 1,
-      )
+      held = fences_after(link, fences)
+      onward = legs_through(link) + rest
+      links_are_never_bent(nodes, root, last_link, folder, held, onward, links_left - 1)
     }
   }
 }
@@ -151,6 +153,7 @@ pub proof fn path_ends_inside_fence(
   scope: Scope,
   last_link: LastLink,
   folder: NodeId,
+  fences: [NodeId],
   legs: [Leg],
   links_left: Int,
   id: NodeId,
@@ -159,26 +162,29 @@ pub proof fn path_ends_inside_fence(
   require legs.size > 0, legs.size > 1 or last_link is :follow
   require legs[0].segment is :name(name) and child_in(nodes.by_id, folder, name) == id
   require nodes.link(id)?.fence == fence, nodes.is_inside(fence, folder)
-  claim if route(nodes, scope, last_link, folder, legs, links_left) is :at(spot) {
+  claim if route(nodes, scope, last_link, folder, fences, legs, links_left) is :at(spot) {
     nodes.is_inside(fence, spot.folder)
   }
 
   if nodes.link(id) is some(link) {
-    onward = legs_through(link, legs[0].fences) + legs[1..]
-    stays_inside_fence(nodes, scope, folder, onward, links_left - 1, fence)
+    held = fences_after(link, fences)
+    onward = legs_through(link) + legs[1..]
+    stays_inside_fence(nodes, scope, last_link, folder, held, onward, links_left - 1, fence)
   }
 }
 
 proof fn stays_inside_fence(
   nodes: Nodes,
   scope: Scope,
+  last_link: LastLink,
   folder: NodeId,
+  fences: [NodeId],
   legs: [Leg],
   links_left: Int,
   fence: NodeId,
 ) {
-  require nodes.is_inside(fence, folder), every leg in legs { leg.fences.has(fence) }
-  claim if route(nodes, scope, :follow, folder, legs, links_left) is :at(spot) {
+  require nodes.is_inside(fence, folder), fences.has(fence)
+  claim if route(nodes, scope, last_link, folder, fences, legs, links_left) is :at(spot) {
     nodes.is_inside(fence, spot.folder)
   }
 
@@ -187,88 +193,28 @@ proof fn stays_inside_fence(
   if legs.size == 0 { return }
   rest = legs[1..]
   is_under_by_parent(nodes.by_id, fence, folder)
-  stays_inside_fence(nodes, scope, folder, rest, links_left, fence)
+  stays_inside_fence(nodes, scope, last_link, folder, fences, rest, links_left, fence)
   if folder != fence and parent_in(nodes.by_id, folder) is some(parent) {
-    stays_inside_fence(nodes, scope, parent, rest, links_left, fence)
+    stays_inside_fence(nodes, scope, last_link, parent, fences, rest, links_left, fence)
   }
 
   if legs[0].segment is :name(name) and child_in(nodes.by_id, folder, name) is some(id) {
-    stays_inside_fence(nodes, scope, id, rest, links_left, fence)
+    stays_inside_fence(nodes, scope, last_link, id, fences, rest, links_left, fence)
     if links_left > 0 and nodes.by_id.get(id)?.content is some(:link(link)) {
-      stays_inside_fence(
-        nodes,
-        scope,
-        folder,
-        legs_through(link, legs[0].fences) + rest,
-        links_left - 1,
-        fence,
-      )
+      held = fences_after(link, fences)
+      onward = legs_through(link) + rest
+      stays_inside_fence(nodes, scope, last_link, folder, held, onward, links_left - 1, fence)
     }
   }
 }
 
-// The legs that `walk`'s two stacks stand for.
-spec fn ahead(pending: [Pending], fences: [NodeId]) -> [Leg] {
-  pending.reversed().map(next => leg_of(next, fences))
+// `walk` keeps its legs in a stack, so they're the reverse of `route`'s.
+proof fn reversed_after_pop(stack: [Leg]) {
+  require stack.size > 0
+  claim stack.reversed()[0] == stack[stack.size - 1]
+  claim stack.reversed()[1..] == stack[..stack.size - 1].reversed()
 }
 
-spec fn leg_of(next: Pending, fences: [NodeId]) -> Leg {
-  Leg {
-    segment: next.segment,
-    is_from_link: next.is_from_link,
-    fences: fences[..min(next.fence_count, fences.size)],
-  }
-}
-
-// No segment needs a fence that's dropped before its turn.
-spec fn is_nested(pending: [Pending], fence_count: Int) -> Bool {
-  every i in 0..pending.size {
-    pending[i].fence_count <= fence_count
-      and every j in 0..i { pending[j].fence_count <= pending[i].fence_count }
-  }
-}
-
-proof fn ahead_after_pop(pending: [Pending], fences: [NodeId]) {
-  require pending.size > 0, is_nested(pending, fences.size)
-
-  spec next = pending[pending.size - 1]
-  spec rest = pending[..pending.size - 1]
-  claim ahead(pending, fences).size > 0 and ahead(pending, fences)[0] == leg_of(next, fences)
-  claim ahead(pending, fences)[1..] == ahead(rest, fences[..next.fence_count])
-  claim is_nested(rest, next.fence_count)
-}
-
-proof fn ahead_after_push(
-  pending: [Pending],
-  outer: [NodeId],
-  pushed: [Pending],
-  fences: [NodeId],
-) {
-  require is_nested(pending, outer.size), outer.is_prefix_of(fences)
-  require every next in pushed { next.fence_count == fences.size }
-  claim ahead(pending + pushed, fences) == ahead(pushed, fences) + ahead(pending, outer)
-  claim is_nested(pending + pushed, fences.size)
-}
-
-proof fn ahead_of_stacked(
-  pending: [Pending],
-  segments: [Segment],
-  is_from_link: Bool,
-  fences: [NodeId],
-) {
-  require is_stack_of(pending, segments, is_from_link, fences.size)
-  claim ahead(pending, fences) == legs_of(segments, is_from_link, fences)
-}
-
-spec fn is_stack_of(
-  pending: [Pending],
-  segments: [Segment],
-  is_from_link: Bool,
-  fence_count: Int,
-) -> Bool {
-  pending.size == segments.size and every i, next in pending {
-    next.segment == segments[segments.size - 1 - i]
-      and next.is_from_link == is_from_link
-      and next.fence_count == fence_count
-  }
+proof fn reversed_after_append(stack: [Leg], pushed: [Leg]) {
+  claim (stack + pushed).reversed() == pushed.reversed() + stack.reversed()
 }

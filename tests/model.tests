@@ -20,17 +20,16 @@ pub fn Model.new(policy: LinkPolicy) -> Model {
 fn starts(path: [Text], prefix: [Text]) -> Bool { path.first_items(prefix.size) == prefix }
 fn words(path: Str) -> Names { path.split('/').filter(w => w != "").map(w => "{w}") }
 
-// Where a walk has got to, and whether its last step was to a name.
-data Walk { root: Names, at: Names, is_named: Bool = false, links: Int = 0 }
+// Where a walk has got to, whether its last step was to a name, and the fence of each link so far.
+data Walk { root: Names, at: Names, is_named: Bool = false, fences: List<Names?> = [] }
 
-fn Model.walk(self, edit walk: Walk, path: Str, follows: Bool, is_link: Bool, fences: [Names?] = [])
-    fails Error {
+fn Model.walk(self, edit walk: Walk, path: Str, follows: Bool, is_link: Bool) fails Error {
   parts = words(path)
   for index, part in parts {
     if (@items.get(walk.at) else fail Error.missing) is not :folder { fail Error.not_a_folder }
 
     walk.is_named = part != "." and part != ".."
-    if part == ".." and fences.has(walk.at) { continue }
+    if part == ".." and walk.fences.has(walk.at) { continue }
     if part == ".." and walk.at != walk.root {
       _ = walk.at.pop()
     } else if part == ".." and is_link and @policy is :may_point_outside {
@@ -38,11 +37,11 @@ fn Model.walk(self, edit walk: Walk, path: Str, follows: Bool, is_link: Bool, fe
     } else if walk.is_named {
       walk.at.push(part)
       if @items.get(walk.at) is some(:link(target, fence)) and (follows or index < parts.size - 1) {
-        walk.links += 1
-        if walk.links > 40 { fail Error.link_loop }
+        walk.fences.push(fence)
+        if walk.fences.size > 40 { fail Error.link_loop }
         if target.starts_with("/") { fail Error.link_outside }
         _ = walk.at.pop()
-        @walk(edit walk, target, follows: true, is_link: true, fences + [fence])
+        @walk(edit walk, target, follows: true, is_link: true)
       }
     }
   }
