@@ -72,7 +72,7 @@ These hold for every tree, path and call, on a `Tree` and on a `Trial`.
 - **Replays.** Whatever handles a replay derives, it neither reaches nor changes anything that was outside when it began. Each reply that it returns is one that a call of its own gave.
 - **Trials.** A trial starts from an exact copy, and records each call on its handles and how it ended.
 - **`:may_point_outside`.** Following a link that climbs above the root is refused. It's never bent to end somewhere else than it would for the host.
-- **`:stay_inside`.** A handle can't make or move a link whose own target leads out, or make one that leads out through the links that are there. Each link that it does make or move ends up under a fence that's inside its folder. A path that follows such a link ends inside that fence, whatever comes after the link.
+- **`:stay_inside`.** A handle can't make or move a link whose own target leads out, or make one that leads out through the links that are there. Each link that it does make or move ends up under a fence that's inside its folder, and every link is always under its fence. A path that follows such a link ends inside that fence, whatever comes after the link.
 
 Most of these are claimed of the public methods, so they cover the lines that unseal a handle. Where a path ends, where fences go and what a trial records are claimed of the code under those methods, and the lines that pass them along are only tested.
 
@@ -83,7 +83,7 @@ These are tested with examples, and most also with random calls or against a pla
 - What a change leaves inside the folder, such as that a write stores its bytes, and that an opened handle is for the very folder that was named.
 - That a listing is sorted, and that each of `Dir`'s methods sends the right `Call`.
 - That a whole sequence of calls can't tell two trees apart, when they differ only outside.
-- That a link keeps its fence through later calls.
+- That a link's fence gets no wider through later calls.
 - That a removed folder never comes back for an old handle.
 - That a trial leaves the real tree alone, that `touched()` names what changed, and that a replay repeats a trial.
 - That tasks can share a tree or a trial.

@@ -83,6 +83,8 @@ spec fn holds_moved_links(before: Nodes, after: Nodes, root: NodeId, from: Spot,
 }
 
 pub fn perform(edit nodes: Nodes, scope: Scope, call: Call) -> Done {
+  proved require links.are_fenced(nodes, scope.policy)
+  claim links.are_fenced(nodes, scope.policy) by { cases call }
   claim if succeeds { verdict(old nodes, scope, call) == :ok(result.reply) }
   claim if fails e { verdict(old nodes, scope, call) == :refused(e) }
   claim if not (old nodes).has(scope.root) { fails Error.root_removed }
@@ -187,6 +189,8 @@ fn write(edit nodes: Nodes, spot: Spot, bytes: [u8]) {
 
 fn make_link(edit nodes: Nodes, scope: Scope, spot: Spot, target: Str) {
   proved require spot.is_inside(nodes, scope.root)
+  proved require links.are_fenced(nodes, scope.policy)
+  claim links.are_fenced(nodes, scope.policy)
   claim if succeeds { link_verdict(old nodes, scope, spot, target) == :ok(:done) }
   claim if fails e { link_verdict(old nodes, scope, spot, target) == :refused(e) }
   claim if fails { identical(nodes, old nodes) }
@@ -218,6 +222,8 @@ fn create(edit nodes: Nodes, spot: Spot, take content: Content) {
 
 fn rename(edit nodes: Nodes, scope: Scope, from: Spot, to: Spot) {
   proved require from.is_inside(nodes, scope.root) and to.is_inside(nodes, scope.root)
+  proved require links.are_fenced(nodes, scope.policy)
+  claim links.are_fenced(nodes, scope.policy)
   claim if succeeds { rename_verdict(old nodes, scope, from, to) == :ok(:done) }
   claim if fails e { rename_verdict(old nodes, scope, from, to) == :refused(e) }
   claim if fails { identical(nodes, old nodes) }
@@ -266,6 +272,8 @@ fn remove(edit nodes: Nodes, spot: Spot) {
 
 fn remove_all(edit nodes: Nodes, scope: Scope, spot: Spot) {
   proved require spot.is_inside(nodes, scope.root)
+  proved require links.are_fenced(nodes, scope.policy)
+  claim links.are_fenced(nodes, scope.policy)
   claim nodes.keeps_outside_of(old nodes, scope.root)
 
   id = entry_at(nodes, spot)

@@ -8,6 +8,7 @@ import ./nodes {
   Height, Link, NodeId, Nodes, is_below, is_under_by_parent, nothing_is_deeper, passes,
 }
 import ./paths
+import ./resolve { LinkPolicy }
 
 // Whether a target is absolute, or has a `..` after a name.
 spec fn is_unsafe(target: Str) -> Bool {
@@ -149,6 +150,18 @@ pub fn all_stay_inside(nodes: Nodes, root: NodeId, folder: NodeId, found: [Found
   found.all(link => stays_inside(link.target, depth + link.levels))
 }
 
+// Whether every link is under a fence, if links have to stay inside, and otherwise none has one.
+pub spec fn are_fenced(nodes: Nodes, policy: LinkPolicy) -> Bool {
+  every id: NodeId {
+    if nodes.link(id) is some(link) {
+      match link.fence {
+        some(fence) => policy is :stay_inside and nodes.is_inside(fence, id)
+        none => policy is :may_point_outside
+      }
+    }
+  }
+}
+
 // Whether this is a link that's under its fence, which is `root` or a folder under it.
 pub spec fn is_held_in(nodes: Nodes, root: NodeId, id: NodeId) -> Bool {
   nodes.link(id)?.fence is some(fence)
@@ -164,6 +177,7 @@ pub fn fence_in(edit nodes: Nodes, root: NodeId, moved: [Found]) {
   }
 
   claim every found in moved { is_held_in(nodes, root, found.id) }
+  claim nodes.keeps_places_of(old nodes)
   claim every id: NodeId {
     moved.any(link => link.id == id) or identical(nodes.by_id.get(id), (old nodes).by_id.get(id))
   }

@@ -72,6 +72,15 @@ pub spec fn Nodes.keeps_outside_of(self, before: Nodes, root: NodeId) -> Bool {
   }
 }
 
+// Whether every node that's in both trees is under just the same folders in each.
+pub spec fn Nodes.keeps_places_of(self, before: Nodes) -> Bool {
+  every id: NodeId {
+    every root: NodeId {
+      if @has(id) and before.has(id) { @is_inside(root, id) == before.is_inside(root, id) }
+    }
+  }
+}
+
 pub fn Nodes.child(self, folder: NodeId, name: Str) -> NodeId? {
   claim if result is some(id) {
     @has(id) and @at(id).parent == folder and @at(id).name == name
@@ -143,6 +152,8 @@ pub fn Nodes.add(edit self, folder: NodeId, name: Str, take content: Content) ->
     if (old self).is_inside(root, folder) { @is_inside(root, result) }
   }
 
+  claim @keeps_places_of(old self)
+
   id = @by_id.add(Node { parent: folder, name, content })
   @by_id.at(folder).entries[name] = id
   proof leaf_changes_no_other(old @by_id, @by_id, id, @top)
@@ -152,6 +163,14 @@ pub fn Nodes.add(edit self, folder: NodeId, name: Str, take content: Content) ->
   } by {
     leaf_changes_no_other(old @by_id, @by_id, id, root)
     is_under_by_parent(@by_id, root, id)
+  }
+
+  prove every root: NodeId {
+    every other: NodeId {
+      other == id or @is_inside(root, other) == (old self).is_inside(root, other)
+    }
+  } by {
+    leaf_changes_no_other(old @by_id, @by_id, id, root)
   }
 
   id
@@ -192,6 +211,14 @@ pub fn Nodes.move(edit self, id: NodeId, folder: NodeId, name: Str) {
 
   claim every other: NodeId { @link(other) == (old self).link(other) }
   claim keeps_other_parents(old @by_id, @by_id, id)
+  claim every root: NodeId {
+    every other: NodeId {
+      (old self).is_inside(id, other)
+        or @is_inside(root, other) == (old self).is_inside(root, other)
+    }
+  } by {
+    if not (old self).is_inside(id, other) { stays_under(old @by_id, @by_id, id, root, other) }
+  }
 
   detach(edit @by_id, id)
   @by_id.at(folder).entries[name] = id
@@ -204,6 +231,7 @@ pub fn Nodes.move(edit self, id: NodeId, folder: NodeId, name: Str) {
 pub fn Nodes.remove(edit self, id: NodeId) {
   proved require @has(id) and @at(id).parent is not none and @at(id).entries.is_empty()
   claim not @has(id)
+  claim every other: NodeId { other == id or @link(other) == (old self).link(other) }
   claim keeps_other_parents(old @by_id, @by_id, id)
   claim every root: NodeId {
     every other: NodeId {
@@ -236,13 +264,21 @@ pub fn Nodes.empty(edit self, root: NodeId) {
   claim @has(root)
     and @at(root).entries.is_empty()
     and @at(root).parent == (old self).at(root).parent
-  claim @keeps_outside_of(old self, root)
+  claim @keeps_outside_of(old self, root) and @keeps_places_of(old self)
+  claim every id: NodeId {
+    if @has(id) { (old self).has(id) and @link(id) == (old self).link(id) }
+  }
 
   var at = root
   loop {
     invariant @has(root) and @has(at) and (old self).is_inside(root, at)
     invariant every id: NodeId {
       if @has(id) { parent_in(@by_id, id) == parent_in(old @by_id, id) }
+    }
+
+    invariant @keeps_places_of(old self)
+    invariant every id: NodeId {
+      if @has(id) { (old self).has(id) and @link(id) == (old self).link(id) }
     }
 
     if @any_child(at) is some(child) {

@@ -1,6 +1,7 @@
 // A tree together with the keys that open it. A key is what a handle holds under its seal.
 import ./calls { Call, Done, Verdict, is_from_inside, perform }
 import ./error { Error }
+import ./links
 import ./nodes { NodeId, Nodes }
 import ./resolve { LinkPolicy, Scope }
 
@@ -17,6 +18,7 @@ fn Brand.fresh() -> Brand {
 pub type Key { brand: Brand, pub readonly root: NodeId, pub opened_by: Size? = none }
 
 pub type Volume { brand: Brand, policy: LinkPolicy, pub readonly nodes: Nodes }
+  claim links.are_fenced(@nodes, @policy)
 
 pub fn Volume.new(policy: LinkPolicy) -> Volume {
   Volume { brand: Brand.fresh(), policy, nodes: Nodes.new() }
