@@ -81,3 +81,25 @@ test "a plugin's link can't make a dot-dot of the host's climb out" {
     expect_held(host, jail, "jail/out/../secret")
   }
 }
+
+test "a plugin's links are held in a folder that the host has taken out of the plugin's" {
+  var (tree, host, jail) = jailed(:stay_inside)
+  with Folders = edit tree {
+    jail.write("sub/v1", "page")
+    jail.make_link("sub/latest", "v1")
+    jail.make_link("sub/key", "../secret")
+    host.rename("jail/sub", "site")
+    expect text_at(host, "site/latest") == "page"
+    expect host.read("site/key") fails :missing
+    expect_held(host, host.open_folder("site"), "site/key")
+  }
+}
+
+test "a plugin's link can't be taken out of its folder alone" {
+  var (tree, host, jail) = jailed(:stay_inside)
+  with Folders = edit tree {
+    jail.make_link("result", "secret")
+    expect host.rename("jail/result", "result") fails :link_outside
+    expect host.read("result") fails :missing
+  }
+}
