@@ -85,6 +85,7 @@ spec fn holds_moved_links(before: Nodes, after: Nodes, root: NodeId, from: Spot,
 pub fn perform(edit nodes: Nodes, scope: Scope, call: Call) -> Done {
   proved require links.are_fenced(nodes, scope.policy)
   claim links.are_fenced(nodes, scope.policy) by { cases call }
+  claim links.no_fence_widens(old nodes, nodes) by { cases call }
   claim if succeeds { verdict(old nodes, scope, call) == :ok(result.reply) }
   claim if fails e { verdict(old nodes, scope, call) == :refused(e) }
   claim if not (old nodes).has(scope.root) { fails Error.root_removed }
@@ -224,6 +225,7 @@ fn rename(edit nodes: Nodes, scope: Scope, from: Spot, to: Spot) {
   proved require from.is_inside(nodes, scope.root) and to.is_inside(nodes, scope.root)
   proved require links.are_fenced(nodes, scope.policy)
   claim links.are_fenced(nodes, scope.policy)
+  claim links.no_fence_widens(old nodes, nodes)
   claim if succeeds { rename_verdict(old nodes, scope, from, to) == :ok(:done) }
   claim if fails e { rename_verdict(old nodes, scope, from, to) == :refused(e) }
   claim if fails { identical(nodes, old nodes) }

@@ -162,6 +162,15 @@ pub spec fn are_fenced(nodes: Nodes, policy: LinkPolicy) -> Bool {
   }
 }
 
+// Whether each link that had a fence still has it, or has a folder that was under it.
+pub spec fn no_fence_widens(before: Nodes, after: Nodes) -> Bool {
+  every id: NodeId {
+    if before.link(id)?.fence is some(was) and after.link(id) is some(link) {
+      link.fence is some(fence) and before.is_inside(was, fence)
+    }
+  }
+}
+
 // Whether this is a link that's under its fence, which is `root` or a folder under it.
 pub spec fn is_held_in(nodes: Nodes, root: NodeId, id: NodeId) -> Bool {
   nodes.link(id)?.fence is some(fence)

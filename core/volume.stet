@@ -83,6 +83,7 @@ pub fn Volume.call(edit self, key: Key, call: Call) -> (Done, Key?) {
   claim @nodes.keeps_outside_of(old @nodes, key.root)
   claim if succeeds { is_from_inside(result.0.reply, old @nodes, key.root) }
   claim if succeeds and result.1 is some(opened) { (old @nodes).is_inside(key.root, opened.root) }
+  claim links.no_fence_widens(old @nodes, @nodes)
   claim @brand == old @brand and @policy == old @policy
 
   @check_brand(key)
