@@ -22,7 +22,7 @@
 - A path to rename or remove has to end in a name, so a handle can't move or remove its own root.
 - A rename replaces a file or link with a file or link, or an empty folder with a folder. That ends the handles for the folder that's replaced. Renaming an entry to itself does nothing.
 - Under `:stay_inside`, a rename is refused if any link that it moves would then lead outside the renaming handle, even a link that a wider handle made. A rename looks at just each link's own target, and `make_link` also follows the links that its target goes through.
-- A rename makes the renaming handle's folder the fence of every link that it moves, unless the link is still under a narrower fence. So a link of the host's can end somewhere else once a plugin has moved it, or a folder above it.
+- A rename makes the renaming handle's folder the fence of every link that it moves, unless the link has a narrower one. So a link of the host's can end somewhere else once a plugin has moved it, or a folder above it.
 - A handle keeps its folder when that's moved out from under the handle that it was derived from.
 - A replay carries on after a refused step. A step whose handle was never opened fails with `:unknown_handle`.
 - A trial doesn't record a call that's made with another tree's handle.

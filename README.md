@@ -60,7 +60,7 @@ One path may go through 40 links. One more fails with `:link_loop`.
 - **`:may_point_outside`** lets a handle make a link to anywhere. Following one that's absolute, or that climbs above the handle's root, fails with `:link_outside`. Take care when you follow a plugin's links with a wider handle, since they may be inside for that one.
 - **`:stay_inside`** refuses to let a handle make a link that leads out of its folder, or rename one until it does. A target has to be relative, with any `..` at its start. To check that, a rename looks at everything that it moves. If a wider handle made a link that climbs above a narrower one's root, the narrower one is held at its root.
 
-A target that looks harmless can come to lead out, if one of its names later becomes a link of the host's. So under `:stay_inside` a link also has a *fence*, which is the folder of the handle that made it or moved it. Whoever follows the link is held at its fence for all the rest of that path, just as that handle would be. A plugin's links are then safe for the host to follow, unless a wider handle moves them out of the plugin's folder. Fences belong to the tree, so links that you copy to a real disk lose them.
+A target that looks harmless can come to lead out, if one of its names later becomes a link of the host's. So under `:stay_inside` a link also has a *fence*, which is the folder of the handle that made it or moved it. Whoever follows the link is held at its fence for all the rest of that path, just as that handle would be. A fence never gets wider. If a folder is moved out of it, that folder becomes the fence of the links that go along, and moving a link out by itself fails with `:link_outside`. A plugin's links are then safe for the host to follow, even once it has collected the plugin's output. Fences belong to the tree, so links that you copy to a real disk lose them.
 
 ## What's proved
 These hold for every tree, path and call, on a `Tree` and on a `Trial`.
@@ -72,7 +72,7 @@ These hold for every tree, path and call, on a `Tree` and on a `Trial`.
 - **Replays.** Whatever handles a replay derives, it neither reaches nor changes anything that was outside when it began. Each reply that it returns is one that a call of its own gave.
 - **Trials.** A trial starts from an exact copy, and records each call on its handles and how it ended.
 - **`:may_point_outside`.** Following a link that climbs above the root is refused. It's never bent to end somewhere else than it would for the host.
-- **`:stay_inside`.** A handle can't make or move a link whose own target leads out, or make one that leads out through the links that are there. Each link that it does make or move ends up under a fence that's inside its folder, and every link is always under its fence. A path that follows such a link ends inside that fence, whatever comes after the link.
+- **`:stay_inside`.** A handle can't make or move a link whose own target leads out, or make one that leads out through the links that are there. Each link that it does make or move ends up under a fence that's inside its folder, and every link is always under its fence. No call makes a fence wider. A path that follows such a link ends inside that fence, whatever comes after the link.
 
 Most of these are claimed of the public methods, so they cover the lines that unseal a handle. Where a path ends, where fences go and what a trial records are claimed of the code under those methods, and the lines that pass them along are only tested.
 
@@ -83,7 +83,7 @@ These are tested with examples, and most also with random calls or against a pla
 - What a change leaves inside the folder, such as that a write stores its bytes, and that an opened handle is for the very folder that was named.
 - That a listing is sorted, and that each of `Dir`'s methods sends the right `Call`.
 - That a whole sequence of calls can't tell two trees apart, when they differ only outside.
-- That a link's fence gets no wider through later calls.
+- That a rename narrows a fence no more than it has to.
 - That a removed folder never comes back for an old handle.
 - That a trial leaves the real tree alone, that `touched()` names what changed, and that a replay repeats a trial.
 - That tasks can share a tree or a trial.

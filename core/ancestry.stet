@@ -92,6 +92,32 @@ proof fn is_under_by_ancestor(by_id: IdMap<Node>, root: NodeId, id: NodeId, leve
   }
 }
 
+// Of two nodes that are both above a third, one is under the other.
+pub proof fn on_one_line(by_id: IdMap<Node>, a: NodeId, b: NodeId, id: NodeId) {
+  require is_under(by_id, a, id), is_under(by_id, b, id)
+  claim is_under(by_id, a, b) or is_under(by_id, b, a)
+
+  prove every height: Height {
+    if ancestor(by_id, id, height.levels) == a { is_under(by_id, a, b) or is_under(by_id, b, a) }
+  } by {
+    meets_on_way_up(by_id, a, b, id, height.levels)
+  }
+}
+
+proof fn meets_on_way_up(by_id: IdMap<Node>, a: NodeId, b: NodeId, id: NodeId, levels: Int) {
+  claim if ancestor(by_id, id, levels) == a and is_under(by_id, b, id) {
+    is_under(by_id, a, b) or is_under(by_id, b, a)
+  }
+
+  decreases max(levels, 0)
+
+  is_under_by_parent(by_id, b, id)
+  ancestor_is_above(by_id, a, id, Height { levels })
+  if levels > 0 and parent_in(by_id, id) is some(parent) {
+    meets_on_way_up(by_id, a, b, parent, levels - 1)
+  }
+}
+
 // Every node but `changed` has the parent that it had.
 pub spec fn keeps_other_parents(before: IdMap<Node>, after: IdMap<Node>, changed: NodeId) -> Bool {
   every id: NodeId {
@@ -170,7 +196,7 @@ proof fn leaf_changes_no_other(
 }
 
 // Moving a node cuts nothing off, so long as its new folder isn't under it.
-pub proof fn stays_connected_after_move(
+proof fn stays_connected_after_move(
   before: IdMap<Node>,
   after: IdMap<Node>,
   top: NodeId,
@@ -191,6 +217,55 @@ pub proof fn stays_connected_after_move(
     }
   } by {
     still_reaches_top(before, after, top, moved, id, height.levels)
+  }
+}
+
+// What's under a moved node, or under one that wasn't above it, is still there afterward.
+proof fn goes_along(
+  before: IdMap<Node>,
+  after: IdMap<Node>,
+  moved: NodeId,
+  root: NodeId,
+  id: NodeId,
+  levels: Int,
+) {
+  require keeps_other_parents(before, after, moved)
+  require root == moved or not is_under(before, root, moved)
+  claim if ancestor(before, id, levels) == root { is_under(after, root, id) }
+  decreases max(levels, 0)
+
+  is_under_by_parent(after, root, id)
+  ancestor_is_above(before, root, id, Height { levels })
+  if levels > 0 and parent_in(before, id) is some(parent) {
+    goes_along(before, after, moved, root, parent, levels - 1)
+  }
+}
+
+proof fn stays_under_after_move(
+  before: IdMap<Node>,
+  after: IdMap<Node>,
+  root: NodeId,
+  moved: NodeId,
+  folder: NodeId,
+) {
+  require keeps_other_parents(before, after, moved), parent_in(after, moved) == folder
+  require not is_under(before, moved, folder)
+  require root == moved or not is_under(before, root, moved) or is_under(before, root, folder)
+  claim every id: NodeId {
+    if is_under(before, root, id) { is_under(after, root, id) }
+  }
+
+  if is_under(before, root, folder) {
+    stays_connected_after_move(before, after, root, moved, folder)
+    return
+  }
+
+  prove every id: NodeId {
+    every height: Height {
+      if ancestor(before, id, height.levels) == root { is_under(after, root, id) }
+    }
+  } by {
+    goes_along(before, after, moved, root, id, height.levels)
   }
 }
 

@@ -5,7 +5,7 @@ import ./error { Error }
 import ./links
 import ./nodes {
   Content, Height, Link, Node, NodeId, Nodes, ancestor, child_in, is_below, is_under_by_parent,
-  is_under_is_transitive, parent_in, passes, stays_connected_after_move,
+  is_under_is_transitive, parent_in, passes,
 }
 import ./paths
 import ./resolve {
@@ -189,7 +189,7 @@ fn write(edit nodes: Nodes, spot: Spot, bytes: [u8]) {
 }
 
 fn make_link(edit nodes: Nodes, scope: Scope, spot: Spot, target: Str) {
-  proved require spot.is_inside(nodes, scope.root)
+  proved require nodes.is_folder(scope.root) and spot.is_inside(nodes, scope.root)
   proved require links.are_fenced(nodes, scope.policy)
   claim links.are_fenced(nodes, scope.policy)
   claim if succeeds { link_verdict(old nodes, scope, spot, target) == :ok(:done) }
@@ -222,6 +222,7 @@ fn create(edit nodes: Nodes, spot: Spot, take content: Content) {
 }
 
 fn rename(edit nodes: Nodes, scope: Scope, from: Spot, to: Spot) {
+  proved require nodes.is_folder(scope.root)
   proved require from.is_inside(nodes, scope.root) and to.is_inside(nodes, scope.root)
   proved require links.are_fenced(nodes, scope.policy)
   claim links.are_fenced(nodes, scope.policy)
@@ -241,20 +242,24 @@ fn rename(edit nodes: Nodes, scope: Scope, from: Spot, to: Spot) {
   if nodes.contains(id, to.folder) { fail Error.into_itself }
   if replaced is some(other) { check_replacement(nodes, id, other) }
 
-  // The depth needn't change, since a wider handle may have left a link here that already leads
-  // out.
-  moved_links = if scope.policy is :stay_inside { links.under(nodes, id) } else { [] }
-  if not links.all_stay_inside(nodes, scope.root, to.folder, moved_links) {
-    fail Error.link_outside
-  }
+  if scope.policy is :stay_inside { links.prepare_move(edit nodes, scope.root, id, to.folder) }
 
   proof is_under_is_transitive(nodes.by_id, scope.root, id)
   proof if replaced is some(other) { is_under_by_parent(nodes.by_id, id, other) }
   if replaced is some(other) { nodes.remove(other) }
-  spec unmoved = nodes.by_id
+  spec ready = nodes
+  prove every link: NodeId {
+    if scope.policy is :stay_inside
+        and (old nodes).link(link) is not none
+        and (old nodes).is_inside(id, link) {
+      links.is_ready(ready, scope.root, id, to.folder, link)
+    }
+  }
+
   nodes.move(id, to.folder, name)
-  proof stays_connected_after_move(unmoved, nodes.by_id, scope.root, id, to.folder)
-  links.fence_in(edit nodes, scope.root, moved_links)
+  prove every other: NodeId {
+    if ready.is_inside(scope.root, other) { nodes.is_inside(scope.root, other) }
+  }
 }
 
 // A folder may replace an empty folder, and a file or a link may replace a file or a link.

@@ -4,8 +4,10 @@
 //
 // No test of a target is enough for that, since a name in it may later become a link that a wider
 // handle made. So the folder of the handle that made or moved a link is also that link's fence.
+import ./error { Error }
 import ./nodes {
-  Height, Link, NodeId, Nodes, is_below, is_under_by_parent, nothing_is_deeper, passes,
+  Height, Link, NodeId, Nodes, is_below, is_under_by_parent, is_under_is_transitive,
+  nothing_is_deeper, on_one_line, parent_in, passes,
 }
 import ./paths
 import ./resolve { LinkPolicy }
@@ -68,14 +70,14 @@ pub fn stays_inside(target: Str, depth: Int) -> Bool {
 }
 
 // A link that's this many levels below the node where a search began.
-pub data Found { id: NodeId, target: Text, levels: Size }
+data Found { id: NodeId, target: Text, levels: Size }
 
 spec fn Found.is_right(self, nodes: Nodes, start: NodeId) -> Bool {
   is_below(nodes.by_id, start, @id, @levels) and nodes.link(@id)?.target == @target
 }
 
 // Returns every link at or under a node.
-pub fn under(nodes: Nodes, start: NodeId) -> List<Found> {
+fn under(nodes: Nodes, start: NodeId) -> List<Found> {
   proved require nodes.has(start)
   claim every link in result { nodes.has(link.id) and nodes.is_inside(start, link.id) }
   claim every link in result { link.is_right(nodes, start) }
@@ -140,7 +142,7 @@ fn among(nodes: Nodes, level: [NodeId], levels: Size) -> List<Found> {
 }
 
 // Whether these links would stay inside, if the node that they were found under were in `folder`.
-pub fn all_stay_inside(nodes: Nodes, root: NodeId, folder: NodeId, found: [Found]) -> Bool {
+fn all_stay_inside(nodes: Nodes, root: NodeId, folder: NodeId, found: [Found]) -> Bool {
   proved require nodes.has(folder) and nodes.is_inside(root, folder)
   claim result
     == every link in found { not may_leave(nodes, root, folder, link.target, link.levels) }
@@ -155,7 +157,7 @@ pub spec fn are_fenced(nodes: Nodes, policy: LinkPolicy) -> Bool {
   every id: NodeId {
     if nodes.link(id) is some(link) {
       match link.fence {
-        some(fence) => policy is :stay_inside and nodes.is_inside(fence, id)
+        some(fence) => policy is :stay_inside and fence != id and nodes.is_inside(fence, id)
         none => policy is :may_point_outside
       }
     }
@@ -178,38 +180,117 @@ pub spec fn is_held_in(nodes: Nodes, root: NodeId, id: NodeId) -> Bool {
     and nodes.is_inside(fence, id)
 }
 
-// Makes `root` the fence of the links that its handle has moved. A narrower fence is kept if its
-// link is still under it, so that moving a plugin's folder doesn't set its links free.
-pub fn fence_in(edit nodes: Nodes, root: NodeId, moved: [Found]) {
-  proved require every found in moved {
-    nodes.link(found.id) is not none and nodes.is_inside(root, found.id)
-  }
+// Whether this is a link that would leave its fence, if `root`'s handle moved it to `folder`. With
+// no folder going along, there would be nothing to hold it in.
+pub spec fn leaves_fence(nodes: Nodes, root: NodeId, id: NodeId, folder: NodeId) -> Bool {
+  nodes.link(id)?.fence is some(fence)
+    and nodes.is_inside(root, fence)
+    and not nodes.is_inside(fence, folder)
+}
 
-  claim every found in moved { is_held_in(nodes, root, found.id) }
+// Whether a link has a fence inside `root` that it stays under, when `moved` goes to `folder`.
+pub spec fn is_ready(
+  nodes: Nodes,
+  root: NodeId,
+  moved: NodeId,
+  folder: NodeId,
+  id: NodeId,
+) -> Bool {
+  nodes.link(id)?.fence is some(fence)
+    and nodes.is_inside(root, fence)
+    and nodes.is_kept_by_move(fence, moved, folder)
+}
+
+// Gets the links at or under `moved` ready for `root`'s handle to move it to `folder`, or refuses.
+pub fn prepare_move(edit nodes: Nodes, root: NodeId, moved: NodeId, folder: NodeId) {
+  proved require nodes.is_folder(root) and nodes.has(moved) and nodes.has(folder)
+  proved require nodes.is_inside(root, moved) and nodes.is_inside(root, folder)
+  proved require are_fenced(nodes, :stay_inside)
+  claim fails
+    == (leaves_fence(old nodes, root, moved, folder)
+      or any_may_leave(old nodes, root, folder, moved))
+  claim if fails e { e == Error.link_outside and identical(nodes, old nodes) }
+  claim are_fenced(nodes, :stay_inside) and no_fence_widens(old nodes, nodes)
   claim nodes.keeps_places_of(old nodes)
-  claim every id: NodeId {
-    moved.any(link => link.id == id) or identical(nodes.by_id.get(id), (old nodes).by_id.get(id))
+  claim if succeeds {
+    every id: NodeId {
+      if (old nodes).link(id) is not none and (old nodes).is_inside(moved, id) {
+        is_ready(nodes, root, moved, folder, id)
+          and parent_in(nodes.by_id, id) == parent_in((old nodes).by_id, id)
+      } else {
+        identical(nodes.by_id.get(id), (old nodes).by_id.get(id))
+      }
+    }
   }
 
-  proof is_under_by_parent(nodes.by_id, root, root)
-  for done, found in moved {
-    invariant every other in moved {
-      nodes.link(other.id) is not none and nodes.is_inside(root, other.id)
+  if nodes.link(moved)?.fence is some(fence) {
+    proof on_one_line(nodes.by_id, fence, root, moved)
+    proof if nodes.is_inside(fence, root) { is_under_is_transitive(nodes.by_id, fence, root) }
+    if not nodes.contains(fence, folder) { fail Error.link_outside }
+  }
+
+  // The depth needn't change, since a wider handle may have left a link here that already leads
+  // out.
+  found = under(nodes, moved)
+  if not all_stay_inside(nodes, root, folder, found) { fail Error.link_outside }
+  fence_in(edit nodes, root, moved, folder, found)
+}
+
+// Narrows the fences of the links under `moved`, before `root`'s handle moves it to `folder`.
+fn fence_in(edit nodes: Nodes, root: NodeId, moved: NodeId, folder: NodeId, found: [Found]) {
+  proved require nodes.is_folder(root) and nodes.has(moved) and nodes.has(folder)
+  proved require nodes.is_inside(root, moved) and nodes.is_inside(root, folder)
+  proved require are_fenced(nodes, :stay_inside)
+  proved require if nodes.link(moved)?.fence is some(fence) { nodes.is_inside(fence, folder) }
+  proved require every link in found {
+    nodes.link(link.id) is not none and nodes.is_inside(moved, link.id)
+  }
+
+  claim every link in found { is_ready(nodes, root, moved, folder, link.id) }
+  claim are_fenced(nodes, :stay_inside) and no_fence_widens(old nodes, nodes)
+  claim changes_only(old nodes, nodes, found)
+
+  for done, next in found {
+    invariant every i in 0..done { is_ready(nodes, root, moved, folder, found[i].id) }
+    invariant are_fenced(nodes, :stay_inside) and no_fence_widens(old nodes, nodes)
+    invariant changes_only(old nodes, nodes, found)
+    invariant if nodes.link(moved)?.fence is some(fence) { nodes.is_inside(fence, folder) }
+
+    link = nodes.link(next.id) else panic("only links are found")
+    was = link.fence else panic("a link that stays inside has a fence")
+    proof is_under_is_transitive(nodes.by_id, root, moved)
+    proof on_one_line(nodes.by_id, was, root, next.id)
+    proof if (old nodes).link(next.id)?.fence is some(first) {
+      is_under_is_transitive((old nodes).by_id, first, was)
     }
 
-    invariant every i in 0..done { is_held_in(nodes, root, moved[i].id) }
-
-    if nodes.link(found.id) is some(link) and not has_fence_in(nodes, root, found.id) {
-      nodes.overwrite(found.id, :link(Link { ..link, fence: root }))
-    }
+    fence = fence_after_move(nodes, root, moved, folder, was)
+    nodes.overwrite(next.id, :link(Link { ..link, fence }))
   }
 }
 
-fn has_fence_in(nodes: Nodes, root: NodeId, id: NodeId) -> Bool {
-  proved require nodes.is_inside(root, id)
-  claim if result { is_held_in(nodes, root, id) }
+// A fence that's wider than the mover's folder becomes that folder, and one that the link is taken
+// out of becomes the folder that carries it.
+fn fence_after_move(
+  nodes: Nodes,
+  root: NodeId,
+  moved: NodeId,
+  folder: NodeId,
+  fence: NodeId,
+) -> NodeId {
+  proved require nodes.has(root) and nodes.has(moved) and nodes.has(folder)
 
-  proof is_under_by_parent(nodes.by_id, root, root)
-  fence = nodes.link(id)?.fence else return false
-  fence == root or (nodes.has(fence) and nodes.contains(root, fence) and nodes.contains(fence, id))
+  if nodes.contains(fence, root) { return root }
+  if nodes.contains(fence, moved) and not nodes.contains(fence, folder) { moved } else { fence }
+}
+
+// Whether these links are still links, and nothing else is different.
+spec fn changes_only(before: Nodes, after: Nodes, found: [Found]) -> Bool {
+  after.keeps_places_of(before) and every id: NodeId {
+    if found.any(link => link.id == id) {
+      after.link(id) is not none and parent_in(after.by_id, id) == parent_in(before.by_id, id)
+    } else {
+      identical(after.by_id.get(id), before.by_id.get(id))
+    }
+  }
 }

@@ -197,6 +197,11 @@ pub fn Nodes.overwrite(edit self, id: NodeId, take content: Content) {
   }
 }
 
+// Whether all that's under `root` is still there once `moved` has gone to `folder`.
+pub spec fn Nodes.is_kept_by_move(self, root: NodeId, moved: NodeId, folder: NodeId) -> Bool {
+  root == moved or not @is_inside(root, moved) or @is_inside(root, folder)
+}
+
 // Gives a node another name or folder. Whatever is under it goes along.
 pub fn Nodes.move(edit self, id: NodeId, folder: NodeId, name: Str) {
   proved require @has(id) and @at(id).parent is not none and not @is_inside(id, folder)
@@ -220,6 +225,18 @@ pub fn Nodes.move(edit self, id: NodeId, folder: NodeId, name: Str) {
     if not (old self).is_inside(id, other) { stays_under(old @by_id, @by_id, id, root, other) }
   }
 
+  claim every root: NodeId {
+    if (old self).is_kept_by_move(root, id, folder) {
+      every other: NodeId {
+        if (old self).is_inside(root, other) { @is_inside(root, other) }
+      }
+    }
+  } by {
+    if (old self).is_kept_by_move(root, id, folder) {
+      stays_under_after_move(old @by_id, @by_id, root, id, folder)
+    }
+  }
+
   detach(edit @by_id, id)
   @by_id.at(folder).entries[name] = id
   @by_id.at(id).parent = folder
@@ -231,6 +248,7 @@ pub fn Nodes.move(edit self, id: NodeId, folder: NodeId, name: Str) {
 pub fn Nodes.remove(edit self, id: NodeId) {
   proved require @has(id) and @at(id).parent is not none and @at(id).entries.is_empty()
   claim not @has(id)
+  claim every other: NodeId { other == id or not (old self).is_inside(id, other) }
   claim every other: NodeId { other == id or @link(other) == (old self).link(other) }
   claim keeps_other_parents(old @by_id, @by_id, id)
   claim every root: NodeId {
@@ -244,6 +262,12 @@ pub fn Nodes.remove(edit self, id: NodeId) {
     other == id
       or other == parent_in(old @by_id, id)
       or identical(@by_id.get(other), (old @by_id).get(other))
+  }
+
+  prove every other: NodeId {
+    every height: Height { other == id or ancestor(@by_id, other, height.levels) != id }
+  } by {
+    if other != id { leaf_is_no_ancestor(@by_id, id, other, height.levels) }
   }
 
   detach(edit @by_id, id)

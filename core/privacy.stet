@@ -57,6 +57,9 @@ proof fn same_rename_verdict(a: Nodes, b: Nodes, scope: Scope, from: Spot, to: S
   moved = id_at(a, from) else return
   same_under(a, b, scope.root, moved, to.folder)
   same_moved_links(a, b, scope.root, to.folder, moved)
+  fence = a.link(moved)?.fence else return
+  same_under(a, b, scope.root, scope.root, fence)
+  if a.is_inside(scope.root, fence) { same_under(a, b, scope.root, fence, to.folder) }
 }
 
 proof fn same_moved_links(a: Nodes, b: Nodes, root: NodeId, folder: NodeId, moved: NodeId) {

@@ -3,6 +3,7 @@
 part routes
 
 import ./error { Error }
+import ./links
 import ./nodes { Link, NodeId, Nodes, child_in, is_under_by_parent, parent_in }
 import ./paths { Segment }
 

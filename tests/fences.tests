@@ -60,7 +60,11 @@ test "a plugin can't free a link by making it in a subfolder, and moving it out"
   with Folders = edit tree {
     host.make_link("jail/up", "..")
     jail.open_folder("sub").make_link("out.txt", "up/secret")
-    jail.rename("sub/out.txt", "out.txt")
+    expect jail.rename("sub/out.txt", "out.txt") fails :link_outside
+
+    // It can move a link of its own anywhere in its folder.
+    jail.make_link("sub/draft", "up/secret")
+    jail.rename("sub/draft", "out.txt")
     expect_held(host, jail, "jail/out.txt")
   }
 }

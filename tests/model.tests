@@ -112,14 +112,18 @@ fn Model.rename(edit self, from: Walk, to: Walk) {
     }
   }
 
+  if @item(from) is :link(_, some(fence)) and not starts(to.at[..to.at.size - 1], fence) {
+    fail Error.link_outside
+  }
+
   @delete(to.at)
   @items = Map.of_pairs(@items.map((path, item) => (moved(path, from.at, to.at), item)))
   @roots = @roots.map(root => root.map(path => moved(path, from.at, to.at)))
   for path, edit item in @items {
     if starts(path, to.at) and item is :link(target, some(old_fence)) {
       fence = moved(old_fence, from.at, to.at)
-      is_kept = starts(fence, from.root) and starts(path, fence)
-      item = :link(target, if is_kept { fence } else { from.root })
+      narrowed = if starts(fence, from.root) { fence } else { from.root }
+      item = :link(target, if starts(path, narrowed) { narrowed } else { to.at })
     }
   }
 }
