@@ -1,5 +1,5 @@
 // Runs calls on a tree that's very deep, and on one that's very wide.
-import capdir { Folders, Tree }
+import capdir { Dir, Folders, Tree }
 
 // A development build has IdMap check all of its slots at each change, so the time here grows with
 // the square of this. An optimized build takes a second for 200,000.
@@ -45,6 +45,36 @@ fn deep(edit tree: Tree) {
   }
 }
 
+// Each of these takes some milliseconds, and would take many seconds if it walked up the tree for
+// each link.
+fn ensure_quick_rename(dir: Dir, path: Str, new_path: Str) {
+  start = Clock.monotonic()
+  dir.rename(path, new_path)
+  taken = Clock.monotonic() - start
+  ensure(taken < 3s, "renaming {path} is quick, and doesn't take {taken}")
+}
+
+// A plugin leaves a link at every level, and as many again at the bottom.
+fn deep_links(edit tree: Tree) {
+  root = tree.root()
+  with Folders = edit tree {
+    var bottom = root
+    for _ in 0..count {
+      bottom.make_folder("d")
+      bottom = bottom.open_folder("d")
+      bottom.make_link("here", ".")
+    }
+
+    bottom.make_folder("links")
+    links = bottom.open_folder("links")
+    for n in 0..count { links.make_link("{n}", ".") }
+
+    ensure_quick_rename(bottom, "links", "renamed")
+    ensure_quick_rename(root, "d", "e")
+    ensure(root.list("e/d/here/../..").size == 2, "a moved link keeps its fence")
+  }
+}
+
 fn wide(edit tree: Tree) {
   root = tree.root()
   var trial = tree.trial(root)
@@ -72,4 +102,7 @@ fn main() {
   var deep_tree = Tree.new(:stay_inside), wide_tree = Tree.new(:stay_inside)
   deep(edit deep_tree)
   wide(edit wide_tree)
+
+  var linked_tree = Tree.new(:stay_inside)
+  deep_links(edit linked_tree)
 }
