@@ -86,6 +86,10 @@ pub fn perform(edit nodes: Nodes, scope: Scope, call: Call) -> Done {
   proved require links.are_fenced(nodes, scope.policy)
   claim links.are_fenced(nodes, scope.policy) by { cases call }
   claim links.no_fence_widens(old nodes, nodes) by { cases call }
+
+  // Each of these walks up the tree, so one for each entry would take the square of its size.
+  claim Nodes.contains.calls.size + Nodes.names_down_to.calls.size <= 3
+
   claim if succeeds { verdict(old nodes, scope, call) == :ok(result.reply) }
   claim if fails e { verdict(old nodes, scope, call) == :refused(e) }
   claim if not (old nodes).has(scope.root) { fails Error.root_removed }
