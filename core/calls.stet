@@ -89,6 +89,7 @@ pub fn perform(edit nodes: Nodes, scope: Scope, call: Call) -> Done {
 
   // Each of these walks up the tree, so one for each entry would take the square of its size.
   claim Nodes.contains.calls.size + Nodes.names_down_to.calls.size <= 3
+  claim Nodes.ancestors.calls.size <= 3
 
   claim if succeeds { verdict(old nodes, scope, call) == :ok(result.reply) }
   claim if fails e { verdict(old nodes, scope, call) == :refused(e) }
@@ -231,6 +232,8 @@ fn rename(edit nodes: Nodes, scope: Scope, from: Spot, to: Spot) {
   proved require links.are_fenced(nodes, scope.policy)
   claim links.are_fenced(nodes, scope.policy)
   claim links.no_fence_widens(old nodes, nodes)
+  claim Nodes.contains.calls.size + Nodes.names_down_to.calls.size <= 3
+  claim Nodes.ancestors.calls.size <= 3
   claim if succeeds { rename_verdict(old nodes, scope, from, to) == :ok(:done) }
   claim if fails e { rename_verdict(old nodes, scope, from, to) == :refused(e) }
   claim if fails { identical(nodes, old nodes) }

@@ -212,6 +212,8 @@ pub fn prepare_move(edit nodes: Nodes, root: NodeId, moved: NodeId, folder: Node
   claim if fails e { e == Error.link_outside and identical(nodes, old nodes) }
   claim are_fenced(nodes, :stay_inside) and no_fence_widens(old nodes, nodes)
   claim nodes.keeps_places_of(old nodes)
+  claim Nodes.contains.calls.size + Nodes.names_down_to.calls.size <= 2
+  claim Nodes.ancestors.calls.size <= 3
   claim if succeeds {
     every id: NodeId {
       if (old nodes).link(id) is not none and (old nodes).is_inside(moved, id) {
@@ -236,7 +238,8 @@ pub fn prepare_move(edit nodes: Nodes, root: NodeId, moved: NodeId, folder: Node
   fence_in(edit nodes, root, moved, folder, found)
 }
 
-// Narrows the fences of the links under `moved`, before `root`'s handle moves it to `folder`.
+// Narrows the fences of the links under `moved`, before `root`'s handle moves it to `folder`. A
+// fence that's wider than `root` becomes `root`, and one that's left behind becomes `moved`.
 fn fence_in(edit nodes: Nodes, root: NodeId, moved: NodeId, folder: NodeId, found: [Found]) {
   proved require nodes.is_folder(root) and nodes.has(moved) and nodes.has(folder)
   proved require nodes.is_inside(root, moved) and nodes.is_inside(root, folder)
@@ -250,6 +253,11 @@ fn fence_in(edit nodes: Nodes, root: NodeId, moved: NodeId, folder: NodeId, foun
   claim are_fenced(nodes, :stay_inside) and no_fence_widens(old nodes, nodes)
   claim changes_only(old nodes, nodes, found)
 
+  if found.is_empty() { return }
+
+  above_root = nodes.ancestors(root)
+  above_moved = nodes.ancestors(moved)
+  above_folder = nodes.ancestors(folder)
   for done, next in found {
     invariant every i in 0..done { is_ready(nodes, root, moved, folder, found[i].id) }
     invariant are_fenced(nodes, :stay_inside) and no_fence_widens(old nodes, nodes)
@@ -264,24 +272,10 @@ fn fence_in(edit nodes: Nodes, root: NodeId, moved: NodeId, folder: NodeId, foun
       is_under_is_transitive((old nodes).by_id, first, was)
     }
 
-    fence = fence_after_move(nodes, root, moved, folder, was)
+    is_left_behind = above_moved.has(was) and not above_folder.has(was)
+    fence = if above_root.has(was) { root } else if is_left_behind { moved } else { was }
     nodes.overwrite(next.id, :link(Link { ..link, fence }))
   }
-}
-
-// A fence that's wider than the mover's folder becomes that folder, and one that the link is taken
-// out of becomes the folder that carries it.
-fn fence_after_move(
-  nodes: Nodes,
-  root: NodeId,
-  moved: NodeId,
-  folder: NodeId,
-  fence: NodeId,
-) -> NodeId {
-  proved require nodes.has(root) and nodes.has(moved) and nodes.has(folder)
-
-  if nodes.contains(fence, root) { return root }
-  if nodes.contains(fence, moved) and not nodes.contains(fence, folder) { moved } else { fence }
 }
 
 // Whether these links are still links, and nothing else is different.

@@ -111,6 +111,30 @@ pub fn Nodes.contains(self, root: NodeId, id: NodeId) -> Bool {
   }
 }
 
+// Returns a node and all the folders above it.
+pub fn Nodes.ancestors(self, id: NodeId) -> Set<NodeId> {
+  proved require @has(id)
+  claim every root: NodeId { result.has(root) == @is_inside(root, id) }
+
+  var found = Set<NodeId>(), at = id
+  loop {
+    invariant @has(at)
+    invariant every root: NodeId {
+      @is_inside(root, id) == (found.has(root) or @is_inside(root, at))
+    }
+
+    prove every root: NodeId {
+      @is_inside(root, at)
+        == (at == root or (@at(at).parent is some(parent) and @is_inside(root, parent)))
+    } by {
+      is_under_by_parent(@by_id, root, at)
+    }
+
+    found.add(at)
+    at = @at(at).parent else return found
+  }
+}
+
 // Returns the names that lead from `root` down to a node.
 pub fn Nodes.names_down_to(self, root: NodeId, id: NodeId) -> List<Str> {
   proved require @has(id) and @is_inside(root, id)
