@@ -65,12 +65,12 @@ A target that looks harmless can come to lead out, if one of its names later bec
 ## What's proved
 These hold for every tree, path and call, on a `Tree` and on a `Trial`.
 - **Paths.** A path ends inside the handle's folder, just where `route` in core/routes.stet says. A `..` at the root stays there, so putting `../` before a path changes nothing. Resolving one always ends, and follows at most 40 links.
-- **Replies.** A call gives just the reply or the error that core/verdicts.stet says, so a valid one is never refused. What it reads or lists, and any folder that it opens, is inside.
+- **Replies.** A call gives just the reply or the error that core/verdicts.stet says, so a valid one is never refused. What it reads or lists is inside. A handle that's opened is for the very folder that was named, and a call that only reads changes nothing.
 - **The outside is hidden.** A call gets the same reply or error from any two trees that have the same policy and the same entries under the handle's folder. The proof is about one call, on entries that have the same internal ids, and it says nothing of timing.
 - **The outside is safe.** No call changes anything outside its handle's folder. A call that fails leaves the tree as it was, and no call cuts a folder off from the top.
 - **Dead and foreign handles.** A handle fails every call if its folder is gone, or if it has another tree's mark. It can't start a trial either, and a replay from it refuses every step and changes nothing.
 - **Replays.** Whatever handles a replay derives, it neither reaches nor changes anything that was outside when it began. Each reply that it returns is one that a call of its own gave.
-- **Trials.** A trial starts from an exact copy, and records each call on its handles and how it ended.
+- **Trials.** A trial starts from an exact copy, with a handle for the same folder, and records each call on its handles and how it ended.
 - **`:may_point_outside`.** Following a link that climbs above the root is refused. It's never bent to end somewhere else than it would for the host.
 - **`:stay_inside`.** A handle can't make or move a link whose own target leads out, or make one that leads out through the links that are there. Each link that it does make or move ends up under a fence that's inside its folder, and every link is always under its fence. No call makes a fence wider. A path that follows such a link ends inside that fence, whatever comes after the link.
 
@@ -80,7 +80,7 @@ The compiler keeps other code from making a `Dir`, and from opening, comparing o
 
 ## What's only tested
 These are tested with examples, and most also with random calls or against a plain model.
-- What a change leaves inside the folder, such as that a write stores its bytes, and that an opened handle is for the very folder that was named.
+- What a change leaves inside the folder, such as that a write stores its bytes.
 - That a listing is sorted, and that each of `Dir`'s methods sends the right `Call`.
 - That a whole sequence of calls can't tell two trees apart, when they differ only outside.
 - That a rename narrows a fence no more than it has to.

@@ -120,6 +120,14 @@ pub fn Tree.root(self) -> Dir { dir_of((reveal @volume).root()) }
 
 // Returns a handle for the folder at this path from the top.
 pub fn Tree.open_folder(edit self, path: Str) -> Dir fails Error {
+  spec before = (old self).unsealed()
+  spec call = Call.open_folder(path)
+  claim if succeeds {
+    result.unsealed().root == before.folder_opened(before.root(), call)
+  }
+
+  claim if fails e { before.verdict(before.root(), call) == :refused(e) }
+
   edit volume = reveal @volume
   answer_of(volume.call(volume.root(), :open_folder(path))).dir()
 }
@@ -156,6 +164,9 @@ pub Tree is Folders {
     claim if fails { identical(@unsealed(), before) }
     claim @unsealed().nodes.keeps_outside_of(before.nodes, dir.unsealed().root)
     claim if succeeds { result.is_from_inside(before, dir) }
+    claim if succeeds {
+      result.opened?.unsealed().root == before.folder_opened(dir.unsealed(), call)
+    }
 
     answer_of((reveal @volume).call(reveal dir.key, call))
   }
@@ -169,6 +180,7 @@ pub fn Tree.trial(self, dir: Dir) -> Trial fails Error uses Random {
   claim if not @unsealed().owns(dir.unsealed()) { fails Error.unknown_handle }
   claim if not @unsealed().nodes.has(dir.unsealed().root) { fails }
   claim if succeeds { result.unsealed().is_copy_of(@unsealed()) }
+  claim if succeeds { result.dir().unsealed().root == dir.unsealed().root }
 
   Trial { recording: Hidden(Recording.new(reveal @volume, reveal dir.key)) }
 }
@@ -195,6 +207,9 @@ pub Trial is Folders {
     claim if fails { identical(@unsealed(), before) }
     claim @unsealed().nodes.keeps_outside_of(before.nodes, dir.unsealed().root)
     claim if succeeds { result.is_from_inside(before, dir) }
+    claim if succeeds {
+      result.opened?.unsealed().root == before.folder_opened(dir.unsealed(), call)
+    }
 
     answer_of((reveal @recording).call(reveal dir.key, call))
   }

@@ -94,7 +94,7 @@ pub fn perform(edit nodes: Nodes, scope: Scope, call: Call) -> Done {
   claim if succeeds { verdict(old nodes, scope, call) == :ok(result.reply) }
   claim if fails e { verdict(old nodes, scope, call) == :refused(e) }
   claim if not (old nodes).has(scope.root) { fails Error.root_removed }
-  claim if fails { identical(nodes, old nodes) }
+  claim if fails or not call.is_change() { identical(nodes, old nodes) }
   claim nodes.keeps_outside_of(old nodes, scope.root) by { cases call }
   claim if succeeds { result.spot.is_inside(old nodes, scope.root) }
   claim if succeeds and result.destination is some(to) { to.is_inside(old nodes, scope.root) }
@@ -103,6 +103,10 @@ pub fn perform(edit nodes: Nodes, scope: Scope, call: Call) -> Done {
   }
 
   claim if succeeds { is_from_inside(result.reply, old nodes, scope.root) }
+  claim if succeeds and call is :open_folder(_) {
+    result.spot.node(nodes) is some(id) and folder_opened(nodes, scope, call) == id
+  }
+
   claim if succeeds and scope.policy is :stay_inside and call is :make_link(_, _) {
     id_at(nodes, result.spot) is some(id) and links.is_held_in(nodes, scope.root, id)
   }

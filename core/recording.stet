@@ -42,6 +42,9 @@ pub fn Recording.call(edit self, key: Key, call: Call) -> (Done, Key?) {
     (old @volume.nodes).is_inside(key.root, opened.root)
   }
 
+  claim if succeeds { result.1?.root == (old @volume).folder_opened(key, call) }
+  claim @start == old @start
+
   // Every call with one of the recording's own keys is recorded, along with how it ended.
   claim if (old @volume).owns(key) {
     @steps == old @steps + [Step { call, opened_by: key.opened_by }]

@@ -23,6 +23,13 @@ pub spec fn verdict(nodes: Nodes, scope: Scope, call: Call) -> Verdict {
   }
 }
 
+// The folder that a call gives a handle for, if it succeeds.
+pub spec fn folder_opened(nodes: Nodes, scope: Scope, call: Call) -> NodeId? {
+  :open_folder(path) = call else return none
+  :at(spot) = end_of_path(nodes, scope, path, :follow) else return none
+  id_at(nodes, spot)
+}
+
 spec fn verdict_at(nodes: Nodes, scope: Scope, call: Call, spot: Spot) -> Verdict {
   node = found_at(nodes, spot)
   content = node?.content

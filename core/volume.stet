@@ -64,6 +64,11 @@ pub spec fn Volume.verdict(self, key: Key, call: Call) -> Verdict {
   calls.verdict(@nodes, Scope { root: key.root, policy: @policy }, call)
 }
 
+// The folder that a call with this key gives a new key for, if it succeeds.
+pub spec fn Volume.folder_opened(self, key: Key, call: Call) -> NodeId? {
+  calls.folder_opened(@nodes, Scope { root: key.root, policy: @policy }, call)
+}
+
 // A key gets the same from any two trees that it opens, if they hold the same in its folder.
 pub proof fn outside_is_hidden(a: Volume, b: Volume, key_a: Key, key_b: Key, call: Call) {
   require a.owns(key_a), b.owns(key_b), key_a.root == key_b.root, a.policy == b.policy
@@ -83,6 +88,7 @@ pub fn Volume.call(edit self, key: Key, call: Call) -> (Done, Key?) {
   claim @nodes.keeps_outside_of(old @nodes, key.root)
   claim if succeeds { is_from_inside(result.0.reply, old @nodes, key.root) }
   claim if succeeds and result.1 is some(opened) { (old @nodes).is_inside(key.root, opened.root) }
+  claim if succeeds { result.1?.root == (old self).folder_opened(key, call) }
   claim links.no_fence_widens(old @nodes, @nodes)
   claim @brand == old @brand and @policy == old @policy
 
