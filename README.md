@@ -65,7 +65,8 @@ A target that looks harmless can come to lead out, if one of its names later bec
 ## What's proved
 These hold for every tree, path and call, on a `Tree` and on a `Trial`.
 - **Paths.** A path ends inside the handle's folder, just where `route` in core/routes.stet says. A `..` at the root stays there, so putting `../` before a path changes nothing. Resolving one always ends, and follows at most 40 links.
-- **Replies.** A call gives just the reply or the error that core/verdicts.stet says, so a valid one is never refused. What it reads or lists is inside. A handle that's opened is for the very folder that was named, and a call that only reads changes nothing.
+- **Replies.** A call gives just the reply or the error that core/verdicts.stet says, so a valid one is never refused. A listing has every entry, sorted by name. What it reads or lists is inside. A handle that's opened is for the very folder that was named, and a call that only reads changes nothing.
+- **Changes.** A write stores its bytes, a new folder or link is where it was asked for, a renamed entry has its new name, and a removed one is gone.
 - **The outside is hidden.** A call gets the same reply or error from any two trees that have the same policy and the same entries under the handle's folder. The proof is about one call, on entries that have the same internal ids, and it says nothing of timing.
 - **The outside is safe.** No call changes anything outside its handle's folder. A call that fails leaves the tree as it was, and no call cuts a folder off from the top.
 - **Dead and foreign handles.** A handle fails every call if its folder is gone, or if it has another tree's mark. It can't start a trial either, and a replay from it refuses every step and changes nothing.
@@ -80,8 +81,8 @@ The compiler keeps other code from making a `Dir`, and from opening, comparing o
 
 ## What's only tested
 These are tested with examples, and most also with random calls or against a plain model.
-- What a change leaves inside the folder, such as that a write stores its bytes.
-- That a listing is sorted, and that each of `Dir`'s methods sends the right `Call`.
+- That a change leaves the other entries inside the folder alone.
+- That each of `Dir`'s methods sends the right `Call`.
 - That a whole sequence of calls can't tell two trees apart, when they differ only outside.
 - That a rename narrows a fence no more than it has to.
 - That a removed folder never comes back for an old handle.

@@ -82,6 +82,24 @@ spec fn holds_moved_links(before: Nodes, after: Nodes, root: NodeId, from: Spot,
   }
 }
 
+// Whether a call has left what it was asked to, where its path ended.
+spec fn has_happened(before: Nodes, after: Nodes, call: Call, done: Done) -> Bool {
+  left = found_at(after, done.spot)?.content
+  match call {
+    :read(_) | :read_link(_) | :list(_) | :open_folder(_) => true
+    :write(_, bytes) => left is some(:file(stored)) and stored == bytes
+    :make_folder(_) => left is some(:folder)
+    :make_link(_, target) => left is some(:link(link)) and link.target == target
+    :rename(_, _) => done.destination is some(to) and id_at(after, to) == id_at(before, done.spot)
+    :remove(_) | :remove_all(_) => is_gone(before, after, done.spot)
+  }
+}
+
+// Whether the name is free, and the node that had it is nowhere else.
+spec fn is_gone(before: Nodes, after: Nodes, spot: Spot) -> Bool {
+  id_at(after, spot) is none and id_at(before, spot) is some(id) and not after.has(id)
+}
+
 pub fn perform(edit nodes: Nodes, scope: Scope, call: Call) -> Done {
   proved require links.are_fenced(nodes, scope.policy)
   claim links.are_fenced(nodes, scope.policy) by { cases call }
@@ -96,6 +114,7 @@ pub fn perform(edit nodes: Nodes, scope: Scope, call: Call) -> Done {
   claim if not (old nodes).has(scope.root) { fails Error.root_removed }
   claim if fails or not call.is_change() { identical(nodes, old nodes) }
   claim nodes.keeps_outside_of(old nodes, scope.root) by { cases call }
+  claim if succeeds { has_happened(old nodes, nodes, call, result) } by { cases call }
   claim if succeeds { result.spot.is_inside(old nodes, scope.root) }
   claim if succeeds and result.destination is some(to) { to.is_inside(old nodes, scope.root) }
   claim if succeeds and result.reply is not :done {
@@ -178,6 +197,9 @@ fn entries_of(nodes: Nodes, folder: NodeId) -> List<Entry> {
 }
 
 fn by_name(take unsorted: List<Entry>) -> List<Entry> {
+  claim is_permutation(result, old unsorted)
+  claim every i in 1..result.size { result[i - 1].name <= result[i].name }
+
   var entries = unsorted
   entries.sort_by(entry => entry.name[..])
   entries
@@ -201,6 +223,11 @@ fn make_link(edit nodes: Nodes, scope: Scope, spot: Spot, target: Str) {
   proved require nodes.is_folder(scope.root) and spot.is_inside(nodes, scope.root)
   proved require links.are_fenced(nodes, scope.policy)
   claim links.are_fenced(nodes, scope.policy)
+  claim if succeeds {
+    found_at(nodes, spot)?.content is some(:link(link)) and link.target == target
+  }
+
+  claim links.no_fence_widens(old nodes, nodes)
   claim if succeeds { link_verdict(old nodes, scope, spot, target) == :ok(:done) }
   claim if fails e { link_verdict(old nodes, scope, spot, target) == :refused(e) }
   claim if fails { identical(nodes, old nodes) }
@@ -238,6 +265,7 @@ fn rename(edit nodes: Nodes, scope: Scope, from: Spot, to: Spot) {
   claim links.no_fence_widens(old nodes, nodes)
   claim Nodes.contains.calls.size + Nodes.names_down_to.calls.size <= 3
   claim Nodes.ancestors.calls.size <= 3
+  claim if succeeds { id_at(nodes, to) == id_at(old nodes, from) }
   claim if succeeds { rename_verdict(old nodes, scope, from, to) == :ok(:done) }
   claim if fails e { rename_verdict(old nodes, scope, from, to) == :refused(e) }
   claim if fails { identical(nodes, old nodes) }
@@ -293,6 +321,8 @@ fn remove_all(edit nodes: Nodes, scope: Scope, spot: Spot) {
   proved require links.are_fenced(nodes, scope.policy)
   claim links.are_fenced(nodes, scope.policy)
   claim nodes.keeps_outside_of(old nodes, scope.root)
+  claim links.no_fence_widens(old nodes, nodes)
+  claim if succeeds { is_gone(old nodes, nodes, spot) }
 
   id = entry_at(nodes, spot)
   proof is_under_is_transitive(nodes.by_id, scope.root, id)

@@ -168,7 +168,7 @@ pub spec fn are_fenced(nodes: Nodes, policy: LinkPolicy) -> Bool {
 pub spec fn no_fence_widens(before: Nodes, after: Nodes) -> Bool {
   every id: NodeId {
     if before.link(id)?.fence is some(was) and after.link(id) is some(link) {
-      link.fence is some(fence) and before.is_inside(was, fence)
+      link.fence is some(fence) and (fence == was or before.is_inside(was, fence))
     }
   }
 }
@@ -268,7 +268,7 @@ fn fence_in(edit nodes: Nodes, root: NodeId, moved: NodeId, folder: NodeId, foun
     was = link.fence else panic("a link that stays inside has a fence")
     proof is_under_is_transitive(nodes.by_id, root, moved)
     proof on_one_line(nodes.by_id, was, root, next.id)
-    proof if (old nodes).link(next.id)?.fence is some(first) {
+    proof if (old nodes).link(next.id)?.fence is some(first) and first != was {
       is_under_is_transitive((old nodes).by_id, first, was)
     }
 

@@ -272,6 +272,7 @@ pub fn Nodes.move(edit self, id: NodeId, folder: NodeId, name: Str) {
 pub fn Nodes.remove(edit self, id: NodeId) {
   proved require @has(id) and @at(id).parent is not none and @at(id).entries.is_empty()
   claim not @has(id)
+  claim (old self).at(id).parent is some(folder) and @child(folder, (old self).at(id).name) is none
   claim every other: NodeId { other == id or not (old self).is_inside(id, other) }
   claim every other: NodeId { other == id or @link(other) == (old self).link(other) }
   claim keeps_other_parents(old @by_id, @by_id, id)
@@ -282,6 +283,10 @@ pub fn Nodes.remove(edit self, id: NodeId) {
   }
 
   claim every other: NodeId { other == id or @has(other) == (old self).has(other) }
+  claim every other: NodeId {
+    if @has(other) { @at(other).name == (old self).at(other).name }
+  }
+
   claim every other: NodeId {
     other == id
       or other == parent_in(old @by_id, id)
@@ -312,6 +317,7 @@ pub fn Nodes.empty(edit self, root: NodeId) {
   claim @has(root)
     and @at(root).entries.is_empty()
     and @at(root).parent == (old self).at(root).parent
+    and @at(root).name == (old self).at(root).name
   claim @keeps_outside_of(old self, root) and @keeps_places_of(old self)
   claim every id: NodeId {
     if @has(id) { (old self).has(id) and @link(id) == (old self).link(id) }
@@ -324,7 +330,7 @@ pub fn Nodes.empty(edit self, root: NodeId) {
       if @has(id) { parent_in(@by_id, id) == parent_in(old @by_id, id) }
     }
 
-    invariant @keeps_places_of(old self)
+    invariant @keeps_places_of(old self) and @at(root).name == (old self).at(root).name
     invariant every id: NodeId {
       if @has(id) { (old self).has(id) and @link(id) == (old self).link(id) }
     }
