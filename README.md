@@ -77,7 +77,7 @@ These hold for every tree, path and call, on a `Tree` and on a `Trial`.
 
 Most of these are claimed of the public methods, so they cover the lines that unseal a handle. Where a path ends, where fences go and what a trial records are claimed of the code under those methods, and the lines that pass them along are only tested.
 
-The compiler keeps other code from making a `Dir`, and from opening, comparing or printing a `Dir`, a `Tree` or a `Trial`. test/sealed.sh tries each of those, and checks that `trace` shows only a seal. Two trees have different marks only by chance (126 bits), so don't give real trees a fake `Random`.
+The compiler keeps other code from making a `Dir`, and from opening, comparing or printing a `Dir`, a `Tree` or a `Trial`. Nor can it copy a `Tree` or a `Trial`, and so its mark. test/sealed.sh tries each of those, and checks that `trace` shows only a seal. Two trees have different marks only by chance (126 bits), so don't give real trees a fake `Random`.
 
 ## What's only tested
 These are tested with examples, and most also with random calls or against a plain model.

@@ -65,4 +65,9 @@ done
 expect_refused unmet-trait "_ = Set.of([dir])"
 expect_refused unmet-trait "fail Leak { dir }" "data Leak { dir: capdir.Dir }"
 
+# A copy would have the same mark, and give the same ids to other folders. Its handles would then
+# open those in the original.
+expect_refused unmet-trait "_ = copy tree"
+expect_refused unmet-trait "_ = copy trial"
+
 exit $status
