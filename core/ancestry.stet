@@ -111,8 +111,6 @@ proof fn meets_on_way_up(by_id: IdMap<Node>, a: NodeId, b: NodeId, id: NodeId, l
 
   decreases max(levels, 0)
 
-  is_under_by_parent(by_id, b, id)
-  ancestor_is_above(by_id, a, id, Height { levels })
   if levels > 0 and parent_in(by_id, id) is some(parent) {
     meets_on_way_up(by_id, a, b, parent, levels - 1)
   }
@@ -235,7 +233,6 @@ proof fn goes_along(
   decreases max(levels, 0)
 
   is_under_by_parent(after, root, id)
-  ancestor_is_above(before, root, id, Height { levels })
   if levels > 0 and parent_in(before, id) is some(parent) {
     goes_along(before, after, moved, root, parent, levels - 1)
   }

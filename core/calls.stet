@@ -296,9 +296,6 @@ fn rename(edit nodes: Nodes, scope: Scope, from: Spot, to: Spot) {
   }
 
   nodes.move(id, to.folder, name)
-  prove every other: NodeId {
-    if ready.is_inside(scope.root, other) { nodes.is_inside(scope.root, other) }
-  }
 }
 
 // A folder may replace an empty folder, and a file or a link may replace a file or a link.

@@ -110,10 +110,6 @@ fn under(nodes: Nodes, start: NodeId) -> List<Found> {
 
     found.append(among(nodes, level, levels))
     level = nodes.children_of(level)
-    prove every id in level { nodes.is_inside(start, id) } by {
-      is_under_by_parent(nodes.by_id, start, id)
-    }
-
     levels += 1
   }
 

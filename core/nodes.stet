@@ -149,7 +149,6 @@ pub fn Nodes.names_down_to(self, root: NodeId, id: NodeId) -> List<Str> {
         == passes(@by_id, root, at, height.levels - names.size)
     }
 
-    proof is_under_by_parent(@by_id, root, at)
     names.push(@at(at).name)
     at = @at(at).parent else panic("a node below the root has a parent")
   }
@@ -330,7 +329,6 @@ pub fn Nodes.empty(edit self, root: NodeId) {
       if @has(id) { parent_in(@by_id, id) == parent_in(old @by_id, id) }
     }
 
-    invariant @keeps_places_of(old self) and @at(root).name == (old self).at(root).name
     invariant every id: NodeId {
       if @has(id) { (old self).has(id) and @link(id) == (old self).link(id) }
     }

@@ -27,7 +27,6 @@ proof fn same_verdict_at(a: Nodes, b: Nodes, scope: Scope, call: Call, spot: Spo
   require are_alike_inside(a, b, scope.root), a.is_inside(scope.root, spot.folder)
   claim verdict_at(a, scope, call, spot) == verdict_at(b, scope, call, spot)
 
-  same_spot(a, b, scope.root, spot)
   if id_at(a, spot) is some(id) { same_listing(a, b, scope.root, id) }
   if call is :make_link(_, target) { same_link_verdict(a, b, scope, spot, target) }
   if call is :rename(_, new_path) {

@@ -103,7 +103,6 @@ pub proof fn dot_dot_stays_at_root(
   claim end_of_path(nodes, scope, longer, last_link) == end_of_path(nodes, scope, path, last_link)
 
   prove paths.segments(longer) == [Segment.up] + paths.segments(path)
-  prove legs_of(paths.segments(longer), false)[1..] == legs_of(paths.segments(path), false)
 }
 
 // Where links may point outside, a link is never bent to fit a handle. Unless it's refused as
@@ -166,7 +165,6 @@ pub proof fn path_ends_inside_fence(
     nodes.is_inside(fence, spot.folder)
   }
 
-  is_under_by_parent(nodes.by_id, fence, id)
   if nodes.link(id) is some(link) {
     held = fences_after(link, fences)
     onward = legs_through(link) + legs[1..]
