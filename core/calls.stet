@@ -115,6 +115,14 @@ pub fn perform(edit nodes: Nodes, scope: Scope, call: Call) -> Done {
   claim if fails or not call.is_change() { identical(nodes, old nodes) }
   claim nodes.keeps_outside_of(old nodes, scope.root) by { cases call }
   claim if succeeds { has_happened(old nodes, nodes, call, result) } by { cases call }
+  claim if succeeds {
+    end_of_path(old nodes, scope, call.path(), call.last_link()) == :at(result.spot)
+  }
+
+  claim if succeeds and call is :rename(_, new_path) {
+    result.destination is some(to) and end_of_path(old nodes, scope, new_path, :keep) == :at(to)
+  }
+
   claim if succeeds { result.spot.is_inside(old nodes, scope.root) }
   claim if succeeds and result.destination is some(to) { to.is_inside(old nodes, scope.root) }
   claim if succeeds and result.reply is not :done {
