@@ -2,6 +2,10 @@
 
 ## Open questions
 - **What does "if they may not, every link must resolve inside" ask for?** It could mean that a link to the outside can't be made, or that following one is held at the handle's root. Under `:stay_inside` we do both. A handle can't make a link that leaves its folder, or rename one so that it does. A link can still be inside for a wide handle and outside for a narrower one, and there its extra `..` segments stay at the narrower handle's root. A link that a handle made or moved is held in that handle's folder for every handle that follows it, even the host's.
+- **May a link be moved out of the folder of the handle that made it?** Under `:stay_inside`, a folder that's moved out holds its links inside itself, and a link can't be moved out alone. The tree can't tell a host from a plugin with two handles, so this binds that plugin too. It has to make the link again with its wider handle. Allowing the move would let a plugin's result lead the host anywhere.
+- **Under `:may_point_outside`, whose folder does "outside" mean?** We took it to be that of the handle that follows the link. So the host does follow a plugin's link to `../secret`. The alternative is to refuse a link for everyone if it leaves its maker's folder.
+- **Should a replay stop when a step ends differently than in the trial?** It doesn't know the trial's outcomes, and carries on. On a tree that has changed, it can then touch what `touched()` didn't name.
+- **Should there be quotas?** The spec gives none, so a plugin or a list of steps can use any amount of memory.
 - **Does "open" mean a handle for a file?** We took it to mean reading or writing a whole file by its path. Only folders have handles.
 
 ## Rules that must always hold
@@ -9,7 +13,7 @@
 2. Nobody can forge a handle, look inside one or print one.
 3. Following links always ends, and a loop is reported.
 4. Once a handle's folder is removed, every call on it fails, for good.
-5. If the host lets links point outside, following such a link is refused. If it doesn't, every link resolves inside, and no link that a handle makes or moves leads a wider handle out of its folder.
+5. If the host lets links point outside, following such a link is refused. If it doesn't, every link resolves inside, and no link that a handle makes or moves leads a wider handle out of its folder. If the link is taken out of that folder, it leads nowhere but into the folder that went with it.
 6. A call that fails changes nothing, and no rename cuts a folder off from the tree.
 7. Trying a plugin out never changes the real tree, and replaying its calls on the same snapshot does the same again.
 

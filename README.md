@@ -53,11 +53,13 @@ Paths are relative, with `/` between names. A call that's refused fails with an 
 | `tree.trial(dir)` | Returns a snapshot that records. Its `dir()` is the handle to give out, and `steps()`, `outcomes()` and `touched()` say what happened. |
 | `tree.replay(dir, steps)` | Makes recorded calls starting from `dir`, and returns each outcome. Steps are plain data, so you can save them in a record of your own. |
 
-Several tasks may share a tree or a trial. There are no quotas, and a trial keeps all that was read and written in memory.
+A replay only repeats a trial if the folder hasn't changed in between. It tries the refused steps too, and they may succeed now.
+
+Several tasks may share a tree or a trial. There are no quotas, and a trial keeps all that was read and written in memory, along with the whole path of all that it touched. For 20,000 nested folders, those paths take about 800 MB.
 
 ## Links
 One path may go through 40 links. One more fails with `:link_loop`.
-- **`:may_point_outside`** lets a handle make a link to anywhere. Following one that's absolute, or that climbs above the handle's root, fails with `:link_outside`. Take care when you follow a plugin's links with a wider handle, since they may be inside for that one.
+- **`:may_point_outside`** lets a handle make a link to anywhere. Following one that's absolute, or that climbs above the handle's root, fails with `:link_outside`. Take care when you follow a plugin's links with a wider handle, since they may be inside for that one. `tree.open_folder` follows them too, so a plugin's link to `..` can make the next handle that you give out wider than you meant.
 - **`:stay_inside`** refuses to let a handle make a link that leads out of its folder, or rename one until it does. A target has to be relative, with any `..` at its start. To check that, a rename looks at everything that it moves. If a wider handle made a link that climbs above a narrower one's root, the narrower one is held at its root.
 
 A target that looks harmless can come to lead out, if one of its names later becomes a link of the host's. So under `:stay_inside` a link also has a *fence*, which is the folder of the handle that made it or moved it. Whoever follows the link is held at its fence for all the rest of that path, just as that handle would be. A fence never gets wider. If a folder is moved out of it, that folder becomes the fence of the links that go along, and moving a link out by itself fails with `:link_outside`. A plugin's links are then safe for the host to follow, even once it has collected the plugin's output. Fences belong to the tree, so links that you copy to a real disk lose them.
@@ -75,9 +77,9 @@ These hold for every tree, path and call, on a `Tree` and on a `Trial`.
 - **`:may_point_outside`.** Following a link that climbs above the root is refused. It's never bent to end somewhere else than it would for the host.
 - **`:stay_inside`.** A handle can't make or move a link whose own target leads out, or make one that leads out through the links that are there. Each link that it does make or move ends up under a fence that's inside its folder, and every link is always under its fence. No call makes a fence wider. A path that follows such a link ends inside that fence, whatever comes after the link.
 
-Most of these are claimed of the public methods, so they cover the lines that unseal a handle. Where a path ends, where fences go and what a trial records are claimed of the code under those methods, and the lines that pass them along are only tested.
+Most of these are claimed of the public methods, so they cover the lines that unseal a handle. Where a path ends, what a change leaves, where fences go and what a trial records are claimed of the code under those methods, and the lines that pass them along are only tested.
 
-The compiler keeps other code from making a `Dir`, and from opening, comparing or printing a `Dir`, a `Tree` or a `Trial`. Nor can it copy a `Tree` or a `Trial`, and so its mark. test/sealed.sh tries each of those, and checks that `trace` shows only a seal. Two trees have different marks only by chance (126 bits), so don't give real trees a fake `Random`.
+The compiler keeps other code from making a `Dir`, and from opening, comparing or printing a `Dir`, a `Tree` or a `Trial`. Nor can a `Tree` or a `Trial` be copied, mark and all. test/sealed.sh tries each of those, and checks that `trace` shows only a seal. Two trees have different marks only by chance (126 bits), so don't give real trees a fake `Random`.
 
 ## What's only tested
 These are tested with examples, and most also with random calls or against a plain model.
@@ -88,6 +90,6 @@ These are tested with examples, and most also with random calls or against a pla
 - That a removed folder never comes back for an old handle.
 - That a trial leaves the real tree alone, that `touched()` names what changed, and that a replay repeats a trial.
 - That tasks can share a tree or a trial.
-- That walks over the tree end, as in `rename` and `remove_all`. They're run on trees 40,000 deep and wide.
+- That walks over the tree end, as in `rename` and `remove_all`. They're run on trees 40,000 deep and wide, and renames of that many links are timed.
 
-A few things are checked at run time, and would panic if they were wrong: that a reply is of the kind that its call asks for, that what a trial touched is inside its folder, and that a count of levels doesn't overflow.
+A few things are checked at run time, and would panic if they were wrong: that a reply is of the kind that its call asks for, that what a trial touched is inside its folder, that a moved link has a fence, and that a count of levels doesn't overflow.
