@@ -42,8 +42,8 @@ proof fn same_link_verdict(a: Nodes, b: Nodes, scope: Scope, spot: Spot, target:
   claim link_verdict(a, scope, spot, target) == link_verdict(b, scope, spot, target)
 
   same_passes(a, b, scope.root, spot.folder, links.climb_of(target))
-  strict = Scope { ..scope, policy: :may_point_outside }
-  same_route(a, b, strict, :follow, spot.folder, [], legs_of(paths.segments(target), true), 40)
+  vetting = Scope { root: scope.root, policy: :stay_inside, is_vetting: true }
+  same_route(a, b, vetting, :follow, spot.folder, [], legs_of(paths.segments(target), true), 40)
 }
 
 proof fn same_rename_verdict(a: Nodes, b: Nodes, scope: Scope, from: Spot, to: Spot) {

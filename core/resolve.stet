@@ -12,8 +12,9 @@ pub const max_links = 40
 
 pub type LinkPolicy = may_point_outside | stay_inside
 
-// What a handle may reach, and on what terms.
-pub data Scope { root: NodeId, policy: LinkPolicy }
+// What a handle may reach, and on what terms. `is_vetting` is for trying out the target of a new
+// link that has to stay inside. A link's `..` that only `root` would hold is then refused.
+pub data Scope { root: NodeId, policy: LinkPolicy, is_vetting: Bool = false }
 
 // Whether a link that's the path's last segment stands for its target or for itself.
 pub type LastLink = follow | keep
@@ -53,7 +54,7 @@ pub fn leads_out(nodes: Nodes, root: NodeId, folder: NodeId, target: Str) -> Boo
   proved require nodes.is_folder(folder) and nodes.is_inside(root, folder)
   claim if succeeds { result == leaves_by_route(nodes, root, folder, target) }
 
-  scope = Scope { root, policy: :may_point_outside }
+  scope = Scope { root, policy: :stay_inside, is_vetting: true }
   pending = link_segments(target)
   _ = walk(nodes, scope, folder, pending, :follow) catch e { return e is :link_outside }
 
@@ -118,14 +119,20 @@ fn walk(
 // Takes one `..`, which is the only way to move toward the outside.
 fn climb(nodes: Nodes, scope: Scope, folder: NodeId, is_from_link: Bool) -> NodeId {
   proved require nodes.is_folder(folder) and nodes.is_inside(scope.root, folder)
-  claim fails == (folder == scope.root and is_from_link and scope.policy is :may_point_outside)
+  claim fails
+    == (folder == scope.root
+      and is_from_link
+      and (scope.policy is :may_point_outside or scope.is_vetting))
   claim if succeeds and folder == scope.root { result == scope.root }
   claim if succeeds {
     nodes.is_folder(result) and nodes.is_inside(scope.root, result)
   }
 
   if folder == scope.root {
-    if is_from_link and scope.policy is :may_point_outside { fail Error.link_outside }
+    if is_from_link and (scope.policy is :may_point_outside or scope.is_vetting) {
+      fail Error.link_outside
+    }
+
     return folder
   }
 

@@ -17,8 +17,8 @@ pub spec fn end_of_path(nodes: Nodes, scope: Scope, path: Str, last_link: LastLi
 // Whether following a link in `folder` with this relative target would climb above `root`.
 pub spec fn leaves_by_route(nodes: Nodes, root: NodeId, folder: NodeId, target: Str) -> Bool {
   legs = legs_of(paths.segments(target), true)
-  route(nodes, Scope { root, policy: :may_point_outside }, :follow, folder, [], legs, 40)
-    == :refused(:link_outside)
+  scope = Scope { root, policy: :stay_inside, is_vetting: true }
+  route(nodes, scope, :follow, folder, [], legs, 40) == :refused(:link_outside)
 }
 
 // Where these legs lead from `folder`, within these fences, if only so many more links may be
@@ -44,7 +44,7 @@ pub spec fn route(
       if not fences.has(folder)
           and folder == scope.root
           and leg.is_from_link
-          and scope.policy is :may_point_outside {
+          and (scope.policy is :may_point_outside or scope.is_vetting) {
         return :refused(:link_outside)
       }
 

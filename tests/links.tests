@@ -65,6 +65,24 @@ test "where links stay inside, one can't be made that leaves by way of a wider h
   }
 }
 
+test "where links stay inside, one can be made that a fence on its way will hold" {
+  var (tree, host, jail) = jailed(:stay_inside)
+  with Folders = edit tree {
+    // This fence is the handle's own root.
+    host.make_link("jail/up", "..")
+    jail.make_link("here", ".")
+    jail.make_link("out", "here/up/file")
+    expect text_at(host, "jail/out") == "hello"
+
+    // This one is below the handle's root.
+    jail.write("sub/file", "page")
+    jail.make_link("sub/key", "../file")
+    host.rename("jail/sub", "site")
+    host.make_link("alias", "site/key")
+    expect text_at(host, "alias") == "page"
+  }
+}
+
 test "where links stay inside, a wider handle's link resolves inside a narrower one" {
   var (tree, host, jail) = jailed(:stay_inside)
   with Folders = edit tree {

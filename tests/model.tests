@@ -20,8 +20,15 @@ pub fn Model.new(policy: LinkPolicy) -> Model {
 fn starts(path: [Text], prefix: [Text]) -> Bool { path.first_items(prefix.size) == prefix }
 fn words(path: Str) -> Names { path.split('/').filter(w => w != "").map(w => "{w}") }
 
-// Where a walk has got to, whether its last step was to a name, and the fence of each link so far.
-data Walk { root: Names, at: Names, is_named: Bool = false, fences: List<Names?> = [] }
+// Where a walk has got to, whether its last step was to a name, the fence of each link so far, and
+// whether the root has had to hold a `..` that no fence did.
+data Walk {
+  root: Names,
+  at: Names,
+  is_named: Bool = false,
+  fences: List<Names?> = [],
+  has_hit_root: Bool = false,
+}
 
 fn Model.walk(self, edit walk: Walk, path: Str, follows: Bool, is_link: Bool) fails Error {
   parts = words(path)
@@ -34,6 +41,8 @@ fn Model.walk(self, edit walk: Walk, path: Str, follows: Bool, is_link: Bool) fa
       _ = walk.at.pop()
     } else if part == ".." and is_link and @policy is :may_point_outside {
       fail Error.link_outside
+    } else if part == ".." {
+      walk.has_hit_root = true
     } else if walk.is_named {
       walk.at.push(part)
       if @items.get(walk.at) is some(:link(target, fence)) and (follows or index < parts.size - 1) {
@@ -87,11 +96,12 @@ fn Model.check_link(self, root: Names, at: Names, target: Str) {
 
 // Refuses a new link that would leave the root by way of a link that's already there.
 fn Model.check_route(self, root: Names, at: Names, target: Str) {
-  strict = Model { ..self, policy: :may_point_outside }
   var walk = Walk { root, at: at[..at.size - 1] }
-  strict.walk(edit walk, target, follows: true, is_link: true) catch e {
+  @walk(edit walk, target, follows: true, is_link: true) catch e {
     if e is :link_outside { fail e }
   }
+
+  if walk.has_hit_root { fail Error.link_outside }
 }
 
 fn Model.rename(edit self, from: Walk, to: Walk) {
