@@ -101,8 +101,8 @@ spec fn is_gone(before: Nodes, after: Nodes, spot: Spot) -> Bool {
 }
 
 pub fn perform(edit nodes: Nodes, scope: Scope, call: Call) -> Done {
-  proved require links.are_fenced(nodes, scope.policy)
-  claim links.are_fenced(nodes, scope.policy) by { cases call }
+  proved require links.are_fenced(nodes)
+  claim links.are_fenced(nodes) by { cases call }
   claim links.no_fence_widens(old nodes, nodes) by { cases call }
 
   // Each of these walks up the tree, so one for each entry would take the square of its size.
@@ -134,11 +134,11 @@ pub fn perform(edit nodes: Nodes, scope: Scope, call: Call) -> Done {
     result.spot.node(nodes) is some(id) and folder_opened(nodes, scope, call) == id
   }
 
-  claim if succeeds and scope.policy is :stay_inside and call is :make_link(_, _) {
+  claim if succeeds and call is :make_link(_, _) {
     id_at(nodes, result.spot) is some(id) and links.is_held_in(nodes, scope.root, id)
   }
 
-  claim if succeeds and scope.policy is :stay_inside and call is :rename(_, _) {
+  claim if succeeds and call is :rename(_, _) {
     result.destination is some(to)
       and holds_moved_links(old nodes, nodes, scope.root, result.spot, to)
   }
@@ -229,8 +229,8 @@ fn write(edit nodes: Nodes, spot: Spot, bytes: [u8]) {
 
 fn make_link(edit nodes: Nodes, scope: Scope, spot: Spot, target: Str) {
   proved require nodes.is_folder(scope.root) and spot.is_inside(nodes, scope.root)
-  proved require links.are_fenced(nodes, scope.policy)
-  claim links.are_fenced(nodes, scope.policy)
+  proved require links.are_fenced(nodes)
+  claim links.are_fenced(nodes)
   claim if succeeds {
     found_at(nodes, spot)?.content is some(:link(link)) and link.target == target
   }
@@ -240,7 +240,7 @@ fn make_link(edit nodes: Nodes, scope: Scope, spot: Spot, target: Str) {
   claim if fails e { link_verdict(old nodes, scope, spot, target) == :refused(e) }
   claim if fails { identical(nodes, old nodes) }
   claim nodes.keeps_outside_of(old nodes, scope.root)
-  claim if succeeds and scope.policy is :stay_inside {
+  claim if succeeds {
     id_at(nodes, spot) is some(id) and links.is_held_in(nodes, scope.root, id)
   }
 
@@ -268,8 +268,8 @@ fn create(edit nodes: Nodes, spot: Spot, take content: Content) {
 fn rename(edit nodes: Nodes, scope: Scope, from: Spot, to: Spot) {
   proved require nodes.is_folder(scope.root)
   proved require from.is_inside(nodes, scope.root) and to.is_inside(nodes, scope.root)
-  proved require links.are_fenced(nodes, scope.policy)
-  claim links.are_fenced(nodes, scope.policy)
+  proved require links.are_fenced(nodes)
+  claim links.are_fenced(nodes)
   claim links.no_fence_widens(old nodes, nodes)
   claim Nodes.contains.calls.size + Nodes.names_down_to.calls.size <= 3
   claim Nodes.ancestors.calls.size <= 3
@@ -278,9 +278,7 @@ fn rename(edit nodes: Nodes, scope: Scope, from: Spot, to: Spot) {
   claim if fails e { rename_verdict(old nodes, scope, from, to) == :refused(e) }
   claim if fails { identical(nodes, old nodes) }
   claim nodes.keeps_outside_of(old nodes, scope.root)
-  claim if succeeds and scope.policy is :stay_inside {
-    holds_moved_links(old nodes, nodes, scope.root, from, to)
-  }
+  claim if succeeds { holds_moved_links(old nodes, nodes, scope.root, from, to) }
 
   id = entry_at(nodes, from)
   name = to.name else fail Error.no_name
@@ -323,8 +321,8 @@ fn remove(edit nodes: Nodes, spot: Spot) {
 
 fn remove_all(edit nodes: Nodes, scope: Scope, spot: Spot) {
   proved require spot.is_inside(nodes, scope.root)
-  proved require links.are_fenced(nodes, scope.policy)
-  claim links.are_fenced(nodes, scope.policy)
+  proved require links.are_fenced(nodes)
+  claim links.are_fenced(nodes)
   claim nodes.keeps_outside_of(old nodes, scope.root)
   claim links.no_fence_widens(old nodes, nodes)
   claim if succeeds { is_gone(old nodes, nodes, spot) }

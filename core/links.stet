@@ -10,7 +10,6 @@ import ./nodes {
   nothing_is_deeper, on_one_line, parent_in, passes,
 }
 import ./paths
-import ./resolve { LinkPolicy }
 
 // Whether a target is absolute, or has a `..` after a name.
 spec fn is_unsafe(target: Str) -> Bool {
@@ -148,14 +147,11 @@ fn all_stay_inside(nodes: Nodes, root: NodeId, folder: NodeId, found: [Found]) -
   found.all(link => stays_inside(link.target, depth + link.levels))
 }
 
-// Whether every link is under a fence, if links have to stay inside, and otherwise none has one.
-pub spec fn are_fenced(nodes: Nodes, policy: LinkPolicy) -> Bool {
+// Whether every link is under its fence.
+pub spec fn are_fenced(nodes: Nodes) -> Bool {
   every id: NodeId {
     if nodes.link(id) is some(link) {
-      match link.fence {
-        some(fence) => policy is :stay_inside and fence != id and nodes.is_inside(fence, id)
-        none => policy is :may_point_outside
-      }
+      link.fence is some(fence) and fence != id and nodes.is_inside(fence, id)
     }
   }
 }
@@ -201,12 +197,12 @@ pub spec fn is_ready(
 pub fn prepare_move(edit nodes: Nodes, root: NodeId, moved: NodeId, folder: NodeId) {
   proved require nodes.is_folder(root) and nodes.has(moved) and nodes.has(folder)
   proved require nodes.is_inside(root, moved) and nodes.is_inside(root, folder)
-  proved require are_fenced(nodes, :stay_inside)
+  proved require are_fenced(nodes)
   claim fails
     == (leaves_fence(old nodes, root, moved, folder)
       or any_may_leave(old nodes, root, folder, moved))
   claim if fails e { e == Error.link_outside and identical(nodes, old nodes) }
-  claim are_fenced(nodes, :stay_inside) and no_fence_widens(old nodes, nodes)
+  claim are_fenced(nodes) and no_fence_widens(old nodes, nodes)
   claim nodes.keeps_places_of(old nodes)
   claim Nodes.contains.calls.size + Nodes.names_down_to.calls.size <= 2
   claim Nodes.ancestors.calls.size <= 3
@@ -239,14 +235,14 @@ pub fn prepare_move(edit nodes: Nodes, root: NodeId, moved: NodeId, folder: Node
 fn fence_in(edit nodes: Nodes, root: NodeId, moved: NodeId, folder: NodeId, found: [Found]) {
   proved require nodes.is_folder(root) and nodes.has(moved) and nodes.has(folder)
   proved require nodes.is_inside(root, moved) and nodes.is_inside(root, folder)
-  proved require are_fenced(nodes, :stay_inside)
+  proved require are_fenced(nodes)
   proved require if nodes.link(moved)?.fence is some(fence) { nodes.is_inside(fence, folder) }
   proved require every link in found {
     nodes.link(link.id) is not none and nodes.is_inside(moved, link.id)
   }
 
   claim every link in found { is_ready(nodes, root, moved, folder, link.id) }
-  claim are_fenced(nodes, :stay_inside) and no_fence_widens(old nodes, nodes)
+  claim are_fenced(nodes) and no_fence_widens(old nodes, nodes)
   claim changes_only(old nodes, nodes, found)
 
   if found.is_empty() { return }
@@ -256,7 +252,7 @@ fn fence_in(edit nodes: Nodes, root: NodeId, moved: NodeId, folder: NodeId, foun
   above_folder = nodes.ancestors(folder)
   for done, next in found {
     invariant every i in 0..done { is_ready(nodes, root, moved, folder, found[i].id) }
-    invariant are_fenced(nodes, :stay_inside) and no_fence_widens(old nodes, nodes)
+    invariant are_fenced(nodes) and no_fence_widens(old nodes, nodes)
     invariant changes_only(old nodes, nodes, found)
     invariant if nodes.link(moved)?.fence is some(fence) { nodes.is_inside(fence, folder) }
 

@@ -160,7 +160,7 @@ pub proof fn path_ends_inside_fence(
 ) {
   require legs.size > 0, legs.size > 1 or last_link is :follow
   require legs[0].segment is :name(name) and child_in(nodes.by_id, folder, name) == id
-  require nodes.link(id)?.fence == fence, links.are_fenced(nodes, scope.policy)
+  require nodes.link(id)?.fence == fence, links.are_fenced(nodes)
   claim if route(nodes, scope, last_link, folder, fences, legs, links_left) is :at(spot) {
     nodes.is_inside(fence, spot.folder)
   }

@@ -18,7 +18,7 @@ fn Brand.fresh() -> Brand {
 pub type Key { brand: Brand, pub readonly root: NodeId, pub opened_by: Size? = none }
 
 pub type Volume { brand: Brand, policy: LinkPolicy, pub readonly nodes: Nodes }
-  claim links.are_fenced(@nodes, @policy)
+  claim links.are_fenced(@nodes)
 
 pub fn Volume.new(policy: LinkPolicy) -> Volume {
   Volume { brand: Brand.fresh(), policy, nodes: Nodes.new() }

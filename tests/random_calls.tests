@@ -50,7 +50,7 @@ test "several handles that take turns agree with the model" (seed: u64, policy: 
 }
 
 test "no plugin can touch the outside, or plant a link that leads the host there" (seed: u64) {
-  var (tree, host, jail) = jailed(:stay_inside)
+  var (tree, host, jail) = jailed(each(LinkPolicy.all))
   with Folders = edit tree {
     _ = run_plugin(jail, seed)
     expect names_in(host, ".") == ["jail", "secret"] and text_at(host, "secret") == "keep out"
@@ -64,7 +64,7 @@ test "no plugin can touch the outside, or plant a link that leads the host there
 }
 
 test "no plugin can lead the host out by way of the host's own links" (seed: u64) {
-  var (tree, host, jail) = jailed(:stay_inside)
+  var (tree, host, jail) = jailed(each(LinkPolicy.all))
   var rng = random.new(seed), dirs: List<Dir> = [host, jail], planted = Set<(Text, Outcome)>()
   with Folders = edit tree {
     for _ in 0..30 {
