@@ -59,10 +59,14 @@ Several tasks may share a tree or a trial. There are no quotas, and a trial keep
 
 ## Links
 One path may go through 40 links. One more fails with `:link_loop`.
-- **`:may_point_outside`** lets a handle make a link to anywhere. Following one that's absolute, or that climbs above the handle's root, fails with `:link_outside`. Take care when you follow a plugin's links with a wider handle, since they may be inside for that one. `tree.open_folder` follows them too, so a plugin's link to `..` can make the next handle that you give out wider than you meant.
-- **`:stay_inside`** refuses to let a handle make a link that leads out of its folder, or rename one until it does. A target has to be relative, with any `..` at its start. To check that, a rename looks at everything that it moves. If a wider handle made a link that climbs above a narrower one's root, the narrower one is held at its root.
 
-A target that looks harmless can come to lead out, if one of its names later becomes a link of the host's. So under `:stay_inside` a link also has a *fence*, which is the folder of the handle that made it or moved it. Whoever follows the link is held at its fence for all the rest of that path, just as that handle would be. A fence never gets wider. If a folder is moved out of it, that folder becomes the fence of the links that go along, and moving a link out by itself fails with `:link_outside`. A plugin's links are then safe for the host to follow, even once it has collected the plugin's output. Fences belong to the tree, so links that you copy to a real disk lose them.
+Every link has a *fence*, which is the folder of the handle that made it or moved it. Once a path has followed a link, that fence counts as the handle's root does for all the rest of the path, whoever's handle it is. So a plugin's links are safe for the host to follow, even if one of their names later becomes a link of the host's, and even once it has collected the plugin's output.
+
+A fence never gets wider. If a folder is moved out of it, that folder becomes the fence of the links that go along, and moving a link out by itself fails with `:link_outside`. To find those links, a rename looks at everything that it moves. Fences belong to the tree, so links that you copy to a real disk lose them.
+
+The policy says what becomes of a link that points out.
+- **`:may_point_outside`** lets a handle make a link to anywhere, and never refuses a rename for where a link points. Following a link fails with `:link_outside` if its target is absolute, or climbs above the handle's root or the fence of any link that the path has followed, even if it would come back in.
+- **`:stay_inside`** refuses to let a handle make a link that leads out of its folder, or rename one until it does. A target has to be relative, with any `..` at its start. If a link still climbs above a fence, or above the root of a narrower handle that follows it, it's held there.
 
 ## What's proved
 These hold for every tree, path and call, on a `Tree` and on a `Trial`.
@@ -74,8 +78,9 @@ These hold for every tree, path and call, on a `Tree` and on a `Trial`.
 - **Dead and foreign handles.** A handle fails every call if its folder is gone, or if it has another tree's mark. It can't start a trial either, and a replay from it refuses every step and changes nothing.
 - **Replays.** Whatever handles a replay derives, it neither reaches nor changes anything that was outside when it began. Each reply that it returns is one that a call of its own gave.
 - **Trials.** A trial starts from an exact copy, with a handle for the same folder, and records each call on its handles and how it ended.
-- **`:may_point_outside`.** Following a link that climbs above the root is refused. It's never bent to end somewhere else than it would for the host.
-- **`:stay_inside`.** A handle can't make or move a link whose own target leads out, or make one that leads out through the links that are there. Each link that it does make or move ends up under a fence that's inside its folder, and every link is always under its fence. No call makes a fence wider. A path that follows such a link ends inside that fence, whatever comes after the link.
+- **Fences.** Under either policy, each link that a handle makes or moves ends up under a fence that's inside its folder, and every link is always under its fence. No call makes a fence wider. A path that follows a link ends inside that link's fence, whatever comes after the link.
+- **`:may_point_outside`.** Following a link that climbs above the root or a fence is refused. It's never bent to end somewhere else than it would for the host.
+- **`:stay_inside`.** A handle can't make or move a link whose own target leads out, or make one that leads out through the links that are there.
 
 Most of these are claimed of the public methods, so they cover the lines that unseal a handle. Where a path ends, what a change leaves, where fences go and what a trial records are claimed of the code under those methods, and the lines that pass them along are only tested.
 
@@ -92,4 +97,4 @@ These are tested with examples, and most also with random calls or against a pla
 - That tasks can share a tree or a trial.
 - That walks over the tree end, as in `rename` and `remove_all`. They're run on trees 40,000 deep and wide, and renames of that many links are timed.
 
-A few things are checked at run time, and would panic if they were wrong: that a reply is of the kind that its call asks for, that what a trial touched is inside its folder, that a moved link has a fence, and that a count of levels doesn't overflow.
+A few things are checked at run time, and would panic if they were wrong: that a reply is of the kind that its call asks for, that what a trial touched is inside its folder, and that a count of levels doesn't overflow.

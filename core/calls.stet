@@ -252,8 +252,7 @@ fn make_link(edit nodes: Nodes, scope: Scope, spot: Spot, target: Str) {
     fail Error.link_outside
   }
 
-  fence = if scope.policy is :stay_inside { some(scope.root) } else { none }
-  create(edit nodes, spot, :link(Link { target, fence }))
+  create(edit nodes, spot, :link(Link { target, fence: scope.root }))
   proof is_under_by_parent(nodes.by_id, scope.root, scope.root)
 }
 
@@ -287,16 +286,14 @@ fn rename(edit nodes: Nodes, scope: Scope, from: Spot, to: Spot) {
   if nodes.contains(id, to.folder) { fail Error.into_itself }
   if replaced is some(other) { check_replacement(nodes, id, other) }
 
-  if scope.policy is :stay_inside { links.prepare_move(edit nodes, scope.root, id, to.folder) }
+  links.prepare_move(edit nodes, scope.policy, scope.root, id, to.folder)
 
   proof is_under_is_transitive(nodes.by_id, scope.root, id)
   proof if replaced is some(other) { is_under_by_parent(nodes.by_id, id, other) }
   if replaced is some(other) { nodes.remove(other) }
   spec ready = nodes
   prove every link: NodeId {
-    if scope.policy is :stay_inside
-        and (old nodes).link(link) is not none
-        and (old nodes).is_inside(id, link) {
+    if (old nodes).link(link) is not none and (old nodes).is_inside(id, link) {
       links.is_ready(ready, scope.root, id, to.folder, link)
     }
   }

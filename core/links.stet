@@ -1,15 +1,17 @@
-// Which links a handle may leave behind when links have to stay inside. Resolution already holds
-// the handle itself in its folder. This protects a wider handle, such as the host's, from being led
-// out of that folder by a link that it finds there.
+// Which links a handle may leave behind. Resolution already holds the handle itself in its folder.
+// This protects a wider handle, such as the host's, from being led out of that folder by a link
+// that it finds there.
 //
-// No test of a target is enough for that, since a name in it may later become a link that a wider
-// handle made. So the folder of the handle that made or moved a link is also that link's fence.
+// Where links have to stay inside, their targets are tested. No such test is enough, since a name
+// in a target may later become a link that a wider handle made. So under either policy, the folder
+// of the handle that made or moved a link is that link's fence.
 import ./error { Error }
 import ./nodes {
   Height, Link, NodeId, Nodes, is_below, is_under_by_parent, is_under_is_transitive,
   nothing_is_deeper, on_one_line, parent_in, passes,
 }
 import ./paths
+import ./resolve { LinkPolicy }
 
 // Whether a target is absolute, or has a `..` after a name.
 spec fn is_unsafe(target: Str) -> Bool {
@@ -150,17 +152,15 @@ fn all_stay_inside(nodes: Nodes, root: NodeId, folder: NodeId, found: [Found]) -
 // Whether every link is under its fence.
 pub spec fn are_fenced(nodes: Nodes) -> Bool {
   every id: NodeId {
-    if nodes.link(id) is some(link) {
-      link.fence is some(fence) and fence != id and nodes.is_inside(fence, id)
-    }
+    if nodes.link(id) is some(link) { link.fence != id and nodes.is_inside(link.fence, id) }
   }
 }
 
-// Whether each link that had a fence still has it, or has a folder that was under it.
+// Whether each link still has the fence that it had, or has a folder that was under it.
 pub spec fn no_fence_widens(before: Nodes, after: Nodes) -> Bool {
   every id: NodeId {
     if before.link(id)?.fence is some(was) and after.link(id) is some(link) {
-      link.fence is some(fence) and (fence == was or before.is_inside(was, fence))
+      link.fence == was or before.is_inside(was, link.fence)
     }
   }
 }
@@ -194,13 +194,19 @@ pub spec fn is_ready(
 }
 
 // Gets the links at or under `moved` ready for `root`'s handle to move it to `folder`, or refuses.
-pub fn prepare_move(edit nodes: Nodes, root: NodeId, moved: NodeId, folder: NodeId) {
+pub fn prepare_move(
+  edit nodes: Nodes,
+  policy: LinkPolicy,
+  root: NodeId,
+  moved: NodeId,
+  folder: NodeId,
+) {
   proved require nodes.is_folder(root) and nodes.has(moved) and nodes.has(folder)
   proved require nodes.is_inside(root, moved) and nodes.is_inside(root, folder)
   proved require are_fenced(nodes)
   claim fails
     == (leaves_fence(old nodes, root, moved, folder)
-      or any_may_leave(old nodes, root, folder, moved))
+      or (policy is :stay_inside and any_may_leave(old nodes, root, folder, moved)))
   claim if fails e { e == Error.link_outside and identical(nodes, old nodes) }
   claim are_fenced(nodes) and no_fence_widens(old nodes, nodes)
   claim nodes.keeps_places_of(old nodes)
@@ -226,7 +232,10 @@ pub fn prepare_move(edit nodes: Nodes, root: NodeId, moved: NodeId, folder: Node
   // The depth needn't change, since a wider handle may have left a link here that already leads
   // out.
   found = under(nodes, moved)
-  if not all_stay_inside(nodes, root, folder, found) { fail Error.link_outside }
+  if policy is :stay_inside and not all_stay_inside(nodes, root, folder, found) {
+    fail Error.link_outside
+  }
+
   fence_in(edit nodes, root, moved, folder, found)
 }
 
@@ -257,7 +266,7 @@ fn fence_in(edit nodes: Nodes, root: NodeId, moved: NodeId, folder: NodeId, foun
     invariant if nodes.link(moved)?.fence is some(fence) { nodes.is_inside(fence, folder) }
 
     link = nodes.link(next.id) else panic("only links are found")
-    was = link.fence else panic("a link that stays inside has a fence")
+    was = link.fence
     proof is_under_is_transitive(nodes.by_id, root, moved)
     proof on_one_line(nodes.by_id, was, root, next.id)
     proof if (old nodes).link(next.id)?.fence is some(first) and first != was {

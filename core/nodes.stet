@@ -7,9 +7,9 @@ import idmap { Id, IdMap }
 pub type NodeId = Id<Node>
 pub type Content = folder | file(List<u8>) | link(Link)
 
-// A path that has followed a link never climbs above its `fence`, if it has one. That's a folder
-// that the link is under.
-pub data Link { target: Text, fence: NodeId? = none }
+// A path that has followed a link never climbs above its `fence`, which is a folder that the link
+// is under.
+pub data Link { target: Text, fence: NodeId }
 
 // Only the top folder has no parent, and its name is empty. Only a folder has entries.
 pub data Node { parent: NodeId?, name: Text, content: Content, entries: Map<Text, NodeId> = Map() }

@@ -89,7 +89,7 @@ fn walk(
     next = pending.pop() else return Spot { folder }
     match next.segment {
       :stay => {}
-      :up => if not fences.has(folder) { folder = climb(nodes, scope, folder, next.is_from_link) }
+      :up => folder = climb(nodes, scope, fences, folder, next.is_from_link)
       :name(name) => {
         is_last = pending.is_empty()
         child = nodes.child(folder, name) else {
@@ -101,7 +101,7 @@ fn walk(
         if nodes.at(child).content is :link(link) and (not is_last or last_link is :follow) {
           if links_followed == max_links { fail Error.link_loop }
           links_followed += 1
-          if link.fence is some(fence) { fences.push(fence) }
+          fences.push(link.fence)
           onward = link_segments(link.target)
           proof reversed_after_append(pending, onward)
           pending.append(onward)
@@ -117,22 +117,28 @@ fn walk(
 }
 
 // Takes one `..`, which is the only way to move toward the outside.
-fn climb(nodes: Nodes, scope: Scope, folder: NodeId, is_from_link: Bool) -> NodeId {
+fn climb(
+  nodes: Nodes,
+  scope: Scope,
+  fences: [NodeId],
+  folder: NodeId,
+  is_from_link: Bool,
+) -> NodeId {
   proved require nodes.is_folder(folder) and nodes.is_inside(scope.root, folder)
+  spec is_edge = folder == scope.root or fences.has(folder)
   claim fails
-    == (folder == scope.root
+    == (is_edge
       and is_from_link
-      and (scope.policy is :may_point_outside or scope.is_vetting))
-  claim if succeeds and folder == scope.root { result == scope.root }
+      and (scope.policy is :may_point_outside or (scope.is_vetting and not fences.has(folder))))
+  claim if succeeds and is_edge { result == folder }
   claim if succeeds {
     nodes.is_folder(result) and nodes.is_inside(scope.root, result)
   }
 
-  if folder == scope.root {
-    if is_from_link and (scope.policy is :may_point_outside or scope.is_vetting) {
-      fail Error.link_outside
-    }
-
+  is_fence = fences.has(folder)
+  if is_fence or folder == scope.root {
+    is_strict = scope.policy is :may_point_outside or (scope.is_vetting and not is_fence)
+    if is_from_link and is_strict { fail Error.link_outside }
     return folder
   }
 

@@ -5,7 +5,10 @@ fn jail_with(links: [(Str, Str)]) -> (Nodes, NodeId) {
   jail = nodes.add(nodes.top, "jail", :folder)
   _ = nodes.add(jail, "file", :file([]))
   _ = nodes.add(jail, "sub", :folder)
-  for (name, target) in links { _ = nodes.add(jail, name, :link(Link { target })) }
+  for (name, target) in links {
+    _ = nodes.add(jail, name, :link(Link { target, fence: nodes.top }))
+  }
+
   (nodes, jail)
 }
 

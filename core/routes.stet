@@ -41,11 +41,9 @@ pub spec fn route(
     :stay => route(nodes, scope, last_link, folder, fences, rest, links_left)
     :up => {
       is_held = fences.has(folder) or folder == scope.root
-      if not fences.has(folder)
-          and folder == scope.root
-          and leg.is_from_link
-          and (scope.policy is :may_point_outside or scope.is_vetting) {
-        return :refused(:link_outside)
+      if is_held and leg.is_from_link {
+        if scope.policy is :may_point_outside { return :refused(:link_outside) }
+        if scope.is_vetting and not fences.has(folder) { return :refused(:link_outside) }
       }
 
       above = if is_held { folder } else { parent_in(nodes.by_id, folder) else folder }
@@ -87,9 +85,7 @@ pub spec fn legs_through(link: Link) -> [Leg] {
 
 // A link's fence holds all the rest of a path. Otherwise the link could bring that path to a `..`,
 // or to a wider handle's link, that it would never have met.
-pub spec fn fences_after(link: Link, fences: [NodeId]) -> [NodeId] {
-  if link.fence is some(fence) { fences + [fence] } else { fences }
-}
+pub spec fn fences_after(link: Link, fences: [NodeId]) -> [NodeId] { fences + [link.fence] }
 
 // Putting `../` before a path makes no difference to where it ends, or to why it's refused.
 pub proof fn dot_dot_stays_at_root(

@@ -93,9 +93,8 @@ spec fn rename_verdict(nodes: Nodes, scope: Scope, from: Spot, to: Spot) -> Verd
     if replaced.entries.size > 0 { return :refused(:not_empty) }
   }
 
-  if scope.policy is :stay_inside
-      and (links.leaves_fence(nodes, scope.root, id, to.folder)
-        or links.any_may_leave(nodes, scope.root, to.folder, id)) {
+  if links.leaves_fence(nodes, scope.root, id, to.folder) { return :refused(:link_outside) }
+  if scope.policy is :stay_inside and links.any_may_leave(nodes, scope.root, to.folder, id) {
     return :refused(:link_outside)
   }
 

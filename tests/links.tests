@@ -25,13 +25,13 @@ test "a write goes through a dangling link, but nothing is made in its place" {
   }
 }
 
-test "a link to the outside can be made where that's allowed, but only a wider handle follows it" {
+test "a link to the outside can be made where that's allowed, but no handle follows it" {
   var (tree, host, jail) = jailed(:may_point_outside)
   with Folders = edit tree {
     jail.make_link("out", "../secret")
     expect jail.read("out") fails :link_outside
     expect jail.write("out", "mine") fails :link_outside
-    expect text_at(host, "jail/out") == "keep out"
+    expect host.read("jail/out") fails :link_outside
   }
 }
 

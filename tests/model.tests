@@ -4,8 +4,8 @@ import capdir { Call, Entry, Error, Kind, LinkPolicy, Reply }
 
 type Names = List<Text>
 
-// A link has a target, and a folder that it can't climb above. That's none if it may point outside.
-type Item = folder | file(List<u8>) | link(Text, Names?)
+// A link has a target, and a folder that it can't climb above.
+type Item = folder | file(List<u8>) | link(Text, Names)
 
 // A handle's root is none once it has been removed.
 pub type Model { policy: LinkPolicy, items: Map<Names, Item>, roots: List<Names?> }
@@ -26,7 +26,7 @@ data Walk {
   root: Names,
   at: Names,
   is_named: Bool = false,
-  fences: List<Names?> = [],
+  fences: List<Names> = [],
   has_hit_root: Bool = false,
 }
 
@@ -36,12 +36,12 @@ fn Model.walk(self, edit walk: Walk, path: Str, follows: Bool, is_link: Bool) fa
     if (@items.get(walk.at) else fail Error.missing) is not :folder { fail Error.not_a_folder }
 
     walk.is_named = part != "." and part != ".."
-    if part == ".." and walk.fences.has(walk.at) { continue }
-    if part == ".." and walk.at != walk.root {
+    is_fence = walk.fences.has(walk.at)
+    if part == ".." and walk.at != walk.root and not is_fence {
       _ = walk.at.pop()
     } else if part == ".." and is_link and @policy is :may_point_outside {
       fail Error.link_outside
-    } else if part == ".." {
+    } else if part == ".." and not is_fence {
       walk.has_hit_root = true
     } else if walk.is_named {
       walk.at.push(part)
@@ -122,7 +122,7 @@ fn Model.rename(edit self, from: Walk, to: Walk) {
     }
   }
 
-  if @item(from) is :link(_, some(fence)) and not starts(to.at[..to.at.size - 1], fence) {
+  if @item(from) is :link(_, fence) and not starts(to.at[..to.at.size - 1], fence) {
     fail Error.link_outside
   }
 
@@ -130,7 +130,7 @@ fn Model.rename(edit self, from: Walk, to: Walk) {
   @items = Map.of_pairs(@items.map((path, item) => (moved(path, from.at, to.at), item)))
   @roots = @roots.map(root => root.map(path => moved(path, from.at, to.at)))
   for path, edit item in @items {
-    if starts(path, to.at) and item is :link(target, some(old_fence)) {
+    if starts(path, to.at) and item is :link(target, old_fence) {
       fence = moved(old_fence, from.at, to.at)
       narrowed = if starts(fence, from.root) { fence } else { from.root }
       item = :link(target, if starts(path, narrowed) { narrowed } else { to.at })
@@ -183,7 +183,7 @@ pub fn Model.call(edit self, handle: Int, call: Call) -> Reply fails Error {
       if target == "" { fail Error.invalid_path }
       @check_link(root, walk.at, target)
       if @policy is :stay_inside { @check_route(root, walk.at, target) }
-      @create(walk.at, :link(target, if @policy is :stay_inside { root } else { none }))
+      @create(walk.at, :link(target, root))
     }
     :rename(from, to) => @rename(@find(root, from, follows: false), @find(root, to, follows: false))
     :remove(path) | :remove_all(path) => {
