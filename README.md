@@ -79,7 +79,7 @@ These hold for every tree, path and call, on a `Tree` and on a `Trial`.
 - **Replays.** Whatever handles a replay derives, it neither reaches nor changes anything that was outside when it began. Each reply that it returns is one that a call of its own gave.
 - **Trials.** A trial starts from an exact copy, with a handle for the same folder, and records each call on its handles and how it ended.
 - **Fences.** Under either policy, each link that a handle makes or moves ends up under a fence that's inside its folder, and every link is always under its fence. No call makes a fence wider. A path that follows a link ends inside that link's fence, whatever comes after the link.
-- **`:may_point_outside`.** Following a link that climbs above the root or a fence is refused. It's never bent to end somewhere else than it would for the host.
+- **`:may_point_outside`.** Following a link that climbs above the root or a fence is refused. A link is never bent: unless it's refused as outside, a path with no `..` of its own ends just where it would with no handles or fences. One that has its own `..` is covered by Paths, above.
 - **`:stay_inside`.** A handle can't make or move a link whose own target leads out, or make one that leads out through the links that are there.
 
 Most of these are claimed of the public methods, so they cover the lines that unseal a handle. Where a path ends, what a change leaves, where fences go and what a trial records are claimed of the code under those methods, and the lines that pass them along are only tested.

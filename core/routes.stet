@@ -101,9 +101,44 @@ pub proof fn dot_dot_stays_at_root(
   prove paths.segments(longer) == [Segment.up] + paths.segments(path)
 }
 
-// Where links may point outside, a link is never bent to fit a handle. Unless it's refused as
-// outside, a path with no `..` of its own ends just where it would for the handle of the whole
-// tree.
+// Where these legs would lead if there were no handles or fences, and every `..` went up.
+spec fn as_written(
+  nodes: Nodes,
+  last_link: LastLink,
+  folder: NodeId,
+  legs: [Leg],
+  links_left: Int,
+) -> End {
+  decreases (max(links_left, 0), legs.size)
+
+  if legs.size == 0 { return :at(Spot { folder }) }
+  rest = legs[1..]
+  match legs[0].segment {
+    :stay => as_written(nodes, last_link, folder, rest, links_left)
+    :up => {
+      parent = parent_in(nodes.by_id, folder) else return :refused(:link_outside)
+      as_written(nodes, last_link, parent, rest, links_left)
+    }
+    :name(name) => {
+      child = child_in(nodes.by_id, folder, name)
+      if child is some(id)
+          and nodes.link(id) is some(link)
+          and (rest.size > 0 or last_link is :follow) {
+        if links_left <= 0 { return :refused(:link_loop) }
+        return as_written(nodes, last_link, folder, legs_through(link) + rest, links_left - 1)
+      }
+
+      if rest.size == 0 { return :at(Spot { folder, name }) }
+      id = child else return :refused(:missing)
+      if not nodes.is_folder(id) { return :refused(:not_a_folder) }
+      as_written(nodes, last_link, id, rest, links_left)
+    }
+  }
+}
+
+// Where links may point outside, a link is never bent to fit a handle or a fence. Unless it's
+// refused as outside, a path with no `..` of its own ends just where it would with neither, and
+// where it would for the handle of the whole tree.
 pub proof fn links_are_never_bent(
   nodes: Nodes,
   root: NodeId,
@@ -119,6 +154,8 @@ pub proof fn links_are_never_bent(
   spec narrow = Scope { root, policy: :may_point_outside }
   spec whole = Scope { root: nodes.top, policy: :may_point_outside }
   spec end = route(nodes, narrow, last_link, folder, fences, legs, links_left)
+  claim end == :refused(:link_outside)
+    or end == as_written(nodes, last_link, folder, legs, links_left)
   claim end == :refused(:link_outside)
     or end == route(nodes, whole, last_link, folder, fences, legs, links_left)
 
