@@ -1,5 +1,5 @@
 // Runs calls on a tree that's very deep, and on one that's very wide.
-import capdir { Dir, Folders, Tree }
+import capdir { Dir, Folders, LinkPolicy, Tree }
 
 // A development build has IdMap check all of its slots at each change, so the time here grows with
 // the square of this. An optimized build takes a second for 200,000.
@@ -103,6 +103,8 @@ fn main() {
   deep(edit deep_tree)
   wide(edit wide_tree)
 
-  var linked_tree = Tree.new(:stay_inside)
-  deep_links(edit linked_tree)
+  for policy in LinkPolicy.all {
+    var linked_tree = Tree.new(policy)
+    deep_links(edit linked_tree)
+  }
 }
