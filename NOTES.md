@@ -1,5 +1,8 @@
 # Notes
 
+## Open questions
+- Is a plan whose changes were reordered, or that lists one twice, still "exactly" its changes? For now the order doesn't count, since there would be no path to name in the refusal. A path that's listed twice is refused, even if both entries are right.
+
 ## Rules that must always hold
 1. A handle never reaches anything outside its folder, whatever mix of `..`, links and renames it tries. A `..` at its root stays there. No reply or refusal depends on what's outside.
 2. Nobody can forge a handle, look inside one or print one.
@@ -9,6 +12,10 @@
 6. If the host lets links point outside, following such a link is refused. A link's target is followed as it's written, or refused, and is never bent to end somewhere else. If the host doesn't, every link resolves inside.
 7. A call that fails changes nothing, and no rename cuts a folder off from the tree.
 8. Trying a plugin out never changes the real tree, and replaying its calls on the same snapshot does the same again.
+9. Applying a plan makes exactly the changes that it lists, or is refused and changes nothing at all, not even a handle or a fence. No task sees it half applied.
+10. If the folder hasn't changed since the trial began, the trial's plan applies.
+11. Applying a plan changes nothing outside the handle's folder, and its answer doesn't depend on what's out there, whoever wrote the plan.
+12. Code that holds only a handle can't take or apply a plan.
 
 ## Other rules
 - To "open" a file is to read or write all of it by its path. Only folders have handles.
@@ -28,4 +35,7 @@
 - A replay tries every step, even one that the trial refused, and carries on however it ends. On a tree that has changed, it can then touch what `touched()` didn't name. A step whose handle was never opened fails with `:unknown_handle`.
 - A trial doesn't record a call that's made with another tree's handle.
 - `touched()` has the place where each successful call ended. It leaves out the links on the way, and what's under a folder that was moved or removed.
-- Errors never hold a path. What a call returns, and what a trial recorded, is ordinary data that its holder may print.
+- A plan's changes go by path. A folder that's removed and made again isn't a change, though applying that plan ends the handles for it.
+- A change doesn't say where a link's fence is. So a plan that makes a link applies with whatever fence its replay gives that link now.
+- If a plan has more steps than outcomes, or fewer, it differs at the first position that has only one of the two.
+- Errors never hold a path, so a plan's refusal is returned, and isn't an error. What a call returns, and what a trial recorded, is ordinary data that its holder may print.
