@@ -222,9 +222,9 @@ table kind_of(content: Content) -> Kind {
 fn write(edit nodes: Nodes, spot: Spot, bytes: [u8]) {
   proved require nodes.is_folder(spot.folder)
 
-  id = spot.node(nodes) else return create(edit nodes, spot, :file(copy bytes))
+  id = spot.node(nodes) else return create(edit nodes, spot, :file(Frozen.of(copy bytes)))
   if nodes.at(id).content is not :file(_) { fail Error.not_a_file }
-  nodes.overwrite(id, :file(copy bytes))
+  nodes.overwrite(id, :file(Frozen.of(copy bytes)))
 }
 
 fn make_link(edit nodes: Nodes, scope: Scope, spot: Spot, target: Str) {

@@ -5,7 +5,9 @@ part ancestry
 import idmap { Id, IdMap }
 
 pub type NodeId = Id<Node>
-pub type Content = folder | file(List<u8>) | link(Link)
+
+// Copies of a tree share the bytes of its files.
+pub type Content = folder | file(Frozen<List<u8>>) | link(Link)
 
 // A path that has followed a link never climbs above its `fence`, which is a folder that the link
 // is under.

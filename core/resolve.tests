@@ -1,9 +1,9 @@
 // secret, and jail/ with file and sub/ in it. Each link is made in jail/, with its name and target.
 fn jail_with(links: [(Str, Str)]) -> (Nodes, NodeId) {
   var nodes = Nodes.new()
-  _ = nodes.add(nodes.top, "secret", :file([]))
+  _ = nodes.add(nodes.top, "secret", :file(Frozen.of([])))
   jail = nodes.add(nodes.top, "jail", :folder)
-  _ = nodes.add(jail, "file", :file([]))
+  _ = nodes.add(jail, "file", :file(Frozen.of([])))
   _ = nodes.add(jail, "sub", :folder)
   for (name, target) in links {
     _ = nodes.add(jail, name, :link(Link { target, fence: nodes.top }))
