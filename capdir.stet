@@ -9,18 +9,24 @@ must be proved
 must only panic explicitly
 
 import ./core/calls { Done }
+import ./core/changes
 import ./core/error
+import ./core/plans
 import ./core/recording { Recording }
 import ./core/replay
 import ./core/resolve
 import ./core/volume { Key, Volume }
 
+pub type Applied = plans.Applied
 pub type Call = calls.Call
+pub type Change = changes.Change
 pub type Entry = calls.Entry
 pub type Error = error.Error
+pub type Item = changes.Item
 pub type Kind = calls.Kind
 pub type LinkPolicy = resolve.LinkPolicy
 pub type Outcome = replay.Outcome
+pub type Plan = plans.Plan
 pub type Reply = calls.Reply
 pub type Step = replay.Step
 pub type Touched = recording.Touched
@@ -154,6 +160,12 @@ pub fn Tree.replay(edit self, dir: Dir, steps: [Step]) -> List<Outcome> {
   replay.replay(edit reveal @volume, reveal dir.key, steps)
 }
 
+// Replays a plan's steps from `dir`, if each would end as the plan says and the changes to that
+// folder would be exactly those listed. Otherwise it changes nothing, and returns why.
+pub fn Tree.apply(edit self, dir: Dir, plan: Plan) -> Applied fails Error {
+  plans.apply(edit reveal @volume, reveal dir.key, plan)
+}
+
 pub Tree is Folders {
   fn call(edit self, dir: Dir, call: Call) -> Answer fails Error {
     spec before = (old self).unsealed()
@@ -196,6 +208,10 @@ pub fn Trial.outcomes(self) -> List<Outcome> { (reveal @recording).outcomes }
 
 // Returns what the calls that succeeded have read and changed.
 pub fn Trial.touched(self) -> Touched { (reveal @recording).touched() }
+
+// Returns the steps so far, how each ended, and how the trial's folder now differs from when it
+// began. Later calls don't alter it.
+pub fn Trial.plan(self) -> Plan { (reveal @recording).plan() }
 
 pub Trial is Folders {
   fn call(edit self, dir: Dir, call: Call) -> Answer fails Error {

@@ -19,3 +19,9 @@ pub table Error  | message: Str {
 Error is Shown {
   fn text(self) -> Text { @message }
 }
+
+// An error is saved by its name, so that a saved plan still opens once a message is reworded.
+pub Error is StandIn {
+  fn stand_in(self) -> Text { @name }
+  fn from_stand_in(take name: Text) -> Error? { Error.from_name(name) }
+}

@@ -1,7 +1,9 @@
 // A snapshot that keeps a record of the calls that are made on it, and of what they touched.
 import ./calls { Call, Done, is_from_inside }
+import ./changes
 import ./error { Error }
 import ./nodes { NodeId, Nodes }
+import ./plans { Plan }
 import ./replay { Outcome, Step }
 import ./resolve { Spot }
 import ./volume { Key, Volume }
@@ -13,6 +15,7 @@ pub data Touched { read: List<Text>, changed: List<Text> }
 pub type Recording {
   pub readonly volume: Volume,
   pub readonly start: Key,
+  pub readonly began: Nodes,
   pub readonly steps: List<Step> = [],
   pub readonly outcomes: List<Outcome> = [],
   read: Set<Text> = Set(),
@@ -27,7 +30,7 @@ pub fn Recording.new(original: Volume, key: Key) -> Recording {
   }
 
   (volume, start) = original.snapshot_with(key)
-  Recording { volume, start }
+  Recording { volume, start, began: original.nodes }
 }
 
 pub fn Recording.call(edit self, key: Key, call: Call) -> (Done, Key?) {
@@ -74,6 +77,18 @@ pub fn Recording.call(edit self, key: Key, call: Call) -> (Done, Key?) {
 
 pub fn Recording.touched(self) -> Touched {
   Touched { read: @read.keys().sorted(), changed: @changed.keys().sorted() }
+}
+
+pub fn Recording.plan(self) -> Plan {
+  if not @began.has(@start.root) or not @volume.nodes.has(@start.root) {
+    panic("no handle of a recording can remove the folder of its first")
+  }
+
+  Plan {
+    steps: @steps,
+    outcomes: @outcomes,
+    changes: changes.between(@began, @volume.nodes, @start.root),
+  }
 }
 
 // No call moves or removes the folder that its own path ends in, so this can run after the call.

@@ -1,4 +1,4 @@
-import capdir { Call, Dir, Folders, LinkPolicy, Outcome, Tree }
+import capdir { Call, Change, Dir, Folders, Item, LinkPolicy, Outcome, Plan, Tree }
 import random
 
 // Returns a tree with the file `secret`, and the folder `jail` that holds `file` and `sub/`. With
@@ -16,6 +16,38 @@ pub fn jailed(policy: LinkPolicy = :stay_inside) -> (Tree, Dir, Dir) {
 
   (tree, host, jail)
 }
+
+// Returns a tree with the file `secret`, and the folder `site` that holds `conf/a`, `src/x`,
+// `src/y` and an empty `out`. With it come handles for the top, for `site` and for `site/src`.
+pub fn with_site(policy: LinkPolicy = :stay_inside) -> (Tree, Dir, Dir, Dir) {
+  var tree = Tree.new(policy)
+  host = tree.root()
+  with Folders = edit tree {
+    host.write("secret", "S")
+    for folder in ["site", "site/conf", "site/src", "site/out"] { host.make_folder(folder) }
+    host.write("site/conf/a", "keep")
+    host.write("site/src/x", "1")
+    host.write("site/src/y", "2")
+  }
+
+  site = tree.open_folder("site")
+  src = tree.open_folder("site/src")
+  (tree, host, site, src)
+}
+
+// Returns the plan of a trial that makes these calls, whether or not they're refused.
+pub fn plan_of(tree: Tree, dir: Dir, calls: [Call]) -> Plan {
+  var trial = tree.trial(dir), dirs: List<Dir> = [trial.dir()]
+  with Folders = edit trial {
+    for call in calls { _ = outcome_of(edit dirs, 0, call) }
+  }
+
+  trial.plan()
+}
+
+pub fn write(path: Str, text: Str) -> Call { :write(path, copy text.bytes) }
+pub fn file(text: Str) -> Item { :file(copy text.bytes) }
+pub fn change(path: Str, before: Item, after: Item) -> Change { Change { path, before, after } }
 
 pub fn text_at(dir: Dir, path: Str) -> Text { dir.read(path).utf8_lossy() }
 pub fn names_in(dir: Dir, path: Str) -> List<Text> { dir.list(path).map(entry => entry.name) }

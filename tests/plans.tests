@@ -1,0 +1,114 @@
+import bytes { Bytes }
+import capdir { Call, Folders, LinkPolicy, Plan }
+import json { Json }
+import ./helpers { change, file, plan_of, with_site, write }
+
+test "a plan has just the net changes, and later calls don't alter it" {
+  (tree, _, site, _) = with_site()
+  var trial = tree.trial(site)
+  dir = trial.dir()
+  with Folders = edit trial {
+    dir.write("tmp", "T")
+    dir.rename("tmp", "out/a")
+    dir.write("src/x", "1")
+    dir.write("src/y", "3")
+    expect dir.remove("lock") fails :missing
+  }
+
+  plan = trial.plan()
+  expect plan.steps == trial.steps() and plan.outcomes == trial.outcomes()
+  with Folders = edit trial { dir.write("late", "L") }
+  expect plan.steps.size == 5 and trial.steps().size == 6
+  expect plan.changes
+    == [change("out/a", :nothing, file("T")), change("src/y", file("2"), file("3"))]
+  expect trial.plan().changes == [change("late", :nothing, file("L"))] + plan.changes
+}
+
+test "a move is a removal and a creation, of all that's under the folder" {
+  (tree, _, site, _) = with_site()
+  expect plan_of(tree, site, [:rename("src", "lib"), write("src", "F")]).changes == [
+    change("lib", :nothing, :folder),
+    change("lib/x", :nothing, file("1")),
+    change("lib/y", :nothing, file("2")),
+    change("src", :folder, file("F")),
+    change("src/x", file("1"), :nothing),
+    change("src/y", file("2"), :nothing),
+  ]
+}
+
+test "a path that ends as it began isn't listed, even if another node is there" {
+  (tree, _, site, _) = with_site()
+  calls: List<Call> = [:remove_all("src"), :make_folder("src"), write("src/x", "1")]
+  expect plan_of(tree, site, calls).changes == [change("src/y", file("2"), :nothing)]
+  expect plan_of(tree, site, [:rename("src", "lib"), :rename("lib", "src")]).changes == []
+}
+
+test "links aren't followed, and an empty file isn't nothing" {
+  (tree, _, site, _) = with_site()
+  expect plan_of(tree, site, [
+    :remove("out"),
+    :make_link("out", "conf"),
+    write("out/b", ""),
+  ]).changes == [change("conf/b", :nothing, file("")), change("out", :folder, :link("conf"))]
+}
+
+test "whole paths are sorted byte for byte, and not folder by folder" {
+  (tree, _, site, _) = with_site()
+  paths = ["Z", "out-", "out.b", "out/a", "out0", "z", "é"]
+  plan = plan_of(tree, site, paths.reversed().map(path => write(path, "")))
+  expect plan.changes.map(listed => listed.path) == paths.map(path => "{path}")
+}
+
+test "a link differs if its fence has moved in from outside" {
+  var (tree, host, site, _) = with_site(:may_point_outside)
+  with Folders = edit tree { host.make_link("site/key", "../secret") }
+  expect plan_of(tree, site, [:read_link("key")]).changes == []
+  expect plan_of(tree, site, [:rename("key", "k"), :rename("k", "key")]).changes
+    == [change("key", :link("../secret"), :link("../secret"))]
+}
+
+test "a fence is compared by its path, and not by which folder it is" {
+  var (tree, _, site, _) = with_site(each(LinkPolicy.all))
+  with Folders = edit tree { site.open_folder("out").make_link("l", "x") }
+
+  // Another folder at the same path is the fence.
+  var trial = tree.trial(site)
+  dir = trial.dir()
+  with Folders = edit trial {
+    dir.remove_all("out")
+    dir.make_folder("out")
+    dir.open_folder("out").make_link("l", "x")
+  }
+
+  expect trial.plan().changes == []
+
+  // The same folder is the fence, a level further up.
+  with Folders = edit tree {
+    site.make_folder("up")
+    site.rename("out", "up/out")
+  }
+
+  lifted = plan_of(tree, site, [
+    :rename("up/out", "fence"),
+    :rename("fence", "up"),
+    :make_folder("up/out"),
+    :rename("up/l", "up/out/l"),
+  ])
+
+  expect lifted.changes == [change("up/out/l", :link("x"), :link("x"))]
+}
+
+data Saved { plan: Plan }
+Saved is Json, Bytes
+
+test "a host can save a plan in a record of its own" (plan: Plan) {
+  expect json.decode<Saved>(json.encode(Saved { plan })).plan == plan
+  expect bytes.try_decode<Saved>(bytes.encode(Saved { plan }))?.plan == plan
+}
+
+test "a host can print a plan" {
+  (tree, _, site, _) = with_site()
+  printed = "{plan_of(tree, site, [:remove("out")])}"
+  expect printed.contains(`outcomes: [ok(done)]`)
+  expect printed.contains(`[Change { path: "out", before: folder, after: nothing }]`)
+}
