@@ -88,3 +88,28 @@ pub fn random_call(edit rng: random.Rng) -> Call {
     else => :remove_all(path)
   }
 }
+
+// Returns the plan of a short trial. Most random calls are refused, so it goes on until a few of
+// them have changed something.
+pub fn random_plan(tree: Tree, dir: Dir, edit rng: random.Rng) -> Plan {
+  var trial = tree.trial(dir), dirs: List<Dir> = [trial.dir()], changes_left = rng.below(6)
+  with Folders = edit trial {
+    while changes_left > 0 {
+      call = if rng.below(8) == 0 {
+        Call.open_folder(random_path(edit rng))
+      } else {
+        random_call(edit rng)
+      }
+
+      outcome = outcome_of(edit dirs, rng.below(dirs.size), call)
+      if outcome is :ok(_) and call.is_change() { changes_left -= 1 }
+
+      // This changes nothing but fences.
+      if outcome is :ok(_) and call is :rename(from, to) and rng.below(2) == 0 {
+        _ = outcome_of(edit dirs, 0, :rename(to, from))
+      }
+    }
+  }
+
+  trial.plan()
+}

@@ -1,6 +1,6 @@
 // A slow, plain version of the package, which shares no code with it. It has no ids or parent
 // links. Entries and handles are whole paths from the top, which a rename rewrites.
-import capdir { Call, Entry, Error, Kind, LinkPolicy, Reply }
+import capdir { Applied, Call, Change, Entry, Error, Kind, LinkPolicy, Outcome, Plan, Reply, Step }
 
 type Names = List<Text>
 
@@ -196,4 +196,71 @@ pub fn Model.call(edit self, handle: Int, call: Call) -> Reply fails Error {
   }
 
   :done
+}
+
+// Makes each step in turn, and then forgets the handles that they opened.
+pub fn Model.replay(edit self, handle: Int, steps: [Step]) -> List<Outcome> {
+  count = @roots.size
+  var opened = Map<Int, Int>(), outcomes = List<Outcome>()
+  for position, step in steps {
+    on = (if step.opened_by is some(opener) { opened.get(opener) } else { handle }) else {
+      outcomes.push(:refused(:unknown_handle))
+      continue
+    }
+
+    outcome = Outcome.ok(@call(on, step.call)) catch e { Outcome.refused(e) }
+    if step.call is :open_folder(_) and outcome is :ok(_) { opened[position] = @roots.size - 1 }
+    outcomes.push(outcome)
+  }
+
+  @roots.truncate(count)
+  outcomes
+}
+
+fn shown(item: Item?) -> capdir.Item {
+  match item {
+    none => :nothing
+    some(:folder) => :folder
+    some(:file(bytes)) => :file(bytes)
+    some(:link(target, _)) => :link(target)
+  }
+}
+
+// An item holds its fence's whole path, so a link differs here if that does.
+pub fn Model.changes_since(self, before: Model, handle: Int) -> List<Change> fails Error {
+  root = @roots[handle] else fail Error.root_removed
+  var changes = List<Change>()
+  for path in Set.of(before.under(root) + @under(root)) {
+    was = before.items.get(path)
+    now = @items.get(path)
+    if was != now {
+      changes.push(Change {
+        path: path[root.size..].join("/"),
+        before: shown(was),
+        after: shown(now),
+      })
+    }
+  }
+
+  changes.sorted_by(change => copy change.path.bytes)
+}
+
+pub fn Model.apply(edit self, handle: Int, plan: Plan) -> Applied fails Error {
+  if @roots[handle] is none { fail Error.root_removed }
+  var after = copy self
+  for position, outcome in after.replay(handle, plan.steps) {
+    if outcome != plan.outcomes[position] { return :step_differs(position) }
+  }
+
+  changes = after.changes_since(self, handle)
+  odd = (changes + plan.changes).filter(one => {
+    changes.count(other => other == one) != plan.changes.count(other => other == one)
+  })
+
+  if not odd.is_empty() {
+    return :changes_differ(Set.of(odd.map(one => one.path)).keys().sorted())
+  }
+
+  self = after
+  :applied
 }

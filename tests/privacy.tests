@@ -2,7 +2,7 @@
 // These run whole sequences, on trees whose ids differ too.
 import capdir { Dir, Folders, LinkPolicy, Outcome, Tree }
 import random
-import ./helpers { outcome_of, random_call }
+import ./helpers { names_in, outcome_of, random_call, random_plan, text_at }
 
 // Returns a tree of these nested folders, with handles for the top and the innermost. That one
 // holds a link of the host's that leads out.
@@ -60,5 +60,29 @@ test "a plugin can't tell whether its folder is the top" (seed: u64, policy: Lin
   with Folders = edit part {
     jail.remove("c")
     expect run_beside(jail, seed, []) == expected
+  }
+}
+
+test "a plan can't tell a bare tree from a busy one, or change what's outside" (
+  seed: u64,
+  policy: LinkPolicy,
+) {
+  var (bare, _, bare_jail) = world(policy, ["jail"])
+  var (busy, host, jail) = world(policy, ["deep", "down", "cell"])
+  with Folders = edit busy { host.write("deep/down/b", "keep out") }
+
+  // Each plan is taken a turn early, so that some are refused.
+  var rng = random.new(seed), waiting = random_plan(bare, bare_jail, edit rng)
+  for _ in 0..20 {
+    var same_rng = copy rng
+    plan = random_plan(bare, bare_jail, edit rng)
+    expect random_plan(busy, jail, edit same_rng) == plan
+    expect busy.apply(jail, waiting) == bare.apply(bare_jail, waiting)
+    waiting = plan
+  }
+
+  with Folders = edit busy {
+    expect names_in(host, "deep/down") == ["b", "cell"]
+    expect text_at(host, "deep/down/b") == "keep out"
   }
 }

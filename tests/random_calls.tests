@@ -1,6 +1,6 @@
 import capdir { Call, Dir, Error, Folders, LinkPolicy, Outcome, Tree }
 import random
-import ./helpers { jailed, names_in, outcome_of, random_call, random_path, text_at }
+import ./helpers { jailed, names_in, outcome_of, random_call, random_path, random_plan, text_at }
 import ./model { Model }
 
 fn expect_same(edit model: Model, edit dirs: List<Dir>, handle: Int, call: Call) {
@@ -31,22 +31,78 @@ fn expect_same_view(edit dirs: List<Dir>, path: Str) {
   expect (path, seen) == (path, outcome_of(edit dirs, 1, :list(path)))
 }
 
-test "several handles that take turns agree with the model" (seed: u64, policy: LinkPolicy) {
-  var rng = random.new(seed), tree = Tree.new(policy), model = Model.new(policy)
-  var dirs: List<Dir> = [tree.root()]
+fn take_turns(
+  edit tree: Tree,
+  edit model: Model,
+  edit dirs: List<Dir>,
+  edit rng: random.Rng,
+  count: Int,
+) {
   with Folders = edit tree {
-    for _ in 0..400 {
+    for _ in 0..count {
       // Old handles are soon removed, so the top and the newest get most of the turns.
       handle = [0, dirs.size - 1, rng.below(dirs.size)][rng.below(3)]
       expect_same(edit model, edit dirs, handle, random_call(edit rng))
     }
+  }
+}
 
-    for path in ["."] + paths_under(dirs[0], ".") {
-      for call in [Call.list(path), :read(path), :read_link(path)] {
-        expect_same(edit model, edit dirs, 0, call)
-      }
+fn expect_same_tree(edit model: Model, edit dirs: List<Dir>) {
+  for path in ["."] + paths_under(dirs[0], ".") {
+    for call in [Call.list(path), :read(path), :read_link(path)] {
+      expect_same(edit model, edit dirs, 0, call)
     }
   }
+}
+
+test "several handles that take turns agree with the model" (seed: u64, policy: LinkPolicy) {
+  var rng = random.new(seed), tree = Tree.new(policy), model = Model.new(policy)
+  var dirs: List<Dir> = [tree.root()]
+  take_turns(edit tree, edit model, edit dirs, edit rng, 400)
+  with Folders = edit tree { expect_same_tree(edit model, edit dirs) }
+}
+
+// Calls on the handles go on between plans, so a wrong fence or handle shows in a later answer.
+test "plans agree with the model, whatever happens before they're applied" (
+  seed: u64,
+  policy: LinkPolicy,
+) {
+  var rng = random.new(seed), tree = Tree.new(policy), model = Model.new(policy)
+  var dirs: List<Dir> = [tree.root()]
+  for _ in 0..40 {
+    take_turns(edit tree, edit model, edit dirs, edit rng, 15)
+    handle = rng.below(dirs.size)
+    var plan = random_plan(tree, dirs[handle], edit rng) catch :root_removed { continue }
+    var tried = copy model
+    expect tried.replay(handle, plan.steps) == plan.outcomes
+    expect tried.changes_since(model, handle) == plan.changes
+
+    match rng.below(5) {
+      0 => {
+        expect tree.apply(dirs[handle], plan) == :applied
+        model = tried
+        continue
+      }
+      1 => plan.changes.retain(_ => rng.below(3) > 0)
+      2 => {
+        // The outcomes are brought up to date, so that it's the changes that decide.
+        take_turns(edit tree, edit model, edit dirs, edit rng, 15)
+        tried = copy model
+        plan.outcomes = tried.replay(handle, plan.steps)
+      }
+      else => take_turns(edit tree, edit model, edit dirs, edit rng, 8)
+    }
+
+    from = if rng.below(8) == 0 { rng.below(dirs.size) } else { handle }
+    expected = model.apply(from, plan) catch _ {
+      expect tree.apply(dirs[from], plan) fails :root_removed
+      continue
+    }
+
+    expect tree.apply(dirs[from], plan) == expected
+  }
+
+  with Folders = edit tree { expect_same_tree(edit model, edit dirs) }
 }
 
 test "no plugin can touch the outside, or plant a link that leads the host there" (seed: u64) {
