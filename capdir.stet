@@ -32,7 +32,7 @@ pub type Step = replay.Step
 pub type Touched = recording.Touched
 
 // What's sealed can't be made, read, compared or printed outside this module, even by `trace`.
-sealed Hidden to Folders.call
+sealed Hidden to Folders.call, Planning.plan_for, Applying.apply_for
 
 // A handle for one folder and everything under it. It stays with that folder through renames.
 pub type Dir { key: Hidden<Key> }
@@ -228,6 +228,45 @@ pub Trial is Folders {
     }
 
     answer_of((reveal @recording).call(reveal dir.key, call))
+  }
+}
+
+// A Tree or a Trial can't be named inside the `with` that it provides. This stands for it there, so
+// that the host can take or apply a plan while tasks are using it. It's never for untrusted code.
+pub type Owner { key: Hidden<Key> }
+
+pub fn Tree.owner(self) -> Owner { Owner { key: Hidden((reveal @volume).root()) } }
+pub fn Trial.owner(self) -> Owner { Owner { key: Hidden((reveal @recording).start) } }
+
+// What an Owner's methods call. They take an Owner so that a Dir isn't enough, even for code that
+// can reach these ports.
+pub port Planning {
+  plan_for(owner: Owner) -> Plan fails Error
+}
+
+pub port Applying {
+  apply_for(owner: Owner, dir: Dir, plan: Plan) -> Applied fails Error
+}
+
+// Does what `Trial.plan` does, inside `with Folders, Planning = edit trial`.
+pub fn Owner.plan(self) -> Plan fails Error uses Planning { Planning.plan_for(self) }
+
+// Does what `Tree.apply` does, inside `with Folders, Applying = edit tree`.
+pub fn Owner.apply(self, dir: Dir, plan: Plan) -> Applied fails Error uses Applying {
+  Applying.apply_for(self, dir, plan)
+}
+
+pub Trial is Planning {
+  fn plan_for(self, owner: Owner) -> Plan fails Error {
+    (reveal @recording).volume.check_brand(reveal owner.key)
+    @plan()
+  }
+}
+
+pub Tree is Applying {
+  fn apply_for(edit self, owner: Owner, dir: Dir, plan: Plan) -> Applied fails Error {
+    (reveal @volume).check_brand(reveal owner.key)
+    @apply(dir, plan)
   }
 }
 

@@ -1,6 +1,6 @@
 #!/bin/sh
-# Tries to forge, look into and print a Dir, a Tree and a Trial, from a program that imports the
-# package. A test can't do this, since the compiler has to refuse most of these programs.
+# Tries to forge, look into and print a Dir, a Tree, a Trial and an Owner, from a program that
+# imports the package. A test can't do this, since the compiler has to refuse most of these programs.
 set -u
 mkdir -p tmp
 work=$(mktemp -d tmp/sealed.XXXXXX) || exit 1
@@ -20,6 +20,7 @@ fn main() {
   dir = tree.root()
   with capdir.Folders = edit tree { dir.write("secret", "keep out") }
   trial = tree.trial(dir)
+  owner = tree.owner()
   $1
 }
 END
@@ -40,7 +41,7 @@ expect_refused() {
   fi
 }
 
-for each in dir:Dir:key tree:Tree:volume trial:Trial:recording; do
+for each in dir:Dir:key tree:Tree:volume trial:Trial:recording owner:Owner:key; do
   IFS=: read -r value type field <<END
 $each
 END
@@ -69,5 +70,12 @@ expect_refused unmet-trait "fail Leak { dir }" "data Leak { dir: capdir.Dir }"
 # open those in the original.
 expect_refused unmet-trait "_ = copy tree"
 expect_refused unmet-trait "_ = copy trial"
+
+# A handle isn't enough to take a plan or to apply one.
+expect_refused unknown-member "_ = dir.plan()"
+expect_refused unknown-member "_ = dir.apply(trial.plan())"
+expect_refused unknown-member "_ = dir.owner()"
+expect_refused type-mismatch "_ = capdir.Planning.plan_for(dir)"
+expect_refused type-mismatch "_ = capdir.Applying.apply_for(dir, dir, trial.plan())"
 
 exit $status

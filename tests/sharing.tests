@@ -1,6 +1,6 @@
-import capdir { Dir, Folders }
+import capdir { Applying, Dir, Folders, Planning, Tree }
 import tasks
-import ./helpers { jailed, names_in, text_at }
+import ./helpers { jailed, names_in, plan_of, text_at, with_site, write }
 
 // Moves one folder into another, and then tries to write above it. Other tasks run in between.
 fn nest(dir: Dir, inner: Str, outer: Str) -> Bool {
@@ -39,4 +39,72 @@ test "a trial records the calls of several tasks in the order that they happened
   dir = trial.dir()
   with Folders = edit trial { simulate(only: [], () => race(dir)) }
   expect tree.replay(jail, trial.steps()) == trial.outcomes()
+}
+
+fn write_slowly(dir: Dir, paths: [Str]) {
+  for path in paths {
+    dir.write(path, path)
+    _ = tasks.yield_now()
+  }
+}
+
+test "a plan that's taken while tasks use the trial is of one moment" {
+  var (tree, _, site, _) = with_site(), trial = tree.trial(site)
+  dir = trial.dir()
+  owner = trial.owner()
+  (_, _, plan) = with Folders, Planning = edit trial {
+    simulate(
+      only: [],
+      () => tasks.all(
+        () => write_slowly(dir, ["a", "b", "c"]),
+        () => write_slowly(dir, ["d", "e", "f"]),
+        () => {
+          _ = tasks.yield_now()
+          owner.plan()
+        },
+      ),
+    )
+  }
+
+  expect plan.changes.map(change => change.path)
+    == plan.steps.map(step => "{step.call.path()}").sorted()
+  expect tree.apply(site, plan) == :applied
+}
+
+test "of two plans that clash just one applies, and no task sees any part of one alone" {
+  var (tree, _, site, _) = with_site()
+  first = plan_of(tree, site, [write("out/a", "1"), write("out/b", "1"), write("src/x", "a")])
+  second = plan_of(tree, site, [write("out/c", "2"), write("out/d", "2"), write("src/x", "c")])
+  owner = tree.owner()
+  with Folders, Applying = edit tree {
+    (one, other, _) = simulate(
+      only: [],
+      () => tasks.all(
+        () => owner.apply(site, first),
+        () => owner.apply(site, second),
+        () => {
+          for _ in 0..4 {
+            expect ["", "a b", "c d"].has(names_in(site, "out").join(" "))
+            _ = tasks.yield_now()
+          }
+        },
+      ),
+    )
+
+    expect (if one is :applied { other } else { one }) == :changes_differ(["src/x"])
+    expect (if one is :applied { one } else { other }) == :applied
+    expect names_in(site, "out") == if one is :applied { ["a", "b"] } else { ["c", "d"] }
+  }
+}
+
+test "a plugin can't take or apply a plan as the owner of a tree of its own" {
+  var (tree, _, site, _) = with_site(), trial = tree.trial(site)
+  plan = plan_of(tree, site, [write("a", "A")])
+  own = Tree.new(:stay_inside)
+  stranger = each(own.owner(), own.trial(own.root()).owner())
+  with Planning = edit trial { expect stranger.plan() fails :unknown_handle }
+  with Folders, Applying = edit tree {
+    expect stranger.apply(site, plan) fails :unknown_handle
+    expect site.read("a") fails :missing
+  }
 }
