@@ -1,0 +1,62 @@
+// Times a plan of 1,000 small writes in folders that are very wide or very deep.
+import capdir { Dir, Folders, LinkPolicy, Tree }
+
+fn ensure(holds: Bool, what: Str) {
+  if not holds {
+    Log.line("wrong: {what}")
+    panic("a plan for a large tree went wrong")
+  }
+}
+
+fn time_plan(edit tree: Tree, what: Str) {
+  root = tree.root()
+  start = Clock.monotonic()
+  var trial = tree.trial(root)
+  dir = trial.dir()
+  with Folders = edit trial {
+    for n in 0..1000 { dir.write("new {n}", "{n}") }
+  }
+
+  plan = trial.plan()
+  applied = tree.apply(root, plan)
+  taken = Clock.monotonic() - start
+  Console.print("{what}: {taken}")
+
+  ensure(plan.changes.size == 1000 and applied is :applied, "the plan applies among {what}")
+  with Folders = edit tree {
+    ensure(root.read("new 7") == "7".bytes, "its writes are there")
+  }
+
+  ensure(taken < 2s, "a plan among {what} is quick")
+}
+
+fn wide() {
+  var tree = Tree.new(:stay_inside)
+  root = tree.root()
+  contents = "x".repeat(200)
+  with Folders = edit tree {
+    for n in 0..500_000 { root.write("file {n}", contents) }
+  }
+
+  time_plan(edit tree, "500,000 files")
+}
+
+fn deep(policy: LinkPolicy) {
+  var tree = Tree.new(policy)
+  root = tree.root()
+  with Folders = edit tree {
+    var bottom = root
+    for _ in 0..40_000 {
+      bottom.make_folder("d")
+      bottom = bottom.open_folder("d")
+      bottom.make_link("here", ".")
+    }
+  }
+
+  time_plan(edit tree, "40,000 nested folders and links, {policy}")
+}
+
+fn main() {
+  wide()
+  for policy in LinkPolicy.all { deep(policy) }
+}
