@@ -1,6 +1,6 @@
 // The tree itself: folders, files and links that are found by id. It knows nothing of paths or
 // handles. An id survives a rename, and never finds anything again once its node is removed.
-part ancestry
+part ancestry, places
 
 import idmap { Id, IdMap }
 
@@ -144,11 +144,26 @@ pub fn Nodes.names_down_to(self, root: NodeId, id: NodeId) -> List<Str> {
     passes(@by_id, root, id, height.levels) == (height.levels > result.size)
   }
 
+  claim every place: Place {
+    if @find(root, place.names) == id { result == place.names }
+  } by {
+    root_has_no_names(self, root, place.names[..max(place.names.size - result.size, 0)])
+  }
+
   var names = List<Str>(), at = id
   while at != root {
     invariant every height: Height {
       passes(@by_id, root, id, height.levels)
         == passes(@by_id, root, at, height.levels - names.size)
+    }
+
+    invariant every place: Place {
+      if @find(root, place.names) == id {
+        left = place.names.size - names.size
+        left >= 0
+          and @find(root, place.names[..left]) == at
+          and names.reversed() == place.names[left..]
+      }
     }
 
     names.push(@at(at).name)
