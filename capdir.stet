@@ -163,6 +163,20 @@ pub fn Tree.replay(edit self, dir: Dir, steps: [Step]) -> List<Outcome> {
 // Replays a plan's steps from `dir`, if each would end as the plan says and the changes to that
 // folder would be exactly those listed. Otherwise it changes nothing, and returns why.
 pub fn Tree.apply(edit self, dir: Dir, plan: Plan) -> Applied fails Error {
+  spec before = (old self).unsealed()
+  spec root = dir.unsealed().root
+  claim if not before.owns(dir.unsealed()) { fails Error.unknown_handle }
+  claim if not before.nodes.has(root) { fails }
+  claim if fails or result is not :applied { identical(@unsealed(), before) }
+  claim @unsealed().nodes.keeps_outside_of(before.nodes, root)
+  claim if succeeds and result is :applied {
+    changes.are_exact(plan.changes, before.nodes, @unsealed().nodes, root)
+  }
+
+  // What's claimed of `plans.apply` holds here too.
+  claim before plans.apply(_, start, given) { start == dir.unsealed() and given == plan }
+  claim if succeeds { last plans.apply returned applied and applied == result }
+
   plans.apply(edit reveal @volume, reveal dir.key, plan)
 }
 
@@ -258,6 +272,8 @@ pub fn Owner.apply(self, dir: Dir, plan: Plan) -> Applied fails Error uses Apply
 
 pub Trial is Planning {
   fn plan_for(self, owner: Owner) -> Plan fails Error {
+    claim fails == not @unsealed().owns(owner.unsealed())
+
     (reveal @recording).volume.check_brand(reveal owner.key)
     @plan()
   }
@@ -265,6 +281,10 @@ pub Trial is Planning {
 
 pub Tree is Applying {
   fn apply_for(edit self, owner: Owner, dir: Dir, plan: Plan) -> Applied fails Error {
+    claim if not (old self).unsealed().owns(owner.unsealed()) {
+      fails Error.unknown_handle and identical(@unsealed(), (old self).unsealed())
+    }
+
     (reveal @volume).check_brand(reveal owner.key)
     @apply(dir, plan)
   }
@@ -279,5 +299,6 @@ fn dir_of(key: Key) -> Dir { Dir { key: Hidden(key) } }
 
 // A claim can't say `reveal`, so it reads a seal through these.
 fn Dir.unsealed(self) -> Key { reveal @key }
+fn Owner.unsealed(self) -> Key { reveal @key }
 fn Tree.unsealed(self) -> Volume { reveal @volume }
 fn Trial.unsealed(self) -> Volume { (reveal @recording).volume }

@@ -29,6 +29,8 @@ pub fn Recording.new(original: Volume, key: Key) -> Recording {
     result.volume.is_copy_of(original) and result.start.root == key.root
   }
 
+  claim if succeeds { identical(result.began, original.nodes) }
+
   (volume, start) = original.snapshot_with(key)
   Recording { volume, start, began: original.nodes }
 }
@@ -46,7 +48,7 @@ pub fn Recording.call(edit self, key: Key, call: Call) -> (Done, Key?) {
   }
 
   claim if succeeds { result.1?.root == (old @volume).folder_opened(key, call) }
-  claim @start == old @start
+  claim @start == old @start and identical(@began, old @began)
 
   // Every call with one of the recording's own keys is recorded, along with how it ended.
   claim if (old @volume).owns(key) {
@@ -80,6 +82,10 @@ pub fn Recording.touched(self) -> Touched {
 }
 
 pub fn Recording.plan(self) -> Plan {
+  claim result.steps == @steps and result.outcomes == @outcomes
+  claim changes.are_exact(result.changes, @began, @volume.nodes, @start.root)
+  claim every i in 1..result.changes.size { result.changes[i - 1].path <= result.changes[i].path }
+
   if not @began.has(@start.root) or not @volume.nodes.has(@start.root) {
     panic("no handle of a recording can remove the folder of its first")
   }
