@@ -1,5 +1,5 @@
 # capdir
-A file tree in memory, for giving untrusted code one folder and nothing more. The host owns a `Tree` of folders, files and symbolic links, and hands out `Dir` handles. No mix of `..`, links and renames takes a handle outside its folder. You can also try a plugin on a snapshot, see what it would touch, and replay its calls.
+A file tree in memory, for giving untrusted code one folder and nothing more. The host owns a `Tree` of folders, files and symbolic links, and hands out `Dir` handles. No mix of `..`, links and renames takes a handle outside its folder. You can also try a plugin on a snapshot, see what it would change as a plan, and apply just that or nothing.
 
 Add it with `stet add PATH local/capdir`, and put `may use Random` under its entry in package.stet. Each tree takes a random mark, so that it can refuse another tree's handles. A plugin that's a package of its own needs just `may use capdir.Folders`.
 
@@ -21,13 +21,15 @@ fn main() {
   var trial = tree.trial(dir)
   trial_dir = trial.dir()
   with Folders = edit trial { plugin(trial_dir) }
-  Console.print(trial.touched().changed.join(", "))  // notes.txt
 
-  // Then run it for real. `tree.replay(dir, trial.steps())` would do the same.
-  with Folders = edit tree {
-    plugin(dir)
-    Console.print(root.read("plugin/notes.txt").utf8_lossy())  // hello
-  }
+  // Approve what it did, if that's only to add things.
+  plan = trial.plan()
+  if not plan.changes.all(change => change.before is :nothing) { return }
+
+  // The tree gets exactly those changes, or none.
+  applied = tree.apply(dir, plan)
+  if applied is not :applied { return Console.print("refused: {applied}") }
+  with Folders = edit tree { Console.print(root.read("plugin/notes.txt").utf8_lossy()) }  // hello
 }
 ```
 demo/main.stet is a longer example.
@@ -51,11 +53,38 @@ Paths are relative, with `/` between names. A call that's refused fails with an 
 | `tree.root()`, `tree.open_folder(path)` | Returns a handle for the top, or for a folder. |
 | `tree.snapshot()` | Returns a separate copy, which has handles of its own. |
 | `tree.trial(dir)` | Returns a snapshot that records. Its `dir()` is the handle to give out, and `steps()`, `outcomes()` and `touched()` say what happened. |
+| `trial.plan()` | Returns the steps so far, how each ended, and their net changes. |
+| `tree.apply(dir, plan)` | Makes exactly a plan's changes, or makes none and returns why. |
+| `tree.owner()`, `trial.owner()` | Returns an `Owner`, which can apply or take a plan while tasks are running. |
 | `tree.replay(dir, steps)` | Makes recorded calls starting from `dir`, and returns each outcome. Steps are plain data, so you can save them in a record of your own. |
 
-A replay only repeats a trial if the folder hasn't changed in between. It tries the refused steps too, and they may succeed now.
+A replay only repeats a trial if the folder hasn't changed in between. It tries the refused steps too, and they may succeed now. To hold a plugin to what you approved, apply its plan.
 
 Several tasks may share a tree or a trial. There are no quotas, and a trial keeps all that was read and written in memory, along with the whole path of all that it touched. For 20,000 nested folders, those paths take about 800 MB.
+
+## Plans
+A `Plan` has `steps`, `outcomes` and `changes`. It's plain data, so you can print it or save it in a record of your own.
+
+There's a `Change` for each path that differs from when the trial began, sorted byte for byte. Its `path` is from the trial's folder, and goes through no link. Its `before` and `after` are each `:nothing`, `:folder`, `:file(bytes)` or `:link(target)`. All that's under a folder that was made, removed or moved is listed, and a move is a removal and a creation. A link whose fence is now at another path is listed too, even if it has the same target.
+
+`tree.apply(dir, plan)` fails as any call does if the handle is dead or another tree's. Otherwise it returns one of these, whoever wrote the plan. A plan that's refused changes nothing, and can be tried again.
+
+| Answer | Meaning |
+|-|-|
+| `:applied` | Every step ended as the plan says, and made exactly the changes listed. The tree is as a replay would leave it. |
+| `:step_differs(position)` | This is the first step that would end differently, counting from 0. |
+| `:changes_differ(paths)` | The steps would end the same, but the changes would differ from those listed at these paths. |
+
+A tree or a trial can't be named inside its own `with`. To take or apply a plan there, get its `Owner` first, and keep that from untrusted code. Each call happens as one step.
+```stet
+owner = trial.owner()
+with Folders, Planning = edit trial {
+  tasks.all(() => plugin(trial_dir), () => Console.print("{owner.plan().changes}"))
+}
+```
+For a tree, that's `owner.apply(dir, plan)` inside `with Folders, Applying = edit tree`.
+
+Taking or applying a plan looks at all of the folder. Applying one also copies the whole tree once, and starting a trial does so twice, but copies share the bytes of files. With 500,000 files, all three together take about half a second. A plan spells out each path that it lists, so moving a very deep folder takes memory as `touched()` does.
 
 ## Links
 One path may go through 40 links. One more fails with `:link_loop`.
@@ -78,13 +107,15 @@ These hold for every tree, path and call, on a `Tree` and on a `Trial`.
 - **Dead and foreign handles.** A handle fails every call if its folder is gone, or if it has another tree's mark. It can't start a trial either, and a replay from it refuses every step and changes nothing.
 - **Replays.** Whatever handles a replay derives, it neither reaches nor changes anything that was outside when it began. Each reply that it returns is one that a call of its own gave.
 - **Trials.** A trial starts from an exact copy, with a handle for the same folder, and records each call on its handles and how it ended.
+- **A plan's changes.** Each one is a real difference between the trial's folder as it began and as it is, with the right path, before and after. No difference is left out, even a moved fence, and they're sorted.
+- **Applying a plan.** A plan that applies has made exactly the changes that it lists, and left the tree as its replay would. One that's refused or fails leaves the tree as it was. Nothing outside the handle's folder changes. A plan applies just when its replay has the same outcomes and changes, and a refusal has the first step or all the paths that differ. A dead or foreign handle fails, and so does a foreign `Owner`.
 - **Fences.** Under either policy, each link that a handle makes or moves ends up under a fence that's inside its folder, and every link is always under its fence. No call makes a fence wider. A path that follows a link ends inside that link's fence, whatever comes after the link.
 - **`:may_point_outside`.** Following a link that climbs above the root or a fence is refused. A link is never bent: unless it's refused as outside, a path with no `..` of its own ends just where it would with no handles or fences. One that has its own `..` is covered by Paths, above.
 - **`:stay_inside`.** A handle can't make or move a link whose own target leads out, or make one that leads out through the links that are there.
 
-Most of these are claimed of the public methods, so they cover the lines that unseal a handle. Where a path ends, what a change leaves, where fences go and what a trial records are claimed of the code under those methods, and the lines that pass them along are only tested.
+Most of these are claimed of the public methods, so they cover the lines that unseal a handle. Where a path ends, what a change leaves, where fences go, what a trial records and what a plan lists are claimed of the code under those methods, and the lines that pass them along are only tested. So are an `Owner`'s.
 
-The compiler keeps other code from making a `Dir`, and from opening, comparing or printing a `Dir`, a `Tree` or a `Trial`. Nor can a `Tree` or a `Trial` be copied, mark and all. test/sealed.sh tries each of those, and checks that `trace` shows only a seal. Two trees have different marks only by chance (126 bits), so don't give real trees a fake `Random`.
+The compiler keeps other code from making a `Dir` or an `Owner`, from using a `Dir` to take or apply a plan, and from opening, comparing or printing a `Dir`, an `Owner`, a `Tree` or a `Trial`. Nor can a `Tree` or a `Trial` be copied, mark and all. test/sealed.sh tries each of those, and checks that `trace` shows only a seal. Two trees have different marks only by chance (126 bits), so don't give real trees a fake `Random`.
 
 ## What's only tested
 These are tested with examples, and most also with random calls or against a plain model.
@@ -94,7 +125,8 @@ These are tested with examples, and most also with random calls or against a pla
 - That a rename narrows a fence no more than it has to.
 - That a removed folder never comes back for an old handle.
 - That a trial leaves the real tree alone, that `touched()` names what changed, and that a replay repeats a trial.
-- That tasks can share a tree or a trial.
-- That walks over the tree end, as in `rename` and `remove_all`. They're run on trees 40,000 deep and wide, and renames of that many links are timed under both policies.
+- That a trial's plan applies if the folder hasn't changed, that it lists no path twice, and that the answer to a plan doesn't depend on what's outside.
+- That tasks can share a tree or a trial, even while plans are taken and applied.
+- That walks over the tree end, as in `rename` and `remove_all`. They're run on trees 40,000 deep and wide, and renames of that many links are timed under both policies. A plan of 1,000 writes is timed among 500,000 files, and among 40,000 nested folders.
 
-A few things are checked at run time, and would panic if they were wrong: that a reply is of the kind that its call asks for, that what a trial touched is inside its folder, and that a count of levels doesn't overflow.
+A few things are checked at run time, and would panic if they were wrong: that a reply is of the kind that its call asks for, that what a trial touched is inside its folder, that a trial or a plan hasn't removed the folder that it starts from, and that a count of levels doesn't overflow.

@@ -1,6 +1,6 @@
-// A host that tries a plugin out on a snapshot, and lets its changes through only if they're all in
+// A host that tries a plugin out on a snapshot, and applies its plan only if the changes are all in
 // the output folder.
-import capdir { Dir, Folders, Tree }
+import capdir { Dir, Folders, Item, Tree }
 
 // The untrusted code. It builds a page, and has a go at the host's key while it's there.
 fn plugin(site: Dir) {
@@ -10,6 +10,15 @@ fn plugin(site: Dir) {
 
   site.make_link("key", "../deploy.key") catch _ {}
   _ = site.read("../deploy.key") catch _ { return }
+}
+
+fn describe(item: Item) -> Text {
+  match item {
+    :nothing => "nothing"
+    :folder => "a folder"
+    :file(bytes) => "a file of {bytes.size.with_noun("byte", "bytes")}"
+    :link(target) => "a link to {target}"
+  }
 }
 
 fn main() {
@@ -27,18 +36,29 @@ fn main() {
   trial_site = trial.dir()
   with Folders = edit trial { plugin(trial_site) }
 
-  steps = trial.steps()
-  for position, outcome in trial.outcomes() {
+  plan = trial.plan()
+  for position, outcome in plan.outcomes {
     if outcome is :refused(why) {
-      Console.print("refused {steps[position].call.path()}: {why}")
+      Console.print("refused {plan.steps[position].call.path()}: {why}")
     }
   }
 
-  touched = trial.touched()
-  Console.print("would read {touched.read.join(", ")}")
-  Console.print("would change {touched.changed.join(", ")}")
-  if not touched.changed.all(path => path == "out" or path.starts_with("out/")) { return }
+  Console.print("would read {trial.touched().read.join(", ")}")
+  for change in plan.changes {
+    Console.print(
+      "would change {change.path} from {describe(change.before)} to {describe(change.after)}"
+    )
+  }
 
-  _ = tree.replay(site, steps)
-  with Folders = edit tree { Console.print(root.read("site/out/index.html").utf8_lossy()) }
+  if not plan.changes.all(change => change.path == "out" or change.path.starts_with("out/")) {
+    return
+  }
+
+  match tree.apply(site, plan) {
+    :applied => with Folders = edit tree {
+      Console.print(root.read("site/out/index.html").utf8_lossy())
+    }
+    :step_differs(position) => Console.print("not applied: step {position} would end differently")
+    :changes_differ(paths) => Console.print("not applied: it would differ at {paths.join(", ")}")
+  }
 }

@@ -8,7 +8,8 @@ test "the plugin builds its page, and doesn't get the key" {
     "refused key: a link would lead outside the handle's folder",
     "refused ../deploy.key: there's no such file or folder",
     "would read hello.txt, out",
-    "would change out, out/index.html",
+    "would change out from nothing to a folder",
+    "would change out/index.html from nothing to a file of 12 bytes",
     "<p>Hello</p>",
   ]
 }
