@@ -110,7 +110,6 @@ proof fn children_share_a_path(
       share_a_path(nodes, other, root, id, twin_child)
     }
   } by {
-    prove (place.names + [name])[..place.names.size] == place.names
     share_a_path_by(nodes, other, root, Place { names: place.names + [name] })
   }
 }
@@ -165,7 +164,6 @@ proof fn twins_are_inside(twins: Twins, nodes: Nodes, other: Nodes, root: NodeId
     }
   } by {
     found_is_below(nodes, root, place.names)
-    found_is_below(other, root, place.names)
   }
 }
 
@@ -200,8 +198,6 @@ proof fn same_is_right(
         == not differs(before, after, root, place)
   }
 
-  found_is_below(before, root, place.names)
-  found_is_below(after, root, place.names)
   if fence_at(before, root, place) is some(was) and fence_at(after, root, place) is some(now) {
     same_fence_is_right(before, after, root, later, earlier, was, now)
   }

@@ -21,7 +21,6 @@ pub proof fn found_is_below(nodes: Nodes, root: NodeId, names: [Str]) {
   decreases names.size
 
   if names.size > 0 { found_is_below(nodes, root, names[..names.size - 1]) }
-  if nodes.find(root, names) is some(id) { is_under_by_parent(nodes.by_id, root, id) }
 }
 
 proof fn ancestor_by_last_step(by_id: IdMap<Node>, id: NodeId, levels: Int) {
@@ -70,6 +69,5 @@ pub proof fn has_one_path(nodes: Nodes, root: NodeId, a: [Str], b: [Str]) {
   decreases a.size
 
   root_has_no_names(nodes, root, a)
-  root_has_no_names(nodes, root, b)
   if a.size > 0 and b.size > 0 { has_one_path(nodes, root, a[..a.size - 1], b[..b.size - 1]) }
 }
