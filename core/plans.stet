@@ -111,6 +111,9 @@ fn disagreements(actual: [Change], listed: [Change]) -> List<Text> {
     every change: Change { actual.has(change) == listed.has(change) }
   }
 
+  // This is the usual case, and grouping would copy every change.
+  if actual == listed { return [] }
+
   made = by_path(actual)
   said = by_path(listed)
   prove every path: Text {
@@ -119,10 +122,10 @@ fn disagreements(actual: [Change], listed: [Change]) -> List<Text> {
 
   paths = Set.of(made.keys() + said.keys()).keys()
   prove every path: Text { paths.has(path) == (made.has(path) or said.has(path)) }
-  paths.filter(path => made.get(path) != said.get(path)).sorted()
+  paths.filter(path => made.get(path) != said.get(path)).map(path => Text(path)).sorted()
 }
 
-fn by_path(list: [Change]) -> Map<Text, List<Change>> {
+fn by_path(list: [Change]) -> Map<Str, List<Change>> {
   claim every path: Text {
     if result.has(path) {
       result[path].size > 0 and result[path] == at_path(list, path)
@@ -131,5 +134,5 @@ fn by_path(list: [Change]) -> Map<Text, List<Change>> {
     }
   }
 
-  list.group_by(change => change.path)
+  list.group_by(change => change.path[..])
 }
