@@ -1,6 +1,7 @@
 // What a handle can ask for, as plain data, and the one function that carries it out.
 part privacy, verdicts
 
+import format
 import ./error { Error }
 import ./links
 import ./nodes {
@@ -8,6 +9,7 @@ import ./nodes {
   is_under_is_transitive, parent_in, passes,
 }
 import ./paths
+import ./quoting { quoted }
 import ./resolve {
   LastLink, Leg, Scope, Spot, end_of_path, fences_after, leads_out, leaves_by_route, legs_of,
   legs_through, resolve, route,
@@ -26,9 +28,48 @@ pub type Call =
   | remove(Text)
   | remove_all(Text)
 
+pub Call is format.Coded
+
+Call is Shown {
+  fn text(self) -> Text {
+    match self {
+      :read(path) => "read({quoted(path)})"
+      :read_link(path) => "read_link({quoted(path)})"
+      :list(path) => "list({quoted(path)})"
+      :open_folder(path) => "open_folder({quoted(path)})"
+      :write(path, bytes) => "write({quoted(path)}, {quoted(bytes)})"
+      :make_folder(path) => "make_folder({quoted(path)})"
+      :make_link(path, target) => "make_link({quoted(path)}, {quoted(target)})"
+      :rename(path, new_path) => "rename({quoted(path)}, {quoted(new_path)})"
+      :remove(path) => "remove({quoted(path)})"
+      :remove_all(path) => "remove_all({quoted(path)})"
+    }
+  }
+}
+
 pub type Reply = done | contents(List<u8>) | target(Text) | entries(List<Entry>)
+
+pub Reply is format.Coded
+
+Reply is Shown {
+  fn text(self) -> Text {
+    match self {
+      :done => "done"
+      :contents(bytes) => "contents({quoted(bytes)})"
+      :target(target) => "target({quoted(target)})"
+      :entries(entries) => "entries({entries})"
+    }
+  }
+}
+
 pub type Kind = folder | file | link
 pub data Entry { name: Text, kind: Kind }
+
+pub Entry is format.Coded
+
+Entry is Shown {
+  fn text(self) -> Text { "Entry \{ name: {quoted(@name)}, kind: {@kind} }" }
+}
 
 // A call that succeeded, and where its path led. Only a rename has a second path.
 pub data Done { reply: Reply, spot: Spot, destination: Spot? = none }

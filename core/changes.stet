@@ -1,13 +1,36 @@
 // How a folder differs between two versions of a tree, path by path.
 part differences
 
+import format
 import ./nodes { NodeId, Nodes, Place, child_in, found_is_below, has_one_path }
+import ./quoting { quoted }
 
 // What's at a path. A file has its bytes, and a link has its target.
 pub type Item = nothing | folder | file(List<u8>) | link(Text)
 
+pub Item is format.Coded
+
+Item is Shown {
+  fn text(self) -> Text {
+    match self {
+      :nothing => "nothing"
+      :folder => "folder"
+      :file(bytes) => "file({quoted(bytes)})"
+      :link(target) => "link({quoted(target)})"
+    }
+  }
+}
+
 // `before` and `after` are equal only for a link whose fence has moved.
 pub data Change { path: Text, before: Item, after: Item }
+
+pub Change is format.Coded
+
+Change is Shown {
+  fn text(self) -> Text {
+    "Change \{ path: {quoted(@path)}, before: {@before}, after: {@after} }"
+  }
+}
 
 // For each node in a folder, the node that has the same path in the other tree, if there is one.
 type Twins = Map<NodeId, NodeId?>

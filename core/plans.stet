@@ -1,12 +1,32 @@
 // What a trial did and what came of it, and how to make just that happen to a tree.
+import format
 import ./changes { Change }
 import ./error { Error }
+import ./quoting { quoted_list }
 import ./replay { Outcome, Step }
 import ./volume { Key, Volume }
 
 // `outcomes` says how each of the steps ended. `changes` has one entry for each path that they left
 // different, from the starting handle's folder, sorted byte for byte.
 pub data Plan { steps: List<Step>, outcomes: List<Outcome>, changes: List<Change> }
+
+pub Plan is format.Coded
+
+Plan is Shown {
+  // An edited plan may have too few outcomes, or too many.
+  fn text(self) -> Text {
+    var text = "Plan \{\n"
+    for position in 0..max(@steps.size, @outcomes.size) {
+      step = if position < @steps.size { "{@steps[position]}" } else { "no call" }
+      outcome = if position < @outcomes.size { "{@outcomes[position]}" } else { "no outcome" }
+      text.add("  step {position}: {step} -> {outcome}\n")
+    }
+
+    for change in @changes { text.add("  {change}\n") }
+    text.add("}")
+    text
+  }
+}
 
 // Whether a plan was applied, or else why it was refused.
 pub type Applied =
@@ -15,6 +35,18 @@ pub type Applied =
   | step_differs(Size)
   // Every path at which the changes would differ from those listed, sorted.
   | changes_differ(List<Text>)
+
+pub Applied is format.Coded
+
+Applied is Shown {
+  fn text(self) -> Text {
+    match self {
+      :applied => "applied"
+      :step_differs(position) => "step_differs({position})"
+      :changes_differ(paths) => "changes_differ({quoted_list(paths)})"
+    }
+  }
+}
 
 // Whether this is the answer for a plan whose replay has these outcomes, and makes these changes.
 spec fn Applied.is_right(self, plan: Plan, outcomes: [Outcome], made: [Change]) -> Bool {

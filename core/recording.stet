@@ -1,9 +1,11 @@
 // A snapshot that keeps a record of the calls that are made on it, and of what they touched.
+import format
 import ./calls { Call, Done, is_from_inside }
 import ./changes
 import ./error { Error }
 import ./nodes { NodeId, Nodes }
 import ./plans { Plan }
+import ./quoting { quoted_list }
 import ./replay { Outcome, Step }
 import ./resolve { Spot }
 import ./volume { Key, Volume }
@@ -11,6 +13,14 @@ import ./volume { Key, Volume }
 // Paths from the starting handle's folder, which is ".". Each list is sorted, with no path twice.
 // They say where calls ended up at the time, so they have no `..` and pass through no link.
 pub data Touched { read: List<Text>, changed: List<Text> }
+
+pub Touched is format.Coded
+
+Touched is Shown {
+  fn text(self) -> Text {
+    "Touched \{ read: {quoted_list(@read)}, changed: {quoted_list(@changed)} }"
+  }
+}
 
 pub type Recording {
   pub readonly volume: Volume,

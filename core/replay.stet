@@ -1,4 +1,5 @@
 // Runs a recorded sequence of calls, starting from one handle.
+import format
 import ./calls { Call, Reply }
 import ./error { Error }
 import ./nodes { NodeId, outside_stays_outside }
@@ -8,7 +9,26 @@ import ./volume { Key, Volume }
 // that's none, on the handle that the sequence starts from.
 pub data Step { call: Call, opened_by: Size? = none }
 
+pub Step is format.Coded
+
+Step is Shown {
+  fn text(self) -> Text {
+    if @opened_by is some(opener) { "{@call} on the handle from step {opener}" } else { "{@call}" }
+  }
+}
+
 pub type Outcome = ok(Reply) | refused(Error)
+
+pub Outcome is format.Coded
+
+Outcome is Shown {
+  fn text(self) -> Text {
+    match self {
+      :ok(reply) => "ok({reply})"
+      :refused(why) => "refused({why.name})"
+    }
+  }
+}
 
 // Steps are plain data that anyone may have written, so they get no more reach than `start` has.
 pub fn replay(edit volume: Volume, start: Key, steps: [Step]) -> List<Outcome> {

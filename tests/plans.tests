@@ -1,5 +1,5 @@
 import bytes { Bytes }
-import capdir { Call, Folders, LinkPolicy, Plan }
+import capdir { Call, Folders, LinkPolicy, Plan, Step }
 import json { Json }
 import ./helpers { change, file, plan_of, with_site, write }
 
@@ -108,7 +108,18 @@ test "a host can save a plan in a record of its own" (plan: Plan) {
 
 test "a host can print a plan" {
   (tree, _, site, _) = with_site()
-  printed = "{plan_of(tree, site, [:remove("out")])}"
-  expect printed.contains(`outcomes: [ok(done)]`)
-  expect printed.contains(`[Change { path: "out", before: folder, after: nothing }]`)
+  expect "{plan_of(tree, site, [:remove("out")])}".lines() == [
+    `Plan {`,
+    `  step 0: remove("out") -> ok(done)`,
+    `  Change { path: "out", before: folder, after: nothing }`,
+    `}`,
+  ]
+}
+
+test "a printed plan says which handle a step used, and what an edit has left unpaired" {
+  step = Step { call: :read("a"), opened_by: 3 }
+  expect "{Plan { steps: [step], outcomes: [], changes: [] }}".lines()
+    == [`Plan {`, `  step 0: read("a") on the handle from step 3 -> no outcome`, `}`]
+  expect "{Plan { steps: [], outcomes: [:refused(:exists)], changes: [] }}".lines()
+    == [`Plan {`, `  step 0: no call -> refused(exists)`, `}`]
 }
