@@ -6,8 +6,20 @@
 
 // Returns the bytes between quotation marks, with each that isn't plain written as `\xhh`.
 pub fn quoted(bytes: [u8]) -> Text {
+  // Nothing in it can start a line, hide from a reader or end the quotation early.
+  claim result.size >= 2 and result[0] == '"' and result[result.size - 1] == '"'
+  claim every at in 1..result.size - 1 { ' ' <= result[at] <= '~' and result[at] != '"' }
+
+  // It reads back, so different bytes never look alike.
+  claim unescaped(result.bytes[1..result.size - 1]) == bytes
+
   var text = "\""
-  for byte in bytes {
+  for position, byte in bytes {
+    invariant text.size >= 1 and text[0] == '"'
+    invariant every at in 1..text.size { ' ' <= text[at] <= '~' and text[at] != '"' }
+    invariant every at in max(text.size - 3, 0)..text.size { text[at] != '\\' }
+    invariant unescaped(text.bytes[1..]) == bytes[..position]
+
     if is_plain(byte) {
       text.push(byte)
     } else {
@@ -30,4 +42,23 @@ fn hex_digit(digit: u8) -> Ascii {
   require digit < 16
 
   if digit < 10 { '0' + digit } else { 'a' + (digit - 10) }
+}
+
+// The bytes that the inside of a quotation stands for, read from its end.
+spec fn unescaped(text: [u8]) -> [u8] {
+  last = text.last() else return []
+  start = text.size - 4
+  if start >= 0 and text[start] == '\\' and text[start + 1] == 'x' {
+    unescaped(text[..start]) + [hex_value(text[start + 2]) * 16 + hex_value(last)]
+  } else {
+    unescaped(text[..text.size - 1]) + [last]
+  }
+}
+
+spec fn hex_value(digit: u8) -> u8 {
+  match digit {
+    '0'..='9' => digit - '0'
+    'a'..='f' => digit - 'a' + 10
+    else => 0
+  }
 }
