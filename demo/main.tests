@@ -5,11 +5,17 @@ test "the plugin builds its page, and doesn't get the key" {
   code = with Console = edit stdout, Log = FakeLog.new() { main() }
   expect code == 0
   expect stdout.out.utf8_lossy().lines() == [
-    "refused key: a link would lead outside the handle's folder",
-    "refused ../deploy.key: there's no such file or folder",
-    "would read hello.txt, out",
-    "would change out from nothing to a folder",
-    "would change out/index.html from nothing to a file of 12 bytes",
+    `Plan {`,
+    `  step 0: make_folder("out") -> ok(done)`,
+    `  step 1: open_folder("out") -> ok(done)`,
+    `  step 2: read("latest") -> ok(contents("Hello"))`,
+    `  step 3: write("index.html", "<p>Hello</p>") on the handle from step 1 -> ok(done)`,
+    `  step 4: make_link("key", "../deploy.key") -> refused(link_outside)`,
+    `  step 5: read("../deploy.key") -> refused(missing)`,
+    `  Change { path: "out", before: nothing, after: folder }`,
+    `  Change { path: "out/index.html", before: nothing, after: file("<p>Hello</p>") }`,
+    `}`,
+    `Touched { read: ["hello.txt", "out"], changed: ["out", "out/index.html"] }`,
     "<p>Hello</p>",
   ]
 }
