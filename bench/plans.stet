@@ -1,4 +1,5 @@
-// Times a plan of 1,000 small writes in folders that are very wide or very deep.
+// Times a plan of 1,000 small writes in folders that are very wide or very deep, and the printing
+// of a large plan.
 import capdir { Dir, Folders, LinkPolicy, Tree }
 
 fn ensure(holds: Bool, what: Str) {
@@ -56,7 +57,30 @@ fn deep(policy: LinkPolicy) {
   time_plan(edit tree, "40,000 nested folders and links, {policy}")
 }
 
+// Every byte of the large file has to be escaped, in its step and in its change.
+fn printing() {
+  tree = Tree.new(:stay_inside)
+  var trial = tree.trial(tree.root())
+  dir = trial.dir()
+  size = 10_000_000
+  with Folders = edit trial {
+    for n in 0..100_000 { dir.write("file {n}", "{n}") }
+    dir.write("large", List.filled(size, u8(255)))
+  }
+
+  plan = trial.plan()
+  start = Clock.monotonic()
+  text = "{plan}"
+  taken = Clock.monotonic() - start
+  Console.print("printing 100,000 writes and 10 MB: {taken}")
+
+  ensure(text.count("\n") == 2 * 100_001 + 1, "each step and change has a line")
+  ensure(text.count(`\xff`) == 2 * size, "no byte is left out")
+  ensure(taken < 10s, "printing a large plan is quick")
+}
+
 fn main() {
+  printing()
   wide()
   for policy in LinkPolicy.all { deep(policy) }
 }
