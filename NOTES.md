@@ -1,11 +1,11 @@
 # Notes
 
 ## Open questions
-- Is a plan whose changes were reordered, or that lists one twice, still "exactly" its changes? For now the order doesn't count, since there would be no path to name in the refusal. A path that's listed twice is refused, even if both entries are right.
+- Does rule 14 cover the bare bytes and strings that `read` and `read_link` return, or a field such as `change.path`? For now it doesn't. Those are Stet's own types, so it won't print the bytes, and prints a string unquoted. Wrapping them would change the calls' answers, so README.md says how to print them safely.
 
 ## Rules that must always hold
 1. A handle never reaches anything outside its folder, whatever mix of `..`, links and renames it tries. A `..` at its root stays there. No reply or refusal depends on what's outside.
-2. Nobody can forge a handle, look inside one or print one.
+2. Nobody can forge a handle, look inside one or print one. Nor can an owner, a tree or a trial be printed.
 3. Following links always ends, and a loop is reported.
 4. Once a handle's folder is removed, every call on it fails, for good.
 5. Under either policy, no link that a handle makes or moves leads any handle out of that handle's folder. If the link is taken out of that folder, it leads nowhere but into the folder that went with it.
@@ -16,6 +16,9 @@
 10. If the folder hasn't changed since the trial began, the trial's plan applies.
 11. Applying a plan changes nothing outside the handle's folder, and its answer doesn't depend on what's out there, whoever wrote the plan.
 12. Code that holds only a handle can't take or apply a plan.
+13. Every example in README.md builds and runs as shown, in a program that has added the package.
+14. All the plain data that the package returns can be printed there, and two different values of one kind never print alike. No name, target or contents in one can pass for another entry or start a new line.
+15. A plan that was saved before still opens.
 
 ## Other rules
 - To "open" a file is to read or write all of it by its path. Only folders have handles.
@@ -37,5 +40,8 @@
 - `touched()` has the place where each successful call ended. It leaves out the links on the way, and what's under a folder that was moved or removed.
 - A plan's changes go by path. A folder that's removed and made again isn't a change, though applying that plan ends the handles for it.
 - A change doesn't say where a link's fence is. So a plan that makes a link applies with whatever fence its replay gives that link now.
-- If a plan has more steps than outcomes, or fewer, it differs at the first position that has only one of the two.
+- The order of an edited plan's changes doesn't count. A path that's listed twice is refused, even if both entries are right.
+- If a plan has more steps than outcomes, or fewer, it differs at the first position that has only one of the two. It prints with `no call` or `no outcome` for the one that's missing.
+- A step on a handle that another step opened prints as `read("a") on the handle from step 3`.
+- An error prints as its message when it's alone, and by its name in an outcome, as in `refused(missing)`.
 - Errors never hold a path, so a plan's refusal is returned, and isn't an error. What a call returns, and what a trial recorded, is ordinary data that its holder may print.

@@ -75,7 +75,7 @@ There's a `Change` for each path that differs from when the trial began, sorted 
 | `:step_differs(position)` | This is the first step that would end differently, counting from 0. |
 | `:changes_differ(paths)` | The steps would end the same, but the changes would differ from those listed at these paths. |
 
-A tree or a trial can't be named inside its own `with`. To take or apply a plan there, get its `Owner` first, and keep that from untrusted code. Each call happens as one step.
+A tree or a trial can't be named inside its own `with`. To take or apply a plan there, get its `Owner` first, and keep that from untrusted code. Each call happens as one step. This example needs `import tasks`, and `Planning` among the names that you import from capdir.
 ```stet
 owner = trial.owner()
 with Folders, Planning = edit trial {
@@ -85,6 +85,22 @@ with Folders, Planning = edit trial {
 For a tree, that's `owner.apply(dir, plan)` inside `with Folders, Applying = edit tree`.
 
 Taking or applying a plan looks at all of the folder. Applying one also copies the whole tree once, and starting a trial does so twice, but copies share the bytes of files. With 500,000 files, all three together take about half a second. A plan spells out each path that it lists, so moving a very deep folder takes memory as `touched()` does.
+
+## Printing
+A plan prints with a line for each step and for each change. This is `Console.print("{plan}")` for a plugin that wrote `a`, failed to read `nope` and listed its folder.
+```text
+Plan {
+  step 0: write("a", "hi") -> ok(done)
+  step 1: read("nope") -> refused(missing)
+  step 2: list(".") -> ok(entries([Entry { name: "a", kind: file }]))
+  Change { path: "a", before: nothing, after: file("hi") }
+}
+```
+Its parts print alone too, each on one line, and so do a listing, `touched()` and the answer from `apply`. Nothing is left out or cut short, so two different values of one kind never print alike. A log does cut long text, so use `Console.print` for what a person approves.
+
+Names, targets and contents are in quotation marks. Every byte in them is written as `\xhh`, unless it's printable ASCII other than `"` and `\`. So a line break is `\x0a`, a quotation mark is `\x22` and `é` is `\xc3\xa9`, and no name can start a line or pass for another.
+
+A string or a list that you take out of these, such as `change.path`, is an ordinary one and isn't quoted this way. Nor is what `read_link` returns, and Stet won't print the bare bytes from `read`. To show those safely, print `Item.link(target)` or `Item.file(bytes)`.
 
 ## Links
 One path may go through 40 links. One more fails with `:link_loop`.
@@ -112,6 +128,7 @@ These hold for every tree, path and call, on a `Tree` and on a `Trial`.
 - **Fences.** Under either policy, each link that a handle makes or moves ends up under a fence that's inside its folder, and every link is always under its fence. No call makes a fence wider. A path that follows a link ends inside that link's fence, whatever comes after the link.
 - **`:may_point_outside`.** Following a link that climbs above the root or a fence is refused. A link is never bent: unless it's refused as outside, a path with no `..` of its own ends just where it would with no handles or fences. One that has its own `..` is covered by Paths, above.
 - **`:stay_inside`.** A handle can't make or move a link whose own target leads out, or make one that leads out through the links that are there.
+- **Quoting.** A quoted name, target or file is all printable ASCII, has no quotation mark but the two around it, and reads back as the same bytes.
 
 Most of these are claimed of the public methods, so they cover the lines that unseal a handle. Where a path ends, what a change leaves, where fences go, what a trial records and what a plan lists are claimed of the code under those methods, and the lines that pass them along are only tested. So are an `Owner`'s.
 
@@ -126,6 +143,8 @@ These are tested with examples, and most also with random calls or against a pla
 - That a removed folder never comes back for an old handle.
 - That a trial leaves the real tree alone, that `touched()` names what changed, and that a replay repeats a trial.
 - That a trial's plan applies if the folder hasn't changed, that it lists no path twice, and that the answer to a plan doesn't depend on what's outside.
+- That a printed value has all of its parts and quotes each name, so that different values print differently.
+- That a program that has added the package can print and save each type of plain data, and run this page's examples. And that what was saved as JSON or bytes still opens.
 - That tasks can share a tree or a trial, even while plans are taken and applied.
 - That walks over the tree end, as in `rename` and `remove_all`. They're run on trees 40,000 deep and wide, and renames of that many links are timed under both policies. A plan of 1,000 writes is timed among 500,000 files, and among 40,000 nested folders.
 

@@ -33,4 +33,23 @@ $(block stet 2 | sed 's/^/  /')
 END
 expect_printed "The example for tasks" '[Change { path: "a", before: nothing, after: file("hi") }]'
 
+cat >src/main.stet <<'END'
+import local/capdir { Folders, Tree }
+
+fn main() {
+  tree = Tree.new(:stay_inside)
+  var trial = tree.trial(tree.root())
+  dir = trial.dir()
+  with Folders = edit trial {
+    dir.write("a", "hi")
+    _ = dir.read("nope") catch _ {}
+    _ = dir.list(".")
+  }
+
+  plan = trial.plan()
+  Console.print("{plan}")
+}
+END
+expect_printed "The sample of a plan" "$(block text 1)"
+
 exit $status
