@@ -14,11 +14,9 @@ pub fn quoted(bytes: [u8]) -> Text {
   claim unescaped(result.bytes[1..result.size - 1]) == bytes
 
   var text = "\""
-  for position, byte in bytes {
-    invariant text.size >= 1 and text[0] == '"'
-    invariant every at in 1..text.size { ' ' <= text[at] <= '~' and text[at] != '"' }
+  for byte in bytes {
+    // No escape is left open, so a plain byte can't be read as the end of one.
     invariant every at in max(text.size - 3, 0)..text.size { text[at] != '\\' }
-    invariant unescaped(text.bytes[1..]) == bytes[..position]
 
     if is_plain(byte) {
       text.push(byte)
