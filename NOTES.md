@@ -1,14 +1,14 @@
 # Notes
 
 ## Open questions
-- Does rule 14 cover the bare bytes and strings that `read` and `read_link` return, or a field such as `change.path`? For now it doesn't. Those are Stet's own types, so it won't print the bytes, and prints a string unquoted. Wrapping them would change the calls' answers, so README.md says how to print them safely.
+- Should a copy be refused for its links? The ticket lists no such refusal, but rules 5 and 6 outrank it. So for now a copy fails with `:link_outside` just where a rename would: for a link that's copied out of its fence alone, and under `:stay_inside`, for a link whose copy would lead outside the handle. One such link stops a whole folder from being copied.
 
 ## Rules that must always hold
 1. A handle never reaches anything outside its folder, whatever mix of `..`, links and renames it tries. A `..` at its root stays there. No reply or refusal depends on what's outside.
 2. Nobody can forge a handle, look inside one or print one. Nor can an owner, a tree or a trial be printed.
 3. Following links always ends, and a loop is reported.
 4. Once a handle's folder is removed, every call on it fails, for good.
-5. Under either policy, no link that a handle makes or moves leads any handle out of that handle's folder. If the link is taken out of that folder, it leads nowhere but into the folder that went with it.
+5. Under either policy, no link that a handle makes, moves or copies leads any handle out of that handle's folder. If the link is moved or copied out of that folder, it leads nowhere but into the folder that went with it.
 6. If the host lets links point outside, following such a link is refused. A link's target is followed as it's written, or refused, and is never bent to end somewhere else. If the host doesn't, every link resolves inside.
 7. A call that fails changes nothing, and no rename cuts a folder off from the tree.
 8. Trying a plugin out never changes the real tree, and replaying its calls on the same snapshot does the same again.
@@ -17,27 +17,32 @@
 11. Applying a plan changes nothing outside the handle's folder, and its answer doesn't depend on what's out there, whoever wrote the plan.
 12. Code that holds only a handle can't take or apply a plan.
 13. Every example in README.md builds and runs as shown, in a program that has added the package.
-14. All the plain data that the package returns can be printed there, and two different values of one kind never print alike. No name, target or contents in one can pass for another entry or start a new line.
+14. All the plain data that the package returns can be printed there, and two different values of one kind never print alike. No name, target or contents in one can pass for another entry or start a new line. This doesn't cover bare bytes and strings, such as what `read` and `read_link` return or `change.path`, which are printed as README.md says.
 15. A plan that was saved before still opens.
+16. A copy has the same names, bytes and link targets as its original, and making it leaves the original as it was.
+17. A copy is made whole, in one step, or is refused and changes nothing.
+18. A copy and its original are separate: writing or removing an entry of one leaves the other's as it was.
 
 ## Other rules
 - To "open" a file is to read or write all of it by its path. Only folders have handles.
-- There are no quotas, so a plugin or a list of steps can use any amount of memory.
+- There are no quotas, so a plugin or a list of steps can use any amount of memory. Each copy can double the number of entries.
 - Doubled and trailing slashes are ignored, so `a/` is `a`, even if that's a file.
 - An empty path, an absolute path and one with a NUL are refused. Any other character may be in a name, even a backslash, and names are compared byte for byte.
 - A `..` goes to the real parent of where the path has got to, and not back along a link. Once a path has followed a link, even its own `..` stays at that link's fence.
 - `read`, `write`, `list` and `open_folder` follow a link at the end of a path, and the other calls act on the link itself. A write through a dangling link creates its target.
 - An absolute link counts as outside for every handle, even the one for the top. So does a link that climbs out and comes back in.
-- A path to rename or remove has to end in a name, so a handle can't move or remove its own root.
+- A path to rename, copy or remove has to end in a name, so a handle can't move, copy or remove its own root.
 - A rename replaces a file or link with a file or link, or an empty folder with a folder. That ends the handles for the folder that's replaced. Renaming an entry to itself does nothing.
-- Under `:stay_inside`, "every link must resolve inside" means two things. A handle can't make a link that leaves its folder, or rename one so that it does. And a link that still climbs too far is held at its fence, or at the root of the handle that follows it.
-- Under `:stay_inside`, a rename is refused if any link that it moves would then lead outside the renaming handle, even a link that a wider handle made. A rename looks at just each link's own target, and `make_link` also follows the links that its target goes through.
+- A copy's paths are resolved as a rename's are. It's refused as a rename is, and in the same order, for a bad path, a missing entry, a path that doesn't end in a name, or a folder that would go under itself. Then it's refused as `:exists` if anything is at the new path, even the entry itself. Its links are looked at last.
+- Under `:stay_inside`, "every link must resolve inside" means two things. A handle can't make a link that leaves its folder, or rename or copy one so that it does. And a link that still climbs too far is held at its fence, or at the root of the handle that follows it.
+- Under `:stay_inside`, a rename or a copy is refused if any link that it moves or makes would then lead outside its handle, even a link that a wider handle made. They look at just each link's own target, and `make_link` also follows the links that its target goes through.
 - A rename makes the renaming handle's folder the fence of every link that it moves, unless the link has a narrower one. So once a plugin has moved a link of the host's, or a folder above it, that link can be refused (`:may_point_outside`) or end somewhere else (`:stay_inside`).
-- A link can't be moved out of its fence alone, even by a plugin that has both handles. It has to make the link again with the wider one.
-- A handle keeps its folder when that's moved out from under the handle that it was derived from.
+- A copied link gets the fence that a rename to the same path would give it. If that's one of the folders being copied, it gets that folder's copy. The original keeps its own fence.
+- A link can't be moved or copied out of its fence alone, even by a plugin that has both handles. It has to make the link again with the wider one.
+- A handle keeps its folder when that's moved out from under the handle that it was derived from. When the folder is copied, the handle stays with the original.
 - A replay tries every step, even one that the trial refused, and carries on however it ends. On a tree that has changed, it can then touch what `touched()` didn't name. A step whose handle was never opened fails with `:unknown_handle`.
 - A trial doesn't record a call that's made with another tree's handle.
-- `touched()` has the place where each successful call ended. It leaves out the links on the way, and what's under a folder that was moved or removed.
+- `touched()` has the place where each successful call ended. It leaves out the links on the way, and what's under a folder that was moved, copied or removed. A copy is one step, whose source is read and whose new path is changed.
 - A plan's changes go by path. A folder that's removed and made again isn't a change, though applying that plan ends the handles for it.
 - A change doesn't say where a link's fence is. So a plan that makes a link applies with whatever fence its replay gives that link now.
 - The order of an edited plan's changes doesn't count. A path that's listed twice is refused, even if both entries are right.
