@@ -223,6 +223,22 @@ pub fn prepare_move(
     }
   }
 
+  found = carried(nodes, policy, root, moved, folder)
+  fence_in(edit nodes, root, moved, folder, found)
+}
+
+// Returns the links at or under `moved`, or refuses if `root`'s handle can't take them to `folder`.
+fn carried(
+  nodes: Nodes,
+  policy: LinkPolicy,
+  root: NodeId,
+  moved: NodeId,
+  folder: NodeId,
+) -> List<Found> {
+  proved require nodes.is_folder(root) and nodes.has(moved) and nodes.has(folder)
+  proved require nodes.is_inside(root, moved) and nodes.is_inside(root, folder)
+  proved require are_fenced(nodes)
+
   if nodes.link(moved)?.fence is some(fence) {
     proof on_one_line(nodes.by_id, fence, root, moved)
     proof if nodes.is_inside(fence, root) { is_under_is_transitive(nodes.by_id, fence, root) }
@@ -236,11 +252,38 @@ pub fn prepare_move(
     fail Error.link_outside
   }
 
-  fence_in(edit nodes, root, moved, folder, found)
+  found
 }
 
-// Narrows the fences of the links under `moved`, before `root`'s handle moves it to `folder`. A
-// fence that's wider than `root` becomes `root`, and one that's left behind becomes `moved`.
+// A trip that `root`'s handle takes `moved` on, to another folder. The folders above each of the
+// three are found once, and not for each link.
+type Trip {
+  root: NodeId,
+  moved: NodeId,
+  above_root: Set<NodeId>,
+  above_moved: Set<NodeId>,
+  above_folder: Set<NodeId>,
+}
+
+fn Trip.new(nodes: Nodes, root: NodeId, moved: NodeId, folder: NodeId) -> Trip {
+  proved require nodes.has(root) and nodes.has(moved) and nodes.has(folder)
+
+  Trip {
+    root,
+    moved,
+    above_root: nodes.ancestors(root),
+    above_moved: nodes.ancestors(moved),
+    above_folder: nodes.ancestors(folder),
+  }
+}
+
+// A fence that's wider than `root` becomes `root`, and one that's left behind becomes `moved`.
+fn Trip.narrowed(self, fence: NodeId) -> NodeId {
+  is_left_behind = @above_moved.has(fence) and not @above_folder.has(fence)
+  if @above_root.has(fence) { @root } else if is_left_behind { @moved } else { fence }
+}
+
+// Narrows the fences of the links under `moved`, before `root`'s handle moves it to `folder`.
 fn fence_in(edit nodes: Nodes, root: NodeId, moved: NodeId, folder: NodeId, found: [Found]) {
   proved require nodes.is_folder(root) and nodes.has(moved) and nodes.has(folder)
   proved require nodes.is_inside(root, moved) and nodes.is_inside(root, folder)
@@ -256,9 +299,7 @@ fn fence_in(edit nodes: Nodes, root: NodeId, moved: NodeId, folder: NodeId, foun
 
   if found.is_empty() { return }
 
-  above_root = nodes.ancestors(root)
-  above_moved = nodes.ancestors(moved)
-  above_folder = nodes.ancestors(folder)
+  trip = Trip.new(nodes, root, moved, folder)
   for done, next in found {
     invariant every i in 0..done { is_ready(nodes, root, moved, folder, found[i].id) }
     invariant are_fenced(nodes) and no_fence_widens(old nodes, nodes)
@@ -273,9 +314,7 @@ fn fence_in(edit nodes: Nodes, root: NodeId, moved: NodeId, folder: NodeId, foun
       is_under_is_transitive((old nodes).by_id, first, was)
     }
 
-    is_left_behind = above_moved.has(was) and not above_folder.has(was)
-    fence = if above_root.has(was) { root } else if is_left_behind { moved } else { was }
-    nodes.overwrite(next.id, :link(Link { ..link, fence }))
+    nodes.overwrite(next.id, :link(Link { ..link, fence: trip.narrowed(was) }))
   }
 }
 
