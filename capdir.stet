@@ -97,6 +97,12 @@ pub fn Dir.rename(self, path: Str, new_path: Str) fails Error uses Folders {
   _ = Folders.call(self, :rename(path, new_path))
 }
 
+// Copies a file, a link, or a folder with all that's under it, to a path where there's nothing yet.
+// Links aren't followed, and are checked and fenced as in a rename. Handles stay with the original.
+pub fn Dir.copy(self, path: Str, new_path: Str) fails Error uses Folders {
+  _ = Folders.call(self, :copy(path, new_path))
+}
+
 // Removes a file, an empty folder or a link. A link's target is left alone.
 pub fn Dir.remove(self, path: Str) fails Error uses Folders {
   _ = Folders.call(self, :remove(path))

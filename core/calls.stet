@@ -27,6 +27,7 @@ pub type Call =
   | rename(Text, Text)
   | remove(Text)
   | remove_all(Text)
+  | copy(Text, Text)
 
 pub Call is format.Coded
 
@@ -43,6 +44,7 @@ Call is Shown {
       :rename(path, new_path) => "rename({quoted(path)}, {quoted(new_path)})"
       :remove(path) => "remove({quoted(path)})"
       :remove_all(path) => "remove_all({quoted(path)})"
+      :copy(path, new_path) => "copy({quoted(path)}, {quoted(new_path)})"
     }
   }
 }
@@ -71,14 +73,14 @@ Entry is Shown {
   fn text(self) -> Text { "Entry \{ name: {quoted(@name)}, kind: {@kind} }" }
 }
 
-// A call that succeeded, and where its path led. Only a rename has a second path.
+// A call that succeeded, and where its path led. Only a rename or a copy has a second path.
 pub data Done { reply: Reply, spot: Spot, destination: Spot? = none }
 
 pub fn Call.path(self) -> Str {
   match self {
     :read(path) | :read_link(path) | :list(path) | :open_folder(path) => path
     :write(path, _) | :make_folder(path) | :make_link(path, _) => path
-    :rename(path, _) | :remove(path) | :remove_all(path) => path
+    :rename(path, _) | :remove(path) | :remove_all(path) | :copy(path, _) => path
   }
 }
 
@@ -86,7 +88,7 @@ pub fn Call.is_change(self) -> Bool {
   match self {
     :read(_) | :read_link(_) | :list(_) | :open_folder(_) => false
     :write(_, _) | :make_folder(_) | :make_link(_, _) => true
-    :rename(_, _) | :remove(_) | :remove_all(_) => true
+    :rename(_, _) | :remove(_) | :remove_all(_) | :copy(_, _) => true
   }
 }
 
@@ -94,7 +96,7 @@ fn Call.last_link(self) -> LastLink {
   match self {
     :read(_) | :list(_) | :open_folder(_) | :write(_, _) => :follow
     :read_link(_) | :make_folder(_) | :make_link(_, _) => :keep
-    :rename(_, _) | :remove(_) | :remove_all(_) => :keep
+    :rename(_, _) | :remove(_) | :remove_all(_) | :copy(_, _) => :keep
   }
 }
 
@@ -133,6 +135,7 @@ spec fn has_happened(before: Nodes, after: Nodes, call: Call, done: Done) -> Boo
     :make_link(_, target) => left is some(:link(link)) and link.target == target
     :rename(_, _) => done.destination is some(to) and id_at(after, to) == id_at(before, done.spot)
     :remove(_) | :remove_all(_) => is_gone(before, after, done.spot)
+    :copy(_, _) => done.destination is some(to) and id_at(after, to) is not none
   }
 }
 
@@ -202,6 +205,11 @@ pub fn perform(edit nodes: Nodes, scope: Scope, call: Call) -> Done {
     }
     :remove(_) => remove(edit nodes, spot)
     :remove_all(_) => remove_all(edit nodes, scope, spot)
+    :copy(_, new_path) => {
+      to = resolve(nodes, scope, new_path, :keep)
+      copy_entry(edit nodes, scope, spot, to)
+      done.destination = to
+    }
   }
 
   done
@@ -209,8 +217,8 @@ pub fn perform(edit nodes: Nodes, scope: Scope, call: Call) -> Done {
 
 fn node_at(nodes: Nodes, spot: Spot) -> NodeId { spot.node(nodes) else fail Error.missing }
 
-// The node that a call would remove or move. It has a name in a folder that's inside, so it's never
-// the handle's own root.
+// The node that a call would remove, move or copy. It has a name in a folder that's inside, so it's
+// never the handle's own root.
 fn entry_at(nodes: Nodes, spot: Spot) -> NodeId {
   if spot.name is none { fail Error.no_name }
   node_at(nodes, spot)
@@ -349,6 +357,18 @@ fn check_replacement(nodes: Nodes, moved: NodeId, replaced: NodeId) {
   if nodes.is_folder(moved) and not nodes.is_folder(replaced) { fail Error.not_a_folder }
   if not nodes.is_folder(moved) and nodes.is_folder(replaced) { fail Error.not_a_file }
   if not nodes.at(replaced).entries.is_empty() { fail Error.not_empty }
+}
+
+fn copy_entry(edit nodes: Nodes, scope: Scope, from: Spot, to: Spot) {
+  proved require nodes.is_folder(scope.root)
+  proved require from.is_inside(nodes, scope.root) and to.is_inside(nodes, scope.root)
+  proved require links.are_fenced(nodes)
+
+  id = entry_at(nodes, from)
+  name = to.name else fail Error.no_name
+  if nodes.contains(id, to.folder) { fail Error.into_itself }
+  if to.node(nodes) is not none { fail Error.exists }
+  links.copy_fenced(edit nodes, scope.policy, scope.root, id, to.folder, name)
 }
 
 fn remove(edit nodes: Nodes, spot: Spot) {

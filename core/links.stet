@@ -4,7 +4,9 @@
 //
 // Where links have to stay inside, their targets are tested. No such test is enough, since a name
 // in a target may later become a link that a wider handle made. So under either policy, the folder
-// of the handle that made or moved a link is that link's fence.
+// of the handle that made, moved or copied a link is that link's fence.
+part copied_links
+
 import ./error { Error }
 import ./nodes {
   Height, Link, NodeId, Nodes, is_below, is_under_by_parent, is_under_is_transitive,

@@ -79,9 +79,11 @@ pub fn Recording.call(edit self, key: Key, call: Call) -> (Done, Key?) {
   }
 
   @outcomes.push(:ok(done.reply))
-  edit touched = if call.is_change() { @changed } else { @read }
+
+  // A copy only reads what's at its first path.
+  edit touched = if call.is_change() and call is not :copy(_, _) { @changed } else { @read }
   touched.add(path_to(@volume.nodes, @start.root, done.spot))
-  if done.destination is some(to) { touched.add(path_to(@volume.nodes, @start.root, to)) }
+  if done.destination is some(to) { @changed.add(path_to(@volume.nodes, @start.root, to)) }
 
   if edit opened is some(new_key) { new_key.opened_by = position }
   (done, opened)

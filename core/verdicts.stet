@@ -14,7 +14,8 @@ pub spec fn verdict(nodes: Nodes, scope: Scope, call: Call) -> Verdict {
       | :make_link(path, _)
       | :rename(path, _)
       | :remove(path)
-      | :remove_all(path) => end_of_path(nodes, scope, path, :keep)
+      | :remove_all(path)
+      | :copy(path, _) => end_of_path(nodes, scope, path, :keep)
   }
 
   match end {
@@ -60,6 +61,10 @@ spec fn verdict_at(nodes: Nodes, scope: Scope, call: Call, spot: Spot) -> Verdic
       :at(to) => rename_verdict(nodes, scope, spot, to)
       :refused(why) => :refused(why)
     }
+    :copy(_, new_path) => match end_of_path(nodes, scope, new_path, :keep) {
+      :at(to) => copy_verdict(nodes, scope, spot, to)
+      :refused(why) => :refused(why)
+    }
     :remove(_) | :remove_all(_) => {
       if spot.name is none { return :refused(:no_name) }
       entry = node else return :refused(:missing)
@@ -93,8 +98,22 @@ spec fn rename_verdict(nodes: Nodes, scope: Scope, from: Spot, to: Spot) -> Verd
     if replaced.entries.size > 0 { return :refused(:not_empty) }
   }
 
-  if links.leaves_fence(nodes, scope.root, id, to.folder) { return :refused(:link_outside) }
-  if scope.policy is :stay_inside and links.any_may_leave(nodes, scope.root, to.folder, id) {
+  carrying_verdict(nodes, scope, id, to.folder)
+}
+
+spec fn copy_verdict(nodes: Nodes, scope: Scope, from: Spot, to: Spot) -> Verdict {
+  if from.name is none { return :refused(:no_name) }
+  id = id_at(nodes, from) else return :refused(:missing)
+  if to.name is none { return :refused(:no_name) }
+  if nodes.is_inside(id, to.folder) { return :refused(:into_itself) }
+  if id_at(nodes, to) is not none { return :refused(:exists) }
+  carrying_verdict(nodes, scope, id, to.folder)
+}
+
+// Whether the links at or under a node may be moved or copied to `folder`.
+spec fn carrying_verdict(nodes: Nodes, scope: Scope, id: NodeId, folder: NodeId) -> Verdict {
+  if links.leaves_fence(nodes, scope.root, id, folder) { return :refused(:link_outside) }
+  if scope.policy is :stay_inside and links.any_may_leave(nodes, scope.root, folder, id) {
     return :refused(:link_outside)
   }
 

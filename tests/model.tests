@@ -138,6 +138,21 @@ fn Model.rename(edit self, from: Walk, to: Walk) {
   }
 }
 
+// A copy's links end up as they would if the entry were renamed, so this takes them from there.
+fn Model.copy(edit self, from: Walk, to: Walk) {
+  if not from.is_named { fail Error.no_name }
+  _ = @item(from)
+  if not to.is_named { fail Error.no_name }
+  if to.at != from.at and starts(to.at, from.at) { fail Error.into_itself }
+  if @items.has(to.at) { fail Error.exists }
+
+  var renamed = copy self
+  renamed.rename(from, to)
+  for path, item in renamed.items {
+    if starts(path, to.at) { @create(path, item) }
+  }
+}
+
 fn moved(path: Names, from: Names, to: Names) -> Names {
   if starts(path, from) { to + path[from.size..] } else { path }
 }
@@ -186,6 +201,7 @@ pub fn Model.call(edit self, handle: Int, call: Call) -> Reply fails Error {
       @create(walk.at, :link(target, root))
     }
     :rename(from, to) => @rename(@find(root, from, follows: false), @find(root, to, follows: false))
+    :copy(from, to) => @copy(@find(root, from, follows: false), @find(root, to, follows: false))
     :remove(path) | :remove_all(path) => {
       walk = @find(root, path, follows: false)
       if not walk.is_named { fail Error.no_name }
