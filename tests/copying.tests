@@ -1,5 +1,7 @@
-import capdir { Dir, Entry, Folders, LinkPolicy, Tree }
-import ./helpers { names_in, text_at }
+import bytes { Bytes }
+import capdir { Dir, Entry, Folders, LinkPolicy, Plan, Step, Touched, Tree }
+import json { Json }
+import ./helpers { change, file, names_in, text_at }
 
 // Returns a tree with `site/v1/page`, an empty `site/empty` and the link `site/latest` to `v1`,
 // under each policy. With it comes the handle for the top.
@@ -124,4 +126,45 @@ test "a copy can't bring anything in to a handle's folder, or take anything out"
     v1.copy("page", "../../smuggled")
     expect names_in(host, ".") == ["site"] and names_in(v1, ".") == ["page", "smuggled"]
   }
+}
+
+data Saved { plan: Plan }
+Saved is Json, Bytes
+
+test "a copy is one step of a plan, which applies only while it would copy the same" {
+  var (tree, host) = published()
+  site = tree.open_folder("site")
+  var trial = tree.trial(site)
+  dir = trial.dir()
+  with Folders = edit trial { dir.copy("v1", "v2") }
+  expect trial.touched() == Touched { read: ["v1"], changed: ["v2"] }
+
+  plan = trial.plan()
+  expect plan.steps == [Step { call: :copy("v1", "v2") }]
+  expect "{plan.steps[0]}" == `copy("v1", "v2")`
+  expect plan.changes == [change("v2", :nothing, :folder), change("v2/page", :nothing, file("hi"))]
+
+  opened = json.decode<Saved>(json.encode(Saved { plan })).plan
+  expect bytes.try_decode<Saved>(bytes.encode(Saved { plan }))?.plan == opened
+  with Folders = edit tree { host.write("site/v1/page", "new") }
+  expect tree.apply(site, opened) == :changes_differ(["v2/page"])
+  with Folders = edit tree {
+    expect host.list("site/v2") fails :missing
+    host.write("site/v1/page", "hi")
+  }
+
+  expect tree.apply(site, opened) == :applied
+  with Folders = edit tree { expect text_at(host, "site/v2/page") == "hi" }
+}
+
+test "a trial tells where a copy's paths really led, and a refused one touches nothing" {
+  var (tree, host) = published(), trial = tree.trial(host)
+  dir = trial.dir()
+  with Folders = edit trial {
+    dir.copy("site/latest/page", "site/latest/old")
+    expect dir.copy("site/empty", "site") fails :exists
+  }
+
+  expect trial.touched() == Touched { read: ["site/v1/page"], changed: ["site/v1/old"] }
+  expect tree.replay(host, trial.steps()) == [:ok(:done), :refused(:exists)]
 }

@@ -10,7 +10,7 @@ fn calls_of(names: [Str]) -> List<Call> {
     calls.extend([Call.make_folder(path), :remove(path), :remove_all(path)])
     for other in names {
       calls.extend([Call.write(path, copy other.bytes), :make_link(path, other)])
-      calls.push(:rename(path, other))
+      calls.extend([Call.rename(path, other), :copy(path, other)])
     }
 
     calls

@@ -7,7 +7,7 @@ data Saved { plan: Plan, touched: Touched, answers: List<Applied> }
 Saved is Json { is_saved = true }
 Saved is Bytes
 
-// It has every case of a call, a reply, an outcome, an item and an answer.
+// It has every case of a reply, an outcome, an item and an answer, and of a call but for a copy.
 fn saved() -> Saved {
   Saved {
     plan: Plan {
@@ -69,4 +69,14 @@ test "what a host saved as bytes still opens, and is written the same" {
   expect codec.from_hex(saved_hex) is some(old_bytes)
     and bytes.try_decode<Saved>(old_bytes) == saved()
   expect codec.hex(bytes.encode(saved())) == saved_hex
+}
+
+data SavedStep { step: Step }
+SavedStep is Json { is_saved = true }
+SavedStep is Bytes
+
+test "a copy's step is written the same from now on" {
+  record = SavedStep { step: Step { call: :copy("a", "b") } }
+  expect json.encode(record) == `{"step":{"call":{"copy":["a","b"]}}}`
+  expect codec.hex(bytes.encode(record)) == "814bdd825837617fc2260f41614162e0"
 }
