@@ -74,7 +74,7 @@ pub fn random_path(edit rng: random.Rng) -> Text {
 // More calls add than remove, so that a tree grows.
 pub fn random_call(edit rng: random.Rng) -> Call {
   path = random_path(edit rng)
-  match rng.below(20) {
+  match rng.below(22) {
     0..=4 => :make_folder(path)
     5..=7 => :make_link(path, "{"../".repeat(rng.below(3))}{random_path(edit rng)}")
     8 => :make_link(path, random_path(edit rng))
@@ -85,7 +85,8 @@ pub fn random_call(edit rng: random.Rng) -> Call {
     16 => :list(path)
     17 => :open_folder(path)
     18 => :remove(path)
-    else => :remove_all(path)
+    19 => :remove_all(path)
+    else => :copy(path, random_path(edit rng))
   }
 }
 

@@ -152,6 +152,31 @@ test "no plugin can lead the host out by way of the host's own links" (seed: u64
   }
 }
 
+test "a copy of whatever a plugin left is the same, and leads the host nowhere else" (seed: u64) {
+  var (tree, host, jail) = jailed(each(LinkPolicy.all))
+  with Folders = edit tree {
+    _ = run_plugin(jail, seed)
+    original = stored_in(jail)
+
+    // A link that climbs out of the copy would find these.
+    for name in ["a", "a/a", "a/b", "b", "c"] { host.make_folder(name) }
+    for folder in ["."] + paths_under(jail, ".").filter(path => is_real_folder(jail, path)) {
+      host.copy("jail/{folder}".trim_suffix("/."), "a/a/copy") catch :link_outside { continue }
+      var dirs: List<Dir> = [host, host.open_folder("a/a/copy")]
+      expect stored_in(dirs[1]) == stored_in(jail.open_folder(folder))
+      for path in paths_under(dirs[1], ".") {
+        expect outcome_of(edit dirs, 0, :list("a/a/copy/{path}"))
+          == outcome_of(edit dirs, 1, :list(path))
+      }
+
+      if folder == "." { _ = run_plugin(dirs[1], ~seed) }
+      host.remove_all("a/a/copy")
+    }
+
+    expect stored_in(jail) == original
+  }
+}
+
 test "a trial says just what a run does, and so does its replay" (seed: u64) {
   var (tree, host, jail) = jailed(each(LinkPolicy.all))
   var trial = tree.trial(jail), snapshot = tree.snapshot()

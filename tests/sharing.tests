@@ -97,6 +97,38 @@ test "of two plans that clash just one applies, and no task sees any part of one
   }
 }
 
+// Returns whether this task's copy was the one that was made.
+fn publishes(dir: Dir, path: Str) -> Bool {
+  _ = tasks.yield_now()
+  dir.copy(path, "out/live") catch :exists { return false }
+  true
+}
+
+test "of two copies to one path just one is made, and no task sees any part of one alone" {
+  var (tree, _, site, _) = with_site()
+  with Folders = edit tree {
+    (src_won, conf_won, _) = simulate(
+      only: [],
+      () => tasks.all(
+        () => publishes(site, "src"),
+        () => publishes(site, "conf"),
+        () => {
+          for _ in 0..4 {
+            if names_in(site, "out") != [] {
+              expect ["x y", "a"].has(names_in(site, "out/live").join(" "))
+            }
+
+            _ = tasks.yield_now()
+          }
+        },
+      ),
+    )
+
+    expect src_won != conf_won
+    expect names_in(site, "out/live") == names_in(site, if src_won { "src" } else { "conf" })
+  }
+}
+
 test "a plugin can't take or apply a plan as the owner of a tree of its own" {
   var (tree, _, site, _) = with_site(), trial = tree.trial(site)
   plan = plan_of(tree, site, [write("a", "A")])
