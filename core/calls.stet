@@ -125,6 +125,19 @@ spec fn holds_moved_links(before: Nodes, after: Nodes, root: NodeId, from: Spot,
   }
 }
 
+// The same, of the links that a copy made. None has a wider fence than its original, either.
+spec fn holds_copied_links(
+  before: Nodes,
+  after: Nodes,
+  root: NodeId,
+  from: Spot,
+  to: Spot,
+) -> Bool {
+  source = id_at(before, from) else return false
+  twin = id_at(after, to) else return false
+  links.holds_copied_links(before, after, root, source, twin)
+}
+
 // Whether a call has left what it was asked to, where its path ended.
 spec fn has_happened(before: Nodes, after: Nodes, call: Call, done: Done) -> Bool {
   left = found_at(after, done.spot)?.content
@@ -135,8 +148,19 @@ spec fn has_happened(before: Nodes, after: Nodes, call: Call, done: Done) -> Boo
     :make_link(_, target) => left is some(:link(link)) and link.target == target
     :rename(_, _) => done.destination is some(to) and id_at(after, to) == id_at(before, done.spot)
     :remove(_) | :remove_all(_) => is_gone(before, after, done.spot)
-    :copy(_, _) => done.destination is some(to) and id_at(after, to) is not none
+    :copy(_, _) => done.destination is some(to) and is_copied(before, after, done.spot, to)
   }
+}
+
+// Whether `to` has a copy of what was at `from`, made of new nodes, and all else is as it was.
+spec fn is_copied(before: Nodes, after: Nodes, from: Spot, to: Spot) -> Bool {
+  source = id_at(before, from) else return false
+  twin = id_at(after, to) else return false
+  name = to.name else return false
+  id_at(before, to) is none
+    and not before.is_inside(source, to.folder)
+    and after.has_copy(before, source, twin)
+    and after.only_adds_to(before, to.folder, name)
 }
 
 // Whether the name is free, and the node that had it is nowhere else.
@@ -163,7 +187,7 @@ pub fn perform(edit nodes: Nodes, scope: Scope, call: Call) -> Done {
     end_of_path(old nodes, scope, call.path(), call.last_link()) == :at(result.spot)
   }
 
-  claim if succeeds and call is :rename(_, new_path) {
+  claim if succeeds and call is :rename(_, new_path) | :copy(_, new_path) {
     result.destination is some(to) and end_of_path(old nodes, scope, new_path, :keep) == :at(to)
   }
 
@@ -185,6 +209,11 @@ pub fn perform(edit nodes: Nodes, scope: Scope, call: Call) -> Done {
   claim if succeeds and call is :rename(_, _) {
     result.destination is some(to)
       and holds_moved_links(old nodes, nodes, scope.root, result.spot, to)
+  }
+
+  claim if succeeds and call is :copy(_, _) {
+    result.destination is some(to)
+      and holds_copied_links(old nodes, nodes, scope.root, result.spot, to)
   }
 
   if not nodes.is_folder(scope.root) { fail Error.root_removed }
@@ -363,6 +392,16 @@ fn copy_entry(edit nodes: Nodes, scope: Scope, from: Spot, to: Spot) {
   proved require nodes.is_folder(scope.root)
   proved require from.is_inside(nodes, scope.root) and to.is_inside(nodes, scope.root)
   proved require links.are_fenced(nodes)
+  claim links.are_fenced(nodes)
+  claim links.no_fence_widens(old nodes, nodes)
+  claim Nodes.contains.calls.size + Nodes.names_down_to.calls.size <= 3
+  claim Nodes.ancestors.calls.size <= 3
+  claim if succeeds { is_copied(old nodes, nodes, from, to) }
+  claim if succeeds { copy_verdict(old nodes, scope, from, to) == :ok(:done) }
+  claim if fails e { copy_verdict(old nodes, scope, from, to) == :refused(e) }
+  claim if fails { identical(nodes, old nodes) }
+  claim nodes.keeps_outside_of(old nodes, scope.root)
+  claim if succeeds { holds_copied_links(old nodes, nodes, scope.root, from, to) }
 
   id = entry_at(nodes, from)
   name = to.name else fail Error.no_name

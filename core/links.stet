@@ -5,12 +5,13 @@
 // Where links have to stay inside, their targets are tested. No such test is enough, since a name
 // in a target may later become a link that a wider handle made. So under either policy, the folder
 // of the handle that made, moved or copied a link is that link's fence.
-part copied_links
+part copied_link_lemmas, copied_links
 
 import ./error { Error }
 import ./nodes {
-  Height, Link, NodeId, Nodes, is_below, is_under_by_parent, is_under_is_transitive,
-  nothing_is_deeper, on_one_line, parent_in, passes,
+  Copies, Height, Link, NodeId, Nodes, Place, are_copies, copies_keep_places, copy_is_whole,
+  copy_of, is_whole_copy, paths_lead_to_copies, still_copies, is_below, is_under_by_parent,
+  is_under_is_transitive, nothing_is_deeper, on_one_line, parent_in, parent_is_outside, passes,
 }
 import ./paths
 import ./resolve { LinkPolicy }
@@ -240,6 +241,19 @@ fn carried(
   proved require nodes.is_folder(root) and nodes.has(moved) and nodes.has(folder)
   proved require nodes.is_inside(root, moved) and nodes.is_inside(root, folder)
   proved require are_fenced(nodes)
+  claim fails
+    == (leaves_fence(nodes, root, moved, folder)
+      or (policy is :stay_inside and any_may_leave(nodes, root, folder, moved)))
+  claim if fails e { e == Error.link_outside }
+  claim Nodes.contains.calls.size + Nodes.names_down_to.calls.size <= 2
+  claim Nodes.ancestors.calls.size == 0
+  claim if succeeds and nodes.link(moved)?.fence is some(fence) { nodes.is_inside(fence, folder) }
+  claim if succeeds {
+    every id: NodeId {
+      result.any(link => link.id == id)
+        == (nodes.link(id) is not none and nodes.is_inside(moved, id))
+    }
+  }
 
   if nodes.link(moved)?.fence is some(fence) {
     proof on_one_line(nodes.by_id, fence, root, moved)

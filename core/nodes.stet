@@ -1,6 +1,6 @@
 // The tree itself: folders, files and links that are found by id. It knows nothing of paths or
 // handles. An id survives a rename, and never finds anything again once its node is removed.
-part ancestry, duplicates, places
+part ancestry, duplicate_lemmas, duplicates, places
 
 import idmap { Id, IdMap }
 
@@ -183,7 +183,8 @@ pub fn Nodes.depth(self, root: NodeId, id: NodeId) -> Size {
 pub fn Nodes.add(edit self, folder: NodeId, name: Str, take content: Content) -> NodeId {
   proved require @is_folder(folder) and @child(folder, name) is none
   claim not (old self).has(result) and @child(folder, name) == result
-  claim @at(result).content == old content
+  claim @at(result).content == old content and @at(result).entries.is_empty()
+  claim @only_adds_to(old self, folder, name)
   claim every other: NodeId {
     other == folder or other == result or identical(@by_id.get(other), (old @by_id).get(other))
   }

@@ -29,10 +29,10 @@ proof fn same_verdict_at(a: Nodes, b: Nodes, scope: Scope, call: Call, spot: Spo
 
   if id_at(a, spot) is some(id) { same_listing(a, b, scope.root, id) }
   if call is :make_link(_, target) { same_link_verdict(a, b, scope, spot, target) }
-  if call is :rename(_, new_path) {
+  if call is :rename(_, new_path) | :copy(_, new_path) {
     same_end(a, b, scope, new_path, :keep)
     if end_of_path(a, scope, new_path, :keep) is :at(to) {
-      same_rename_verdict(a, b, scope, spot, to)
+      same_two_path_verdicts(a, b, scope, spot, to)
     }
   }
 }
@@ -46,10 +46,11 @@ proof fn same_link_verdict(a: Nodes, b: Nodes, scope: Scope, spot: Spot, target:
   same_route(a, b, vetting, :follow, spot.folder, [], legs_of(paths.segments(target), true), 40)
 }
 
-proof fn same_rename_verdict(a: Nodes, b: Nodes, scope: Scope, from: Spot, to: Spot) {
+proof fn same_two_path_verdicts(a: Nodes, b: Nodes, scope: Scope, from: Spot, to: Spot) {
   require are_alike_inside(a, b, scope.root)
   require a.is_inside(scope.root, from.folder), a.is_inside(scope.root, to.folder)
   claim rename_verdict(a, scope, from, to) == rename_verdict(b, scope, from, to)
+  claim copy_verdict(a, scope, from, to) == copy_verdict(b, scope, from, to)
 
   same_spot(a, b, scope.root, from)
   same_spot(a, b, scope.root, to)
