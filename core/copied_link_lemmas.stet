@@ -19,11 +19,8 @@ proof fn trip_narrows(nodes: Nodes, trip: Trip, folder: NodeId, id: NodeId, link
 
   was = link.fence
   is_under_is_transitive(nodes.by_id, root, moved)
-  on_one_line(nodes.by_id, was, root, id)
   on_one_line(nodes.by_id, was, moved, id)
   is_under_by_parent(nodes.by_id, root, root)
-  is_under_by_parent(nodes.by_id, was, was)
-  is_under_by_parent(nodes.by_id, was, moved)
   parent_is_outside(nodes, moved)
   if nodes.is_inside(moved, was) { is_under_is_transitive(nodes.by_id, moved, was) }
   if nodes.is_inside(moved, root) { is_under_is_transitive(nodes.by_id, moved, root) }
@@ -106,7 +103,6 @@ proof fn link_is_fenced(
 
   twin = copies[source]
   copies_keep_places(copies, before, after, source, source)
-  is_under_by_parent(after.by_id, root, twin)
   is_under_is_transitive(after.by_id, root, twin)
   if copies.has(link.fence) {
     copies_keep_places(copies, before, after, source, link.fence)
@@ -117,8 +113,6 @@ proof fn link_is_fenced(
     }
   } else {
     is_under_by_parent(before.by_id, root, link.fence)
-    is_under_by_parent(after.by_id, root, link.fence)
-    is_under_by_parent(after.by_id, link.fence, twin)
     is_under_is_transitive(after.by_id, link.fence, twin)
   }
 }

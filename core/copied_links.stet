@@ -80,7 +80,6 @@ fn all_narrowed(
   trip = Trip.new(nodes, root, moved, folder)
   for done, next in found {
     invariant every id: NodeId { narrowed.has(id) == found[..done].any(link => link.id == id) }
-    invariant every id, link in narrowed { is_narrowed(nodes, root, moved, folder, id, link) }
 
     link = nodes.link(next.id) else panic("only links are found")
     proof trip_narrows(nodes, trip, folder, next.id, link)

@@ -193,12 +193,8 @@ proof fn copy_is_below(
 
   decreases max(levels, 0)
 
-  is_under_by_parent(before.by_id, source, id)
   if copies.get(id) is some(twin) { is_under_by_parent(after.by_id, copies[root], twin) }
   if levels > 0 and before.by_id.get(id) is some(node) and node.parent is some(parent) {
     copy_is_below(copies, before, after, source, root, parent, levels - 1)
-    prove if copies.get(parent) is some(above) {
-      child_in(after.by_id, above, node.name) == copies.get(id)
-    }
   }
 }

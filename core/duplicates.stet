@@ -60,7 +60,6 @@ fn Nodes.subtree(self, root: NodeId) -> List<NodeId> {
   var found: List<NodeId> = [root], done: Size = 0
   while done < found.size {
     invariant done <= found.size and is_top_down(self, root, found)
-    invariant every id in found { @has(id) and @is_inside(root, id) }
     invariant every id: NodeId {
       found.has(id) == (id == root or (parent_in(@by_id, id) is some(up) and found[..done].has(up)))
     }
@@ -68,7 +67,6 @@ fn Nodes.subtree(self, root: NodeId) -> List<NodeId> {
     proof parent_is_outside(self, root)
     entries = @entries_of(found[done])
     prove every id in entries { @is_inside(root, id) } by { is_under_by_parent(@by_id, root, id) }
-    prove not found[..done].has(found[done])
     prove every id in entries { not found.has(id) }
     found.append(entries)
     done += 1
