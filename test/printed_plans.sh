@@ -46,6 +46,9 @@ fn main() {
   Console.print("{trial_of_writes(["a"], [255]).plan()}")
   Console.print("{trial_of_writes(["a"], [254]).plan()}")
   Console.print("{trial_of_writes(["a\n\"b"], "").plan().changes[0]}")
+
+  with Folders = edit trial { dir.copy("a", "b\n") }
+  Console.print("{trial.steps()[3]}")
 }
 END
 
@@ -77,6 +80,7 @@ Plan {
   step 0: write("a", "\xfe") -> ok(done)
   Change { path: "a", before: nothing, after: file("\xfe") }
 }
-Change { path: "a\x0a\x22b", before: nothing, after: file("") }'
+Change { path: "a\x0a\x22b", before: nothing, after: file("") }
+copy("a", "b\x0a")'
 
 exit $status
