@@ -44,8 +44,13 @@ Paths are relative, with `/` between names. A call that's refused fails with an 
 | `make_folder(path)` | Makes one empty folder. |
 | `make_link(path, target)`, `read_link(path)` | Makes a symbolic link, or returns its target. |
 | `rename(path, new_path)` | Moves an entry. Handles go along with their folders. |
+| `copy(path, new_path)` | Copies a file, a link, or a folder with all that's under it, in one step. Handles stay with the original. |
 | `remove(path)`, `remove_all(path)` | Removes a file, link or empty folder, or an entry with all that's under it. |
 | `open_folder(path)` | Returns a handle for a subfolder. |
+
+A copy never replaces or merges, and fails with `:exists` if anything is at `new_path`. A link is copied as a link, with its target as written. It can be refused with `:link_outside` just as in a rename, and then nothing is copied (see Links). In a trial, `touched()` has a copy's source as read and its new path as changed.
+
+Copying 100,000 files, or 40,000 nested folders, takes about a tenth of a second in an optimized build. In a development build, such as `stet run` makes, each new entry takes longer as the tree grows, and those files take about 20 seconds.
 
 | For the host | What it does |
 |-|-|
@@ -60,12 +65,12 @@ Paths are relative, with `/` between names. A call that's refused fails with an 
 
 A replay only repeats a trial if the folder hasn't changed in between. It tries the refused steps too, and they may succeed now. To hold a plugin to what you approved, apply its plan.
 
-Several tasks may share a tree or a trial. There are no quotas, and a trial keeps all that was read and written in memory, along with the whole path of all that it touched. For 20,000 nested folders, those paths take about 800 MB.
+Several tasks may share a tree or a trial. There are no quotas, so a few dozen copies that each double a folder can fill the memory. A trial keeps all that was read and written in memory, along with the whole path of all that it touched. For 20,000 nested folders, those paths take about 800 MB.
 
 ## Plans
 A `Plan` has `steps`, `outcomes` and `changes`. It's plain data, so you can print it or save it in a record of your own.
 
-There's a `Change` for each path that differs from when the trial began, sorted byte for byte. Its `path` is from the trial's folder, and goes through no link. Its `before` and `after` are each `:nothing`, `:folder`, `:file(bytes)` or `:link(target)`. All that's under a folder that was made, removed or moved is listed, and a move is a removal and a creation. A link whose fence is now at another path is listed too, even if it has the same target.
+There's a `Change` for each path that differs from when the trial began, sorted byte for byte. Its `path` is from the trial's folder, and goes through no link. Its `before` and `after` are each `:nothing`, `:folder`, `:file(bytes)` or `:link(target)`. All that's under a folder that was made, removed or moved is listed, as is every entry of a copy. A move is a removal and a creation. A link whose fence is now at another path is listed too, even if it has the same target.
 
 `tree.apply(dir, plan)` fails as any call does if the handle is dead or another tree's. Otherwise it returns one of these, whoever wrote the plan. A plan that's refused changes nothing, and can be tried again.
 
@@ -84,7 +89,7 @@ with Folders, Planning = edit trial {
 ```
 For a tree, that's `owner.apply(dir, plan)` inside `with Folders, Applying = edit tree`.
 
-Taking or applying a plan looks at all of the folder. Applying one also copies the whole tree once, and starting a trial does so twice, but copies share the bytes of files. With 500,000 files, all three together take about half a second. A plan spells out each path that it lists, so moving a very deep folder takes memory as `touched()` does.
+Taking or applying a plan looks at all of the folder. Applying one also copies the whole tree once, and starting a trial does so twice, but copies share the bytes of files. With 500,000 files, all three together take about half a second. A plan spells out each path that it lists, so moving or copying a very deep folder takes memory as `touched()` does.
 
 ## Printing
 A plan prints with a line for each step and for each change. This is `Console.print("{plan}")` for a plugin that wrote `a`, failed to read `nope` and listed its folder.
@@ -105,19 +110,22 @@ A string or a list that you take out of these, such as `change.path`, is an ordi
 ## Links
 One path may go through 40 links. One more fails with `:link_loop`.
 
-Every link has a *fence*, which is the folder of the handle that made it or moved it. Once a path has followed a link, that fence counts as the handle's root does for all the rest of the path, whoever's handle it is. So a plugin's links are safe for the host to follow, even if one of their names later becomes a link of the host's, and even once it has collected the plugin's output.
+Every link has a *fence*, which is the folder of the handle that made, moved or copied it. Once a path has followed a link, that fence counts as the handle's root does for all the rest of the path, whoever's handle it is. So a plugin's links are safe for the host to follow, even if one of their names later becomes a link of the host's, and even once it has collected the plugin's output.
 
 A fence never gets wider. If a folder is moved out of it, that folder becomes the fence of the links that go along, and moving a link out by itself fails with `:link_outside`. To find those links, a rename looks at everything that it moves. Fences belong to the tree, so links that you copy to a real disk lose them.
 
+A copy's links get the fences that a rename would give them, and the original's keep theirs. So a link that's copied out of its fence by itself fails with `:link_outside`, and if a folder is copied out of a plugin's, the plugin's links in the copy lead nowhere but into it. A fence that's copied along with its links holds them at the same place in the copy.
+
 The policy says what becomes of a link that points out.
-- **`:may_point_outside`** lets a handle make a link to anywhere, and never refuses a rename for where a link points. Following a link fails with `:link_outside` if its target is absolute, or climbs above the handle's root or the fence of any link that the path has followed, even if it would come back in.
-- **`:stay_inside`** refuses to let a handle make a link that leads out of its folder, or rename one until it does. A target has to be relative, with any `..` at its start. If a link still climbs above a fence, or above the root of a narrower handle that follows it, it's held there.
+- **`:may_point_outside`** lets a handle make a link to anywhere, and never refuses a rename or a copy for where a link points. Following a link fails with `:link_outside` if its target is absolute, or climbs above the handle's root or the fence of any link that the path has followed, even if it would come back in.
+- **`:stay_inside`** refuses to let a handle make a link that leads out of its folder, or rename or copy one so that it does. A target has to be relative, with any `..` at its start. If a link still climbs above a fence, or above the root of a narrower handle that follows it, it's held there.
 
 ## What's proved
 These hold for every tree, path and call, on a `Tree` and on a `Trial`.
 - **Paths.** A path ends inside the handle's folder, just where `route` in core/routes.stet says. A `..` at the root stays there, so putting `../` before a path changes nothing. Resolving one always ends, and follows at most 40 links.
 - **Replies.** A call gives just the reply or the error that core/verdicts.stet says, so a valid one is never refused. A listing has every entry, sorted by name. What it reads or lists is inside. A handle that's opened is for the very folder that was named, and a call that only reads changes nothing.
 - **Changes.** A write stores its bytes, a new folder or link is where it was asked for, a renamed entry has its new name, and a removed one is gone.
+- **Copies.** A copy has the same names, bytes and link targets as its original at every path, and nothing more. All of its entries are new, and all else is as it was, including the original.
 - **The outside is hidden.** A call gets the same reply or error from any two trees that have the same policy and the same entries under the handle's folder. The proof is about one call, on entries that have the same internal ids, and it says nothing of timing.
 - **The outside is safe.** No call changes anything outside its handle's folder. A call that fails leaves the tree as it was, and no call cuts a folder off from the top.
 - **Dead and foreign handles.** A handle fails every call if its folder is gone, or if it has another tree's mark. It can't start a trial either, and a replay from it refuses every step and changes nothing.
@@ -125,27 +133,27 @@ These hold for every tree, path and call, on a `Tree` and on a `Trial`.
 - **Trials.** A trial starts from an exact copy, with a handle for the same folder, and records each call on its handles and how it ended.
 - **A plan's changes.** Each one is a real difference between the trial's folder as it began and as it is, with the right path, before and after. No difference is left out, even a moved fence, and they're sorted.
 - **Applying a plan.** A plan that applies has made exactly the changes that it lists, and left the tree as its replay would. One that's refused or fails leaves the tree as it was. Nothing outside the handle's folder changes. A plan applies just when its replay has the same outcomes and changes, and a refusal has the first step or all the paths that differ. A dead or foreign handle fails, and so does a foreign `Owner`.
-- **Fences.** Under either policy, each link that a handle makes or moves ends up under a fence that's inside its folder, and every link is always under its fence. No call makes a fence wider. A path that follows a link ends inside that link's fence, whatever comes after the link.
+- **Fences.** Under either policy, each link that a handle makes, moves or copies ends up under a fence that's inside its folder, and every link is always under its fence. No call makes a fence wider. A copied link's fence is at the same place in the copy if it was copied too, and is otherwise the copy itself, or no wider than the original's. A path that follows a link ends inside that link's fence, whatever comes after the link.
 - **`:may_point_outside`.** Following a link that climbs above the root or a fence is refused. A link is never bent: unless it's refused as outside, a path with no `..` of its own ends just where it would with no handles or fences. One that has its own `..` is covered by Paths, above.
-- **`:stay_inside`.** A handle can't make or move a link whose own target leads out, or make one that leads out through the links that are there.
+- **`:stay_inside`.** A handle can't make, move or copy a link whose own target leads out, or make one that leads out through the links that are there.
 - **Quoting.** A quoted name, target or file is all printable ASCII, has no quotation mark but the two around it, and reads back as the same bytes.
 
-Most of these are claimed of the public methods, so they cover the lines that unseal a handle. Where a path ends, what a change leaves, where fences go, what a trial records and what a plan lists are claimed of the code under those methods, and the lines that pass them along are only tested. So are an `Owner`'s.
+Most of these are claimed of the public methods, so they cover the lines that unseal a handle. Where a path ends, what a change or a copy leaves, where fences go, what a trial records and what a plan lists are claimed of the code under those methods, and the lines that pass them along are only tested. So are an `Owner`'s.
 
 The compiler keeps other code from making a `Dir` or an `Owner`, from using a `Dir` to take or apply a plan, and from opening, comparing or printing a `Dir`, an `Owner`, a `Tree` or a `Trial`. Nor can a `Tree` or a `Trial` be copied, mark and all. test/sealed.sh tries each of those, and checks that `trace` shows only a seal. Two trees have different marks only by chance (126 bits), so don't give real trees a fake `Random`.
 
 ## What's only tested
 These are tested with examples, and most also with random calls or against a plain model.
-- That a change leaves the other entries inside the folder alone.
+- That a change leaves the other entries inside the folder alone, so that a copy and its original stay separate.
 - That each of `Dir`'s methods sends the right `Call`.
 - That a whole sequence of calls can't tell two trees apart, when they differ only outside.
-- That a rename narrows a fence no more than it has to.
+- That a rename or a copy narrows a fence no more than it has to.
 - That a removed folder never comes back for an old handle.
 - That a trial leaves the real tree alone, that `touched()` names what changed, and that a replay repeats a trial.
 - That a trial's plan applies if the folder hasn't changed, that it lists no path twice, and that the answer to a plan doesn't depend on what's outside.
 - That a printed value has all of its parts and quotes each name, so that different values print differently.
 - That a program that has added the package can print and save each type of plain data, and run this page's examples. And that what was saved as JSON or bytes still opens.
 - That tasks can share a tree or a trial, even while plans are taken and applied.
-- That walks over the tree end, as in `rename` and `remove_all`. They're run on trees 40,000 deep and wide, and renames of that many links are timed under both policies. A plan of 1,000 writes is timed among 500,000 files, and among 40,000 nested folders.
+- That walks over the tree end, as in `rename`, `copy` and `remove_all`. They're run on trees 40,000 deep and wide, and renames of that many links are timed under both policies. So are copies of 100,000 files, and of 40,000 nested folders with their links. A plan of 1,000 writes is timed among 500,000 files, and among 40,000 nested folders.
 
 A few things are checked at run time, and would panic if they were wrong: that a reply is of the kind that its call asks for, that what a trial touched is inside its folder, that a trial or a plan hasn't removed the folder that it starts from, and that a count of levels doesn't overflow.
