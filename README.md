@@ -123,22 +123,24 @@ The policy says what becomes of a link that points out.
 ## What's proved
 These hold for every tree, path and call, on a `Tree` and on a `Trial`.
 - **Paths.** A path ends inside the handle's folder, just where `route` in core/routes.stet says. A `..` at the root stays there, so putting `../` before a path changes nothing. Resolving one always ends, and follows at most 40 links.
-- **Replies.** A call gives just the reply or the error that core/verdicts.stet says, so a valid one is never refused. A listing has every entry, sorted by name. What it reads or lists is inside. A handle that's opened is for the very folder that was named, and a call that only reads changes nothing.
-- **Changes.** A write stores its bytes, a new folder or link is where it was asked for, a renamed entry has its new name, and a removed one is gone.
-- **Copies.** A copy has the same names, bytes and link targets as its original at every path, and nothing more. All of its entries are new, and all else is as it was, including the original.
-- **The outside is hidden.** A call gets the same reply or error from any two trees that have the same policy and the same entries under the handle's folder. The proof is about one call, on entries that have the same internal ids, and it says nothing of timing.
+- **Replies.** A call gives just the reply or the error that core/verdicts.stet says, so a valid one is never refused. All that a call reads or lists is inside the handle's folder, and a listing has every entry, sorted by name. A handle that's opened is for the very folder that was named, and a call that only reads changes nothing.
+- **Changes.** A write stores its bytes, a new folder or link is where it was asked for, a renamed entry has its new name, and a removed one is gone. That a rename keeps the bytes and link targets of what it moves is only tested.
+- **Copies.** A copy has the same names, bytes and link targets as its original at every path, and nothing more. All of its entries are new, and all else is as it was, including the original. Targets are the same as written, so a copied link may lead somewhere else (see Links).
+- **The outside is hidden.** A call's reply or error depends only on the policy and on what's under the handle's folder. The proof compares one call on two trees whose entries there have the same internal ids and fences. It says nothing of timing.
 - **The outside is safe.** No call changes anything outside its handle's folder. A call that fails leaves the tree as it was, and no call cuts a folder off from the top.
 - **Dead and foreign handles.** A handle fails every call if its folder is gone, or if it has another tree's mark. It can't start a trial either, and a replay from it refuses every step and changes nothing.
-- **Replays.** Whatever handles a replay derives, it neither reaches nor changes anything that was outside when it began. Each reply that it returns is one that a call of its own gave.
+- **Replays.** A replay never reaches or changes anything that was outside the handle's folder when it began, whatever handles it opens. It makes up no reply. That it makes each step's call in turn, on the right handle, is only tested.
 - **Trials.** A trial starts from an exact copy, with a handle for the same folder, and records each call on its handles and how it ended.
-- **A plan's changes.** Each one is a real difference between the trial's folder as it began and as it is, with the right path, before and after. No difference is left out, even a moved fence, and they're sorted.
-- **Applying a plan.** A plan that applies has made exactly the changes that it lists, and left the tree as its replay would. One that's refused or fails leaves the tree as it was. Nothing outside the handle's folder changes. A plan applies just when its replay has the same outcomes and changes, and a refusal has the first step or all the paths that differ. A dead or foreign handle fails, and so does a foreign `Owner`.
-- **Fences.** Under either policy, each link that a handle makes, moves or copies ends up under a fence that's inside its folder, and every link is always under its fence. No call makes a fence wider. A copied link's fence is at the same place in the copy if it was copied too, and is otherwise the copy itself, or no wider than the original's. A path that follows a link ends inside that link's fence, whatever comes after the link.
+- **A plan's changes.** They list every path whose entry differs from when the trial began, even by a moved fence, and no other. Each has the right before and after, and they're sorted.
+- **Applying a plan.** A plan applies just when a replay of its steps would have the outcomes and changes that it lists. The tree is then as that replay would leave it, and nothing outside the handle's folder has changed. Otherwise the tree is left as it was, and the refusal has the first step or all the paths that differ. A dead or foreign handle fails and changes nothing, and so does a foreign `Owner`.
+- **Fences.** A path that follows a link ends inside that link's fence, whatever comes after the link. Under either policy, a link that a handle makes, moves or copies is fenced inside that handle's folder. A link is always under its fence, and no call makes a fence wider. If a link's fence is copied along with it, the new link's fence is at the same place in the copy. Otherwise it's the copy itself, or a folder that's no wider than the original's fence.
 - **`:may_point_outside`.** Following a link that climbs above the root or a fence is refused. A link is never bent: unless it's refused as outside, a path with no `..` of its own ends just where it would with no handles or fences. One that has its own `..` is covered by Paths, above.
-- **`:stay_inside`.** A handle can't make, move or copy a link whose own target leads out, or make one that leads out through the links that are there.
+- **`:stay_inside`.** A handle can't make, move or copy a link whose own target leads out of the handle's folder. Nor can it make one that leads out through the links that are already there.
 - **Quoting.** A quoted name, target or file is all printable ASCII, has no quotation mark but the two around it, and reads back as the same bytes.
 
-Most of these are claimed of the public methods, so they cover the lines that unseal a handle. Where a path ends, what a change or a copy leaves, where fences go, what a trial records and what a plan lists are claimed of the code under those methods, and the lines that pass them along are only tested. So are an `Owner`'s.
+**A plan's changes say what's at each path, and nothing about handles.** A plan that lists no change can still end a handle, by removing its folder and making it again. It can also swap two folders and move their files back, so that whoever holds a handle for one now reaches the other's files. If other code holds handles under the plan's folder, check the plan's steps for renames and removals too.
+
+Most of these rules are proved of the public methods. Some are proved of the code just under them, and the few lines in between are only tested. Those are where a path ends, what a call leaves inside the folder, where fences go, what a trial records, what a plan lists, and taking or applying a plan through an `Owner`.
 
 The compiler keeps other code from making a `Dir` or an `Owner`, from using a `Dir` to take or apply a plan, and from opening, comparing or printing a `Dir`, an `Owner`, a `Tree` or a `Trial`. Nor can a `Tree` or a `Trial` be copied, mark and all. test/sealed.sh tries each of those, and checks that `trace` shows only a seal. Two trees have different marks only by chance (126 bits), so don't give real trees a fake `Random`.
 
