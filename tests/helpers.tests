@@ -35,6 +35,21 @@ pub fn with_site(policy: LinkPolicy = :stay_inside) -> (Tree, Dir, Dir, Dir) {
   (tree, host, site, src)
 }
 
+// Returns a tree with the folder `site`, that holds `conf/key` and an empty `uploads`. With it come
+// handles for the top, for `site` and for `site/uploads`.
+pub fn with_guest(policy: LinkPolicy) -> (Tree, Dir, Dir, Dir) {
+  var tree = Tree.new(policy)
+  host = tree.root()
+  with Folders = edit tree {
+    for folder in ["site", "site/conf", "site/uploads"] { host.make_folder(folder) }
+    host.write("site/conf/key", "secret")
+  }
+
+  site = tree.open_folder("site")
+  guest = tree.open_folder("site/uploads")
+  (tree, host, site, guest)
+}
+
 // Returns the plan of a trial that makes these calls, whether or not they're refused.
 pub fn plan_of(tree: Tree, dir: Dir, calls: [Call]) -> Plan {
   var trial = tree.trial(dir), dirs: List<Dir> = [trial.dir()]
