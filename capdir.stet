@@ -179,6 +179,11 @@ pub fn Tree.apply(edit self, dir: Dir, plan: Plan) -> Applied fails Error {
     changes.are_exact(plan.changes, before.nodes, @unsealed().nodes, root)
   }
 
+  // No handle is moved or ended without the plan saying so.
+  claim if succeeds and result is :applied {
+    changes.list_moved_folders(plan.changes, before.nodes, @unsealed().nodes, root)
+  }
+
   // What's claimed of `plans.apply` holds here too.
   claim before plans.apply(_, start, given) { start == dir.unsealed() and given == plan }
   claim if succeeds { last plans.apply returned applied and applied == result }

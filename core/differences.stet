@@ -8,6 +8,25 @@ pub spec fn are_exact(changes: [Change], before: Nodes, after: Nodes, root: Node
   }
 }
 
+// Whether these list the old path of each folder under `root` that's now elsewhere or gone. A
+// handle holds its folder's id, so these are the folders whose handles have moved or ended.
+pub spec fn list_moved_folders(
+  changes: [Change],
+  before: Nodes,
+  after: Nodes,
+  root: NodeId,
+) -> Bool {
+  every place: Place {
+    if before.find(root, place.names) is some(id)
+        and before.is_folder(id)
+        and after.find(root, place.names) != id {
+      any change in changes {
+        change.path == place.names.join("/") and change.before is :folder
+      }
+    }
+  }
+}
+
 spec fn Change.is_real(self, before: Nodes, after: Nodes, root: NodeId) -> Bool {
   any place: Place {
     differs(before, after, root, place) and @describes(before, after, root, place)

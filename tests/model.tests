@@ -4,17 +4,28 @@ import capdir { Applied, Call, Change, Entry, Error, Kind, LinkPolicy, Outcome, 
 
 type Names = List<Text>
 
-// A link has a target, and a folder that it can't climb above.
-type Item = folder | file(List<u8>) | link(Text, Names)
+// A folder has a number that no other has had. A link has a target, and a folder that it can't
+// climb above.
+type Item = folder(Int) | file(List<u8>) | link(Text, Names)
 
 // A handle's root is none once it has been removed.
-pub type Model { policy: LinkPolicy, items: Map<Names, Item>, roots: List<Names?> }
+pub type Model {
+  policy: LinkPolicy,
+  items: Map<Names, Item>,
+  roots: List<Names?>,
+  folders_made: Int = 0,
+}
 
 // Handle 0 is for the top, and each folder that's opened gets the next number.
 pub fn Model.new(policy: LinkPolicy) -> Model {
   var model = Model { policy, items: Map(), roots: [Names()] }
-  model.items[Names()] = :folder
+  model.items[Names()] = model.new_folder()
   model
+}
+
+fn Model.new_folder(edit self) -> Item {
+  @folders_made += 1
+  :folder(@folders_made)
 }
 
 fn starts(path: [Text], prefix: [Text]) -> Bool { path.first_items(prefix.size) == prefix }
@@ -33,7 +44,7 @@ data Walk {
 fn Model.walk(self, edit walk: Walk, path: Str, follows: Bool, is_link: Bool) fails Error {
   parts = words(path)
   for index, part in parts {
-    if (@items.get(walk.at) else fail Error.missing) is not :folder { fail Error.not_a_folder }
+    if (@items.get(walk.at) else fail Error.missing) is not :folder(_) { fail Error.not_a_folder }
 
     walk.is_named = part != "." and part != ".."
     is_fence = walk.fences.has(walk.at)
@@ -106,13 +117,13 @@ fn Model.check_route(self, root: Names, at: Names, target: Str) {
 
 fn Model.rename(edit self, from: Walk, to: Walk) {
   if not from.is_named { fail Error.no_name }
-  is_folder = @item(from) is :folder
+  is_folder = @item(from) is :folder(_)
   if not to.is_named { fail Error.no_name }
   if from.at == to.at { return }
   if starts(to.at, from.at) { fail Error.into_itself }
   if @items.get(to.at) is some(other) {
-    if is_folder and other is not :folder { fail Error.not_a_folder }
-    if not is_folder and other is :folder { fail Error.not_a_file }
+    if is_folder and other is not :folder(_) { fail Error.not_a_folder }
+    if not is_folder and other is :folder(_) { fail Error.not_a_file }
     if not @under(to.at).is_empty() { fail Error.not_empty }
   }
 
@@ -149,7 +160,9 @@ fn Model.copy(edit self, from: Walk, to: Walk) {
   var renamed = copy self
   renamed.rename(from, to)
   for path, item in renamed.items {
-    if starts(path, to.at) { @create(path, item) }
+    if starts(path, to.at) {
+      @create(path, if item is :folder(_) { @new_folder() } else { item })
+    }
   }
 }
 
@@ -162,7 +175,7 @@ fn Model.entries(self, folder: Names) -> List<Entry> {
   paths.map(path => Entry {
     name: path[folder.size],
     kind: match @items[path] {
-      :folder => Kind.folder
+      :folder(_) => Kind.folder
       :file(_) => :file
       :link(_, _) => :link
     },
@@ -182,16 +195,16 @@ pub fn Model.call(edit self, handle: Int, call: Call) -> Reply fails Error {
     }
     :list(path) | :open_folder(path) => {
       walk = @find(root, path, follows: true)
-      if @item(walk) is not :folder { fail Error.not_a_folder }
+      if @item(walk) is not :folder(_) { fail Error.not_a_folder }
       if call is :list(_) { return :entries(@entries(walk.at)) }
       @roots.push(walk.at)
     }
     :write(path, bytes) => {
       at = @find(root, path, follows: true).at
-      if @items.get(at) is some(:folder | :link(_, _)) { fail Error.not_a_file }
+      if @items.get(at) is some(:folder(_) | :link(_, _)) { fail Error.not_a_file }
       @items[at] = :file(bytes)
     }
-    :make_folder(path) => @create(@find(root, path, follows: false).at, :folder)
+    :make_folder(path) => @create(@find(root, path, follows: false).at, @new_folder())
     :make_link(path, target) => {
       walk = @find(root, path, follows: false)
       if @items.has(walk.at) { fail Error.exists }
@@ -236,13 +249,13 @@ pub fn Model.replay(edit self, handle: Int, steps: [Step]) -> List<Outcome> {
 fn shown(item: Item?) -> capdir.Item {
   match item {
     none => :nothing
-    some(:folder) => :folder
+    some(:folder(_)) => :folder
     some(:file(bytes)) => :file(bytes)
     some(:link(target, _)) => :link(target)
   }
 }
 
-// An item holds its fence's whole path, so a link differs here if that does.
+// An item holds a folder's number or its fence's whole path, so it differs here if that does.
 pub fn Model.changes_since(self, before: Model, handle: Int) -> List<Change> fails Error {
   root = @roots[handle] else fail Error.root_removed
   var changes = List<Change>()

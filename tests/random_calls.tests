@@ -105,6 +105,29 @@ test "plans agree with the model, whatever happens before they're applied" (
   with Folders = edit tree { expect_same_tree(edit model, edit dirs) }
 }
 
+test "a handle is still at its folder's path, unless the plan that was applied lists it" (
+  seed: u64,
+) {
+  var (tree, _, jail) = jailed(each(LinkPolicy.all)), rng = random.new(seed)
+  for _ in 0..40 {
+    guests = with Folders = edit tree {
+      folders = paths_under(jail, ".").filter(path => is_real_folder(jail, path))
+      folders.map(path => (copy path, jail.open_folder(path)))
+    }
+
+    plan = random_plan(tree, jail, edit rng)
+    expect tree.apply(jail, plan) == :applied
+    with Folders = edit tree {
+      for (path, guest) in guests {
+        if plan.changes.any(change => "./{change.path}" == path) { continue }
+        guest.write("mark", "here")
+        expect text_at(jail, "{path}/mark") == "here"
+        guest.remove("mark")
+      }
+    }
+  }
+}
+
 test "no plugin can touch the outside, or plant a link that leads the host there" (seed: u64) {
   var (tree, host, jail) = jailed(each(LinkPolicy.all))
   with Folders = edit tree {
