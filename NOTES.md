@@ -22,6 +22,7 @@
 16. A copy has the same names, bytes and link targets as its original, and making it leaves the original as it was.
 17. A copy is made whole, in one step, or is refused and changes nothing.
 18. A copy and its original are separate: writing or removing an entry of one leaves the other's as it was.
+19. If applying a plan moves or ends a handle, the plan lists the path where that handle's folder was.
 
 ## Other rules
 - To "open" a file is to read or write all of it by its path. Only folders have handles.
@@ -43,7 +44,7 @@
 - A replay tries every step, even one that the trial refused, and carries on however it ends. On a tree that has changed, it can then touch what `touched()` didn't name. A step whose handle was never opened fails with `:unknown_handle`.
 - A trial doesn't record a call that's made with another tree's handle.
 - `touched()` has the place where each successful call ended. It leaves out the links on the way, and what's under a folder that was moved, copied or removed. A copy is one step, whose source is read and whose new path is changed.
-- A plan's changes go by path. A folder that's removed and made again isn't a change, though applying that plan ends the handles for it.
+- A file or a link that's removed and made again as it was isn't a change, since only folders have handles.
 - A change doesn't say where a link's fence is. So a plan that makes a link applies with whatever fence its replay gives that link now.
 - The order of an edited plan's changes doesn't count. A path that's listed twice is refused, even if both entries are right.
 - If a plan has more steps than outcomes, or fewer, it differs at the first position that has only one of the two. It prints with `no call` or `no outcome` for the one that's missing.

@@ -70,7 +70,9 @@ Several tasks may share a tree or a trial. There are no quotas, so a few dozen c
 ## Plans
 A `Plan` has `steps`, `outcomes` and `changes`. It's plain data, so you can print it or save it in a record of your own.
 
-There's a `Change` for each path that differs from when the trial began, sorted byte for byte. Its `path` is from the trial's folder, and goes through no link. Its `before` and `after` are each `:nothing`, `:folder`, `:file(bytes)` or `:link(target)`. All that's under a folder that was made, removed or moved is listed, as is every entry of a copy. A move is a removal and a creation. A link whose fence is now at another path is listed too, even if it has the same target.
+There's a `Change` for each path that differs from when the trial began, sorted byte for byte. Its `path` is from the trial's folder, and goes through no link. Its `before` and `after` are each `:nothing`, `:folder`, `:file(bytes)` or `:link(target)`. Under a folder that was made, removed, moved or copied, each path that differs has a change of its own. A move is a removal and a creation. A link whose fence is now at another path is listed too, even if it has the same target.
+
+A path where one folder has taken the place of another is a change from `:folder` to `:folder`, since any handles for the old one move or end. What's under that path is listed only where it differs. A folder that's moved away and back is no change. A plan that leaves such a path out is refused, even one that an earlier version saved.
 
 `tree.apply(dir, plan)` fails as any call does if the handle is dead or another tree's. Otherwise it returns one of these, whoever wrote the plan. A plan that's refused changes nothing, and can be tried again.
 
@@ -89,7 +91,7 @@ with Folders, Planning = edit trial {
 ```
 For a tree, that's `owner.apply(dir, plan)` inside `with Folders, Applying = edit tree`.
 
-Taking or applying a plan looks at all of the folder. Applying one also copies the whole tree once, and starting a trial does so twice, but copies share the bytes of files. With 500,000 files, all three together take about half a second. A plan spells out each path that it lists, so moving or copying a very deep folder takes memory as `touched()` does.
+Taking or applying a plan looks at all of the folder. Applying one also copies the whole tree once, and starting a trial does so twice, but copies share the bytes of files. With 500,000 files, all three together take about half a second. A plan spells out each path that it lists, so moving, copying or replacing a very deep folder takes memory as `touched()` does.
 
 ## Printing
 A plan prints with a line for each step and for each change. This is `Console.print("{plan}")` for a plugin that wrote `a`, failed to read `nope` and listed its folder.
@@ -131,14 +133,13 @@ These hold for every tree, path and call, on a `Tree` and on a `Trial`.
 - **Dead and foreign handles.** A handle fails every call if its folder is gone, or if it has another tree's mark. It can't start a trial either, and a replay from it refuses every step and changes nothing.
 - **Replays.** A replay never reaches or changes anything that was outside the handle's folder when it began, whatever handles it opens. It makes up no reply. That it makes each step's call in turn, on the right handle, is only tested.
 - **Trials.** A trial starts from an exact copy, with a handle for the same folder, and records each call on its handles and how it ended.
-- **A plan's changes.** They list every path whose entry differs from when the trial began, even by a moved fence, and no other. Each has the right before and after, and they're sorted.
+- **A plan's changes.** They list every path whose entry differs from when the trial began, even by a moved fence or by being another folder, and no other. Each has the right before and after, and they're sorted.
 - **Applying a plan.** A plan applies just when a replay of its steps would have the outcomes and changes that it lists. The tree is then as that replay would leave it, and nothing outside the handle's folder has changed. Otherwise the tree is left as it was, and the refusal has the first step or all the paths that differ. A dead or foreign handle fails and changes nothing, and so does a foreign `Owner`.
+- **Plans and handles.** If applying a plan removes a folder or leaves it at another path, and so ends or moves its handles, the plan lists the path where it was.
 - **Fences.** A path that follows a link ends inside that link's fence, whatever comes after the link. Under either policy, a link that a handle makes, moves or copies is fenced inside that handle's folder. A link is always under its fence, and no call makes a fence wider. If a link's fence is copied along with it, the new link's fence is at the same place in the copy. Otherwise it's the copy itself, or a folder that's no wider than the original's fence.
 - **`:may_point_outside`.** Following a link that climbs above the root or a fence is refused. A link is never bent: unless it's refused as outside, a path with no `..` of its own ends just where it would with no handles or fences. One that has its own `..` is covered by Paths, above.
 - **`:stay_inside`.** A handle can't make, move or copy a link whose own target leads out of the handle's folder. Nor can it make one that leads out through the links that are already there.
 - **Quoting.** A quoted name, target or file is all printable ASCII, has no quotation mark but the two around it, and reads back as the same bytes.
-
-**A plan's changes say what's at each path, and nothing about handles.** A plan that lists no change can still end a handle, by removing its folder and making it again. It can also swap two folders and move their files back, so that whoever holds a handle for one now reaches the other's files. If other code holds handles under the plan's folder, check the plan's steps for renames and removals too.
 
 Most of these rules are proved of the public methods. Some are proved of the code just under them, and the few lines in between are only tested. Those are where a path ends, what a call leaves inside the folder, where fences go, what a trial records, what a plan lists, and taking or applying a plan through an `Owner`.
 

@@ -21,7 +21,8 @@ Item is Shown {
   }
 }
 
-// `before` and `after` are equal only for a link whose fence has moved.
+// `before` and `after` are equal only for a folder that has taken another's place, and for a link
+// whose fence has moved.
 pub data Change { path: Text, before: Item, after: Item }
 
 pub Change is format.Coded
@@ -183,8 +184,8 @@ fn twins_of(nodes: Nodes, other: Nodes, root: NodeId) -> Twins {
   twins
 }
 
-// Compares two nodes that have the same path. A fence that's outside the folder has no path there,
-// so all such fences are alike.
+// Compares two nodes that have the same path. Folders are told apart by id, since that's what their
+// handles hold. A fence that's outside the folder has no path there, so all such fences are alike.
 fn is_same(
   before: Nodes,
   after: Nodes,
@@ -196,7 +197,7 @@ fn is_same(
   require before.has(id) and after.has(twin)
 
   match (before.at(id).content, after.at(twin).content) {
-    (:folder, :folder) => true
+    (:folder, :folder) => id == twin
     (:file(was), :file(now)) => was.value == now.value
     (:link(was), :link(now)) =>
       was.target == now.target and is_same_fence(later, earlier, was.fence, now.fence)

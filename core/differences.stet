@@ -51,6 +51,8 @@ spec fn Change.describes(self, before: Nodes, after: Nodes, root: NodeId, place:
 
 spec fn differs(before: Nodes, after: Nodes, root: NodeId, place: Place) -> Bool {
   item_at(before, root, place) != item_at(after, root, place)
+    or (item_at(before, root, place) is :folder
+      and before.find(root, place.names) != after.find(root, place.names))
     or (fence_at(before, root, place) is some(was)
       and fence_at(after, root, place) is some(now)
       and has_moved(before, after, root, was, now))

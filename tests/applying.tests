@@ -116,14 +116,6 @@ test "a plan is refused if what it would overwrite has changed" {
   expect tree.apply(site, plan) == :changes_differ(["src/x"])
 }
 
-test "a folder that's removed and made again is no change, but its handles end" {
-  var (tree, _, site, _) = with_site()
-  out = tree.open_folder("site/out")
-  plan = plan_of(tree, site, [:remove("out"), :make_folder("out")])
-  expect plan.changes == [] and tree.apply(site, plan) == :applied
-  with Folders = edit tree { expect out.list(".") fails :root_removed }
-}
-
 test "a plan that's written by hand reaches no further than its handle" {
   var (tree, host, site, _) = with_site()
   peek = Plan {

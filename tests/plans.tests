@@ -36,10 +36,11 @@ test "a move is a removal and a creation, of all that's under the folder" {
   ]
 }
 
-test "a path that ends as it began isn't listed, even if another node is there" {
+test "a file that's made again as it was isn't listed, nor is a folder that's moved back" {
   (tree, _, site, _) = with_site()
   calls: List<Call> = [:remove_all("src"), :make_folder("src"), write("src/x", "1")]
-  expect plan_of(tree, site, calls).changes == [change("src/y", file("2"), :nothing)]
+  expect plan_of(tree, site, calls).changes
+    == [change("src", :folder, :folder), change("src/y", file("2"), :nothing)]
   expect plan_of(tree, site, [:rename("src", "lib"), :rename("lib", "src")]).changes == []
 }
 
@@ -80,7 +81,7 @@ test "a fence is compared by its path, and not by which folder it is" {
     dir.open_folder("out").make_link("l", "x")
   }
 
-  expect trial.plan().changes == []
+  expect trial.plan().changes == [change("out", :folder, :folder)]
 
   // The same folder is the fence, a level further up.
   with Folders = edit tree {
@@ -95,7 +96,11 @@ test "a fence is compared by its path, and not by which folder it is" {
     :rename("up/l", "up/out/l"),
   ])
 
-  expect lifted.changes == [change("up/out/l", :link("x"), :link("x"))]
+  expect lifted.changes == [
+    change("up", :folder, :folder),
+    change("up/out", :folder, :folder),
+    change("up/out/l", :link("x"), :link("x")),
+  ]
 }
 
 data Saved { plan: Plan }
