@@ -1,6 +1,6 @@
 // A host that tries a plugin out on a snapshot, and applies its plan only if the changes are all in
 // the output folder.
-import capdir { Dir, Folders, Tree }
+import capdir { Dir, Folders, Plan, Tree }
 
 // The untrusted code. It builds a page, and has a go at the host's key while it's there.
 fn plugin(site: Dir) {
@@ -10,6 +10,10 @@ fn plugin(site: Dir) {
 
   site.make_link("key", "../deploy.key") catch _ {}
   _ = site.read("../deploy.key") catch _ { return }
+}
+
+fn is_approved(plan: Plan) -> Bool {
+  plan.changes.all(change => change.path == "out" or change.path.starts_with("out/"))
 }
 
 fn main() {
@@ -31,9 +35,7 @@ fn main() {
   Console.print("{plan}")
   Console.print("{trial.touched()}")
 
-  if not plan.changes.all(change => change.path == "out" or change.path.starts_with("out/")) {
-    return
-  }
+  if not is_approved(plan) { return }
 
   applied = tree.apply(site, plan)
   if applied is not :applied { return Console.print("refused: {applied}") }

@@ -1,4 +1,6 @@
+import capdir { LinkPolicy }
 import system { FakeLog, FakeStdout }
+import /tests/helpers { change, plan_of, with_guest }
 
 test "the plugin builds its page, and doesn't get the key" {
   var stdout = FakeStdout.new()
@@ -18,4 +20,13 @@ test "the plugin builds its page, and doesn't get the key" {
     `Touched { read: ["hello.txt", "out"], changed: ["out", "out/index.html"] }`,
     "<p>Hello</p>",
   ]
+}
+
+test "a plan that links the output to the key is declined" {
+  (tree, _, site, _) = with_guest(each(LinkPolicy.all))
+  plan = plan_of(tree, site, [:make_folder("out"), :make_link("out/log", "../conf/key")])
+  expect plan.outcomes == [:ok(:done), :ok(:done)]
+  expect plan.changes
+    == [change("out", :nothing, :folder), change("out/log", :nothing, :link("../conf/key"))]
+  expect not is_approved(plan)
 }
