@@ -22,9 +22,11 @@ fn main() {
   trial_dir = trial.dir()
   with Folders = edit trial { plugin(trial_dir) }
 
-  // Approve what it did, if that's only to add things.
+  // Approve what it did, if that's only to add files and folders. A link can lead anywhere in the
+  // plugin's folder, so our next write through it could replace any file there.
   plan = trial.plan()
   if not plan.changes.all(change => change.before is :nothing) { return }
+  if plan.changes.any(change => change.after is :link(_)) { return }
 
   // The tree gets exactly those changes, or none.
   applied = tree.apply(dir, plan)
@@ -112,7 +114,9 @@ A string or a list that you take out of these, such as `change.path`, is an ordi
 ## Links
 One path may go through 40 links. One more fails with `:link_loop`.
 
-Every link has a *fence*, which is the folder of the handle that made, moved or copied it. Once a path has followed a link, that fence counts as the handle's root does for all the rest of the path, whoever's handle it is. So a plugin's links are safe for the host to follow, even if one of their names later becomes a link of the host's, and even once it has collected the plugin's output.
+Every link has a *fence*, which is the folder of the handle that made, moved or copied it. Once a path has followed a link, that fence counts as the handle's root does for all the rest of the path, whoever's handle it is. So a plugin's links never lead the host out of the plugin's folder, even if one of their names later becomes a link of the host's, and even once it has collected the plugin's output.
+
+**A plugin's links can lead anywhere in the plugin's folder, so a write through one can replace any file there.** If it links `out/log` to `../conf/key`, your next write to `out/log` replaces the key. That's why the first example and the demo decline any plan with a change that ends in a link.
 
 A fence never gets wider. If a folder is moved out of it, that folder becomes the fence of the links that go along, and moving a link out by itself fails with `:link_outside`. To find those links, a rename looks at everything that it moves. Fences belong to the tree, so links that you copy to a real disk lose them.
 
@@ -154,6 +158,7 @@ These are tested with examples, and most also with random calls or against a pla
 - That a removed folder never comes back for an old handle.
 - That a trial leaves the real tree alone, that `touched()` names what changed, and that a replay repeats a trial.
 - That a trial's plan applies if the folder hasn't changed, that it lists no path twice, and that the answer to a plan doesn't depend on what's outside.
+- That once a plan has passed the first example's approval or the demo's, no link that it made, moved or copied sends the host's write to another file.
 - That a printed value has all of its parts and quotes each name, so that different values print differently.
 - That a program that has added the package can print and save each type of plain data, and run this page's examples. And that what was saved as JSON or bytes still opens.
 - That tasks can share a tree or a trial, even while plans are taken and applied.

@@ -1,5 +1,5 @@
 // A host that tries a plugin out on a snapshot, and applies its plan only if the changes are all in
-// the output folder.
+// the output folder, and none ends in a link.
 import capdir { Dir, Folders, Plan, Tree }
 
 // The untrusted code. It builds a page, and has a go at the host's key while it's there.
@@ -13,6 +13,10 @@ fn plugin(site: Dir) {
 }
 
 fn is_approved(plan: Plan) -> Bool {
+  // Even a link in `out` can lead anywhere in the plugin's folder, so our next write through it
+  // could replace any file there.
+  if plan.changes.any(change => change.after is :link(_)) { return false }
+
   plan.changes.all(change => change.path == "out" or change.path.starts_with("out/"))
 }
 
