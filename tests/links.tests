@@ -1,5 +1,6 @@
-import capdir { Folders, LinkPolicy }
-import ./helpers { jailed, names_in, text_at }
+import capdir { Folders, LinkPolicy, Plan, Step }
+import json { Json }
+import ./helpers { change, jailed, names_in, text_at, with_guest }
 
 test "a link that stays inside is followed under either policy" {
   var (tree, _, jail) = jailed(each(LinkPolicy.all))
@@ -98,4 +99,57 @@ test "a link's target has to be well formed" {
   with Folders = edit tree {
     expect jail.make_link("bad", each("", "..\0")) fails :invalid_path
   }
+}
+
+test "a link's target may have 4,095 bytes, and no more" {
+  var (tree, _, site, _) = with_guest(each(LinkPolicy.all))
+  too_long = each("a".repeat(4096), "é".repeat(2048), "/{"a".repeat(4095)}")
+  with Folders = edit tree {
+    site.make_link("l", "l{"/.".repeat(2047)}")
+    expect site.read_link("l").size == 4095
+    expect site.read("l") fails :link_loop
+
+    expect site.make_link("m", too_long) fails :invalid_path
+    expect site.make_link("conf", too_long) fails :exists
+    expect site.make_link("nope/m", too_long) fails :missing
+    expect names_in(site, ".") == ["conf", "l", "uploads"]
+  }
+}
+
+test "the refusal of a long target gives the limit" {
+  var (tree, _, site, _) = with_guest(each(LinkPolicy.all))
+  with Folders = edit tree {
+    site.make_link("m", "a".repeat(4096)) catch e {
+      expect "{e}"
+        == "the path or target is empty or has a NUL in it, or the target is over 4,095 bytes"
+      return
+    }
+  }
+
+  panic("a long target is refused")
+}
+
+test "the paths that calls are given have no such limit" {
+  var (tree, _, site, _) = with_guest(each(LinkPolicy.all))
+  long = "a".repeat(5000)
+  with Folders = edit tree {
+    site.make_link(long, "conf")
+    site.rename(long, "{long}b")
+    expect text_at(site, "{"./".repeat(5000)}{long}b/key") == "secret"
+  }
+}
+
+data Saved { plan: Plan }
+Saved is Json
+
+test "a saved plan that makes a longer target still opens, and is refused" {
+  var (tree, _, site, _) = with_guest(each(LinkPolicy.all))
+  target = "a".repeat(4096)
+  plan = Plan {
+    steps: [Step { call: :make_link("m", target) }],
+    outcomes: [:ok(:done)],
+    changes: [change("m", :nothing, :link(target))],
+  }
+
+  expect tree.apply(site, json.decode<Saved>(json.encode(Saved { plan })).plan) == :step_differs(0)
 }
