@@ -9,9 +9,15 @@ pub type NodeId = Id<Node>
 // Copies of a tree share the bytes of its files.
 pub type Content = folder | file(Frozen<List<u8>>) | link(Link)
 
+// A path holds the segments of all the links that it's following, so this limits the memory that a
+// link can cost whoever follows it. It's the number that Linux uses.
+pub const max_target_size = 4095
+
+pub type Target = Text where it.size <= max_target_size
+
 // A path that has followed a link never climbs above its `fence`, which is a folder that the link
 // is under.
-pub data Link { target: Text, fence: NodeId }
+pub data Link { target: Target, fence: NodeId }
 
 // Only the top folder has no parent, and its name is empty. Only a folder has entries.
 pub data Node { parent: NodeId?, name: Text, content: Content, entries: Map<Text, NodeId> = Map() }

@@ -75,7 +75,7 @@ spec fn verdict_at(nodes: Nodes, scope: Scope, call: Call, spot: Spot) -> Verdic
 
 spec fn link_verdict(nodes: Nodes, scope: Scope, spot: Spot, target: Str) -> Verdict {
   if found_at(nodes, spot) is not none { return :refused(:exists) }
-  if target.size == 0 or target.has(0) { return :refused(:invalid_path) }
+  if target.size == 0 or target.size > 4095 or target.has(0) { return :refused(:invalid_path) }
   if scope.policy is :stay_inside
       and (links.may_leave(nodes, scope.root, spot.folder, target, 0)
         or leaves_by_route(nodes, scope.root, spot.folder, target)) {

@@ -208,7 +208,7 @@ pub fn Model.call(edit self, handle: Int, call: Call) -> Reply fails Error {
     :make_link(path, target) => {
       walk = @find(root, path, follows: false)
       if @items.has(walk.at) { fail Error.exists }
-      if target == "" { fail Error.invalid_path }
+      if target == "" or target.size > 4095 { fail Error.invalid_path }
       @check_link(root, walk.at, target)
       if @policy is :stay_inside { @check_route(root, walk.at, target) }
       @create(walk.at, :link(target, root))
