@@ -23,12 +23,14 @@
 17. A copy is made whole, in one step, or is refused and changes nothing.
 18. A copy and its original are separate: writing or removing an entry of one leaves the other's as it was.
 19. If applying a plan moves or ends a handle, the plan lists the path where that handle's folder was.
+20. No link has a target of more than 4,095 bytes.
 
 ## Other rules
 - To "open" a file is to read or write all of it by its path. Only folders have handles.
 - There are no quotas, so a plugin or a list of steps can use any amount of memory. Each copy can double the number of entries.
 - Doubled and trailing slashes are ignored, so `a/` is `a`, even if that's a file.
 - An empty path, an absolute path and one with a NUL are refused. Any other character may be in a name, even a backslash, and names are compared byte for byte.
+- A link's path is checked before its target, so a name that's taken is refused as `:exists` even if the target is empty or too long. Such a target is refused before it's asked where it leads. An old plan that made a longer one still opens, and differs at that step.
 - A `..` goes to the real parent of where the path has got to, and not back along a link. Once a path has followed a link, even its own `..` stays at that link's fence.
 - `read`, `write`, `list` and `open_folder` follow a link at the end of a path, and the other calls act on the link itself. A write through a dangling link creates its target.
 - An absolute link counts as outside for every handle, even the one for the top. So does a link that climbs out and comes back in.

@@ -114,6 +114,8 @@ A string or a list that you take out of these, such as `change.path`, is an ordi
 ## Links
 One path may go through 40 links. One more fails with `:link_loop`.
 
+A target may have at most 4,095 bytes, as it's written. `make_link` refuses a longer one with `:invalid_path`, as it does an empty one. The paths that calls are given may be of any length.
+
 Every link has a *fence*, which is the folder of the handle that made, moved or copied it. Once a path has followed a link, that fence counts as the handle's root does for all the rest of the path, whoever's handle it is. So a plugin's links never lead the host out of the plugin's folder, even if one of their names later becomes a link of the host's, and even once it has collected the plugin's output.
 
 **A plugin's links can lead anywhere in the plugin's folder, so a write through one can replace any file there.** If it links `out/log` to `../conf/key`, your next write to `out/log` replaces the key. That's why the first example and the demo decline any plan with a change that ends in a link.
@@ -140,6 +142,7 @@ These hold for every tree, path and call, on a `Tree` and on a `Trial`.
 - **A plan's changes.** They list every path whose entry differs from when the trial began, even by a moved fence or by being another folder, and no other. Each has the right before and after, and they're sorted.
 - **Applying a plan.** A plan applies just when a replay of its steps would have the outcomes and changes that it lists. The tree is then as that replay would leave it, and nothing outside the handle's folder has changed. Otherwise the tree is left as it was, and the refusal has the first step or all the paths that differ. A dead or foreign handle fails and changes nothing, and so does a foreign `Owner`.
 - **Plans and handles.** If applying a plan removes a folder or leaves it at another path, and so ends or moves its handles, the plan lists the path where it was.
+- **Targets.** No link has a target of more than 4,095 bytes.
 - **Fences.** A path that follows a link ends inside that link's fence, whatever comes after the link. Under either policy, a link that a handle makes, moves or copies is fenced inside that handle's folder. A link is always under its fence, and no call makes a fence wider. If a link's fence is copied along with it, the new link's fence is at the same place in the copy. Otherwise it's the copy itself, or a folder that's no wider than the original's fence.
 - **`:may_point_outside`.** Following a link that climbs above the root or a fence is refused. A link is never bent: unless it's refused as outside, a path with no `..` of its own ends just where it would with no handles or fences. One that has its own `..` is covered by Paths, above.
 - **`:stay_inside`.** A handle can't make, move or copy a link whose own target leads out of the handle's folder. Nor can it make one that leads out through the links that are already there.

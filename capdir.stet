@@ -79,7 +79,7 @@ pub fn Dir.make_folder(self, path: Str) fails Error uses Folders {
 }
 
 // Makes a symbolic link at `path`. Its target is relative to the link's own folder, and needn't
-// exist.
+// exist. It may have at most 4,095 bytes.
 pub fn Dir.make_link(self, path: Str, target: Str) fails Error uses Folders {
   _ = Folders.call(self, :make_link(path, target))
 }

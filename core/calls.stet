@@ -6,7 +6,7 @@ import ./error { Error }
 import ./links
 import ./nodes {
   Content, Height, Link, Node, NodeId, Nodes, ancestor, child_in, is_below, is_under_by_parent,
-  is_under_is_transitive, parent_in, passes,
+  is_under_is_transitive, max_target_size, parent_in, passes,
 }
 import ./paths
 import ./quoting { quoted }
@@ -323,7 +323,7 @@ fn make_link(edit nodes: Nodes, scope: Scope, spot: Spot, target: Str) {
   }
 
   if spot.node(nodes) is not none { fail Error.exists }
-  if not paths.is_well_formed(target) { fail Error.invalid_path }
+  if not paths.is_well_formed(target) or target.size > max_target_size { fail Error.invalid_path }
   if scope.policy is :stay_inside
       and (not links.stays_inside(target, nodes.depth(scope.root, spot.folder))
         or leads_out(nodes, scope.root, spot.folder, target)) {

@@ -1,6 +1,6 @@
 // Why a call was refused. No case holds a path or a name, so an error is always safe to print.
 pub table Error  | message: Str {
-  invalid_path   | "the path is empty, or has a NUL in it"
+  invalid_path   | "the path or target is empty or has a NUL, or the target is over 4,095 bytes"
   absolute_path  | "the path has to be relative"
   missing        | "there's no such file or folder"
   not_a_folder   | "that isn't a folder"

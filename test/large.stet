@@ -5,6 +5,9 @@ import capdir { Dir, Folders, LinkPolicy, Tree }
 // the square of this. An optimized build takes a second for 200,000.
 const count = 40_000
 
+// The levels that each long link climbs.
+const climb = 1_250
+
 fn ensure(holds: Bool, what: Str) {
   if not holds {
     Log.line("wrong: {what}")
@@ -22,9 +25,14 @@ fn deep(edit tree: Tree) {
       bottom = bottom.open_folder("d")
     }
 
+    // One target is too short to climb all the way, so each leads to the next link up.
     root.write("top", "top")
-    root.make_link("{down}up", "{"../".repeat(count)}top")
-    ensure(root.read("{down}up") == "top".bytes, "a long link leads back to the top")
+    for depth in climb..=count by climb {
+      next = if depth == climb { "top" } else { "up" }
+      root.make_link("{"d/".repeat(depth)}up", "{"../".repeat(climb)}{next}")
+    }
+
+    ensure(root.read("{down}up") == "top".bytes, "long links lead back to the top")
     ensure(
       root.read("{down}{"../".repeat(2 * count)}top") == "top".bytes,
       "dot-dots stop at the root",

@@ -120,8 +120,7 @@ test "the refusal of a long target gives the limit" {
   var (tree, _, site, _) = with_guest(each(LinkPolicy.all))
   with Folders = edit tree {
     site.make_link("m", "a".repeat(4096)) catch e {
-      expect "{e}"
-        == "the path or target is empty or has a NUL in it, or the target is over 4,095 bytes"
+      expect "{e}" == "the path or target is empty or has a NUL, or the target is over 4,095 bytes"
       return
     }
   }
