@@ -1,5 +1,5 @@
-import capdir { Folders, Step, Touched }
-import ./helpers { jailed, names_in }
+import capdir { Folders, LinkPolicy, Step, Touched }
+import ./helpers { jailed, names_in, text_at, with_guest }
 
 test "a trial tells where calls really led, and leaves the tree alone" {
   var (tree, host, jail) = jailed()
@@ -19,6 +19,32 @@ test "a trial tells where calls really led, and leaves the tree alone" {
   expect trial.steps().last() == Step { call: :remove("../secret") }
   expect trial.outcomes().last() == :refused(:missing)
   with Folders = edit tree { expect names_in(jail, "sub") == [] }
+}
+
+test "a file that's read under another name has its old folder among the paths read" {
+  var (tree, _, site, _) = with_guest(each(LinkPolicy.all)), trial = tree.trial(site)
+  dir = trial.dir()
+  with Folders = edit trial {
+    dir.rename("conf", "t")
+    expect text_at(dir, "t/key") == "secret"
+    dir.rename("t", "conf")
+  }
+
+  expect trial.touched() == Touched { read: ["conf", "t", "t/key"], changed: ["conf", "t"] }
+  plan = trial.plan()
+  expect plan.changes == [] and tree.apply(site, plan) == :applied
+}
+
+test "a rename reads its source only if it succeeds" {
+  var (tree, _, site, _) = with_guest(each(LinkPolicy.all)), trial = tree.trial(site)
+  dir = trial.dir()
+  with Folders = edit trial {
+    dir.rename("conf/key", "k")
+    expect dir.rename("nope", "x") fails :missing
+    expect dir.rename("uploads", "k") fails :not_a_folder
+  }
+
+  expect trial.touched() == Touched { read: ["conf/key"], changed: ["conf/key", "k"] }
 }
 
 test "a trial and its tree refuse each other's handles, and such a call isn't recorded" {
