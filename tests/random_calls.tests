@@ -240,6 +240,37 @@ test "a trial names all that a plugin changed, and leaves the real tree alone" (
   }
 }
 
+// Each file holds its own first path, so whatever is read says where it came from.
+test "a file that a trial reads is among its paths read, or a folder above it is" (seed: u64) {
+  var (tree, _, jail) = jailed(each(LinkPolicy.all)), rng = random.new(seed)
+  first_paths = ["a/a/a", "a/a/b", "a/b", "b/a", "c"]
+  with Folders = edit tree {
+    for folder in ["a", "a/a", "b"] { jail.make_folder(folder) }
+    for path in first_paths { jail.write(path, path) }
+  }
+
+  // Short trials are used, since a long one reads every name.
+  for _ in 0..100 {
+    var trial = tree.trial(jail), dirs: List<Dir> = [trial.dir()]
+    with Folders = edit trial {
+      for _ in 0..20 {
+        _ = outcome_of(edit dirs, rng.below(dirs.size), random_call(edit rng))
+      }
+    }
+
+    // The files are found in a snapshot, since listing the trial's folders would read them all.
+    var snapshot = tree.snapshot()
+    twin = snapshot.open_folder("jail")
+    _ = snapshot.replay(twin, trial.steps())
+    for path in with Folders = edit snapshot { paths_under(twin, ".") } {
+      outcome = with Folders = edit trial { outcome_of(edit dirs, 0, :read(path)) }
+      :ok(:contents(bytes)) = outcome else continue
+      first = first_paths.first_where(known => known.bytes == bytes) else continue
+      expect trial.touched().read.any(named => "{first}/".starts_with("{named}/"))
+    }
+  }
+}
+
 fn run_plugin(dir: Dir, seed: u64) -> List<Outcome> {
   var rng = random.new(seed), dirs: List<Dir> = [dir], outcomes = List<Outcome>()
   for _ in 0..400 {
