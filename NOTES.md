@@ -24,6 +24,7 @@
 18. A copy and its original are separate: writing or removing an entry of one leaves the other's as it was.
 19. If applying a plan moves or ends a handle, the plan lists the path where that handle's folder was.
 20. No link has a target of more than 4,095 bytes.
+21. If a trial reads a file that was there when it began, the paths read have that file's first path, or a folder above it that was renamed or copied.
 
 ## Other rules
 - To "open" a file is to read or write all of it by its path. Only folders have handles.
@@ -45,7 +46,7 @@
 - A handle keeps its folder when that's moved out from under the handle that it was derived from. When the folder is copied, the handle stays with the original.
 - A replay tries every step, even one that the trial refused, and carries on however it ends. On a tree that has changed, it can then touch what `touched()` didn't name. A step whose handle was never opened fails with `:unknown_handle`.
 - A trial doesn't record a call that's made with another tree's handle.
-- `touched()` has the place where each successful call ended. It leaves out the links on the way, and what's under a folder that was moved, copied or removed. A copy is one step, whose source is read and whose new path is changed.
+- `touched()` has the place where each successful call ended. It leaves out the links on the way, and what's under a folder that was moved, copied or removed. Renaming an entry to itself counts as reading and changing it.
 - A file or a link that's removed and made again as it was isn't a change, since only folders have handles.
 - A change doesn't say where a link's fence is. So a plan that makes a link applies with whatever fence its replay gives that link now.
 - The order of an edited plan's changes doesn't count. A path that's listed twice is refused, even if both entries are right.

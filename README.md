@@ -50,7 +50,7 @@ Paths are relative, with `/` between names. A call that's refused fails with an 
 | `remove(path)`, `remove_all(path)` | Removes a file, link or empty folder, or an entry with all that's under it. |
 | `open_folder(path)` | Returns a handle for a subfolder. |
 
-A copy never replaces or merges, and fails with `:exists` if anything is at `new_path`. A link is copied as a link, with its target as written. It can be refused with `:link_outside` just as in a rename, and then nothing is copied (see Links). In a trial, `touched()` has a copy's source as read and its new path as changed.
+A copy never replaces or merges, and fails with `:exists` if anything is at `new_path`. A link is copied as a link, with its target as written. It can be refused with `:link_outside` just as in a rename, and then nothing is copied (see Links).
 
 Copying 100,000 files, or 40,000 nested folders, takes about a tenth of a second in an optimized build. In a development build, such as `stet run` makes, each new entry takes longer as the tree grows, and those files take about 20 seconds.
 
@@ -64,6 +64,8 @@ Copying 100,000 files, or 40,000 nested folders, takes about a tenth of a second
 | `tree.apply(dir, plan)` | Makes exactly a plan's changes, or makes none and returns why. |
 | `tree.owner()`, `trial.owner()` | Returns an `Owner`, which can apply or take a plan while tasks are running. |
 | `tree.replay(dir, steps)` | Makes recorded calls starting from `dir`, and returns each outcome. Steps are plain data, so you can save them in a record of your own. |
+
+`touched()` has the paths that were `read` and those that were `changed`, as they were at the time. A rename or a copy that succeeds has its source among those read, and its new path among those changed. A rename's source is changed too. **A path that was read may stand for all that's under it,** since a plugin can rename or copy `conf` to `t`, and then read `t/key`. So to see whether it may have read `conf/key`, look for that path and for each folder above it.
 
 A replay only repeats a trial if the folder hasn't changed in between. It tries the refused steps too, and they may succeed now. To hold a plugin to what you approved, apply its plan.
 
@@ -160,6 +162,7 @@ These are tested with examples, and most also with random calls or against a pla
 - That a rename or a copy narrows a fence no more than it has to.
 - That a removed folder never comes back for an old handle.
 - That a trial leaves the real tree alone, that `touched()` names what changed, and that a replay repeats a trial.
+- That when a trial reads a file, the paths read have that file's first path or a folder above it.
 - That a trial's plan applies if the folder hasn't changed, that it lists no path twice, and that the answer to a plan doesn't depend on what's outside.
 - That once a plan has passed the first example's approval or the demo's, no link that it made, moved or copied sends the host's write to another file.
 - That a printed value has all of its parts and quotes each name, so that different values print differently.

@@ -11,7 +11,8 @@ import ./resolve { Spot }
 import ./volume { Key, Volume }
 
 // Paths from the starting handle's folder, which is ".". Each list is sorted, with no path twice.
-// They say where calls ended up at the time, so they have no `..` and pass through no link.
+// They say where calls ended up at the time, so they have no `..` and pass through no link. A
+// path that was read may stand for all that's under it, as the source of a rename or a copy does.
 pub data Touched { read: List<Text>, changed: List<Text> }
 
 pub Touched is format.Coded
@@ -80,9 +81,10 @@ pub fn Recording.call(edit self, key: Key, call: Call) -> (Done, Key?) {
 
   @outcomes.push(:ok(done.reply))
 
-  // A copy only reads what's at its first path.
-  edit touched = if call.is_change() and call is not :copy(_, _) { @changed } else { @read }
-  touched.add(path_to(@volume.nodes, @start.root, done.spot))
+  // A rename or a copy reads its source, since all that's there can now be read by another path.
+  path = path_to(@volume.nodes, @start.root, done.spot)
+  if not call.is_change() or call is :rename(_, _) | :copy(_, _) { @read.add(path) }
+  if call.is_change() and call is not :copy(_, _) { @changed.add(path) }
   if done.destination is some(to) { @changed.add(path_to(@volume.nodes, @start.root, to)) }
 
   if edit opened is some(new_key) { new_key.opened_by = position }

@@ -240,13 +240,13 @@ test "a trial names all that a plugin changed, and leaves the real tree alone" (
   }
 }
 
-// Each file holds its own first path, so whatever is read says where it came from.
+// Each file says where it came from, in more bytes than a random call writes.
 test "a file that a trial reads is among its paths read, or a folder above it is" (seed: u64) {
   var (tree, _, jail) = jailed(each(LinkPolicy.all)), rng = random.new(seed)
   first_paths = ["a/a/a", "a/a/b", "a/b", "b/a", "c"]
   with Folders = edit tree {
     for folder in ["a", "a/a", "b"] { jail.make_folder(folder) }
-    for path in first_paths { jail.write(path, path) }
+    for path in first_paths { jail.write(path, "from {path}") }
   }
 
   // Short trials are used, since a long one reads every name.
@@ -265,7 +265,7 @@ test "a file that a trial reads is among its paths read, or a folder above it is
     for path in with Folders = edit snapshot { paths_under(twin, ".") } {
       outcome = with Folders = edit trial { outcome_of(edit dirs, 0, :read(path)) }
       :ok(:contents(bytes)) = outcome else continue
-      first = first_paths.first_where(known => known.bytes == bytes) else continue
+      first = first_paths.first_where(known => "from {known}".bytes == bytes) else continue
       expect trial.touched().read.any(named => "{first}/".starts_with("{named}/"))
     }
   }
