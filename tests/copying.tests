@@ -1,5 +1,5 @@
 import bytes { Bytes }
-import capdir { Dir, Entry, Folders, LinkPolicy, Plan, Step, Touched, Tree }
+import capdir { Call, Dir, Entry, Folders, LinkPolicy, Outcome, Plan, Step, Touched, Tree }
 import json { Json }
 import ./helpers { change, file, names_in, text_at }
 
@@ -126,6 +126,20 @@ test "a copy can't bring anything in to a handle's folder, or take anything out"
     v1.copy("page", "../../smuggled")
     expect names_in(host, ".") == ["site"] and names_in(v1, ".") == ["page", "smuggled"]
   }
+}
+
+test "the refusal to put a folder in itself speaks of both moving and copying" {
+  var (tree, host) = published()
+  call = each(Call.copy("site", "site/x"), :rename("site", "site/x"))
+  with Folders = edit tree {
+    _ = Folders.call(host, call) catch e {
+      expect "{e}" == "a folder can't be moved or copied into itself"
+      expect "{Outcome.refused(e)}" == "refused(into_itself)"
+      return
+    }
+  }
+
+  panic("a folder can't go into itself")
 }
 
 data Saved { plan: Plan }
