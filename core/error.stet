@@ -9,7 +9,7 @@ pub table Error  | message: Str {
   exists         | "something already has that name"
   not_empty      | "the folder isn't empty"
   no_name        | "the path has to end in a name, and not in . or .."
-  into_itself    | "a folder can't be moved into itself"
+  into_itself    | "a folder can't be moved or copied into itself"
   link_outside   | "a link would lead outside the handle's folder"
   link_loop      | "the path goes through too many links, which may form a loop"
   root_removed   | "the handle's folder has been removed"
