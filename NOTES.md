@@ -1,7 +1,7 @@
 # Notes
 
 ## Open questions
-- Should a copy be refused for its links? The ticket lists no such refusal, but rules 5 and 6 outrank it. So for now a copy fails with `:link_outside` just where a rename would: for a link that's copied out of its fence alone, and under `:stay_inside`, for a link whose copy would lead outside the handle. One such link stops a whole folder from being copied.
+None.
 
 ## Rules that must always hold
 1. A handle never reaches anything outside its folder, whatever mix of `..`, links and renames it tries. A `..` at its root stays there. No reply or refusal depends on what's outside.
@@ -38,6 +38,7 @@
 - A path to rename, copy or remove has to end in a name, so a handle can't move, copy or remove its own root.
 - A rename replaces a file or link with a file or link, or an empty folder with a folder. That ends the handles for the folder that's replaced. Renaming an entry to itself does nothing.
 - A copy's paths are resolved as a rename's are. It's refused as a rename is, and in the same order, for a bad path, a missing entry, a path that doesn't end in a name, or a folder that would go under itself. Then it's refused as `:exists` if anything is at the new path, even the entry itself. Its links are looked at last.
+- A copy is refused for its links just where a rename is: for a link that's copied out of its fence alone, and under `:stay_inside`, for a link whose copy would lead outside the handle. One such link stops a whole folder from being copied.
 - Under `:stay_inside`, "every link must resolve inside" means two things. A handle can't make a link that leaves its folder, or rename or copy one so that it does. And a link that still climbs too far is held at its fence, or at the root of the handle that follows it.
 - Under `:stay_inside`, a rename or a copy is refused if any link that it moves or makes would then lead outside its handle, even a link that a wider handle made. They look at just each link's own target, and `make_link` also follows the links that its target goes through.
 - A rename makes the renaming handle's folder the fence of every link that it moves, unless the link has a narrower one. So once a plugin has moved a link of the host's, or a folder above it, that link can be refused (`:may_point_outside`) or end somewhere else (`:stay_inside`).
