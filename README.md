@@ -143,7 +143,7 @@ These hold for every tree, path and call, on a `Tree` and on a `Trial`.
 - **Trials.** A trial starts from an exact copy, with a handle for the same folder, and records each call on its handles and how it ended.
 - **A plan's changes.** They list every path whose entry differs from when the trial began, even by a moved fence or by being another folder, and no other. Each has the right before and after, and they're sorted.
 - **Applying a plan.** A plan applies just when a replay of its steps would have the outcomes and changes that it lists. The tree is then as that replay would leave it, and nothing outside the handle's folder has changed. Otherwise the tree is left as it was, and the refusal has the first step or all the paths that differ. A dead or foreign handle fails and changes nothing, and so does a foreign `Owner`.
-- **Plans and handles.** If applying a plan removes a folder or leaves it at another path, and so ends or moves its handles, the plan lists the path where it was.
+- **Plans and handles.** If applying a plan ends a handle, or leaves its folder at another path, the plan lists the path where that folder was.
 - **Targets.** No link has a target of more than 4,095 bytes.
 - **Fences.** A path that follows a link ends inside that link's fence, whatever comes after the link. Under either policy, a link that a handle makes, moves or copies is fenced inside that handle's folder. A link is always under its fence, and no call makes a fence wider. If a link's fence is copied along with it, the new link's fence is at the same place in the copy. Otherwise it's the copy itself, or a folder that's no wider than the original's fence.
 - **`:may_point_outside`.** Following a link that climbs above the root or a fence is refused. A link is never bent: unless it's refused as outside, a path with no `..` of its own ends just where it would with no handles or fences. One that has its own `..` is covered by Paths, above.
