@@ -4,27 +4,21 @@
 None.
 
 ## Rules that must always hold
-1. A handle never reaches anything outside its folder, whatever mix of `..`, links and renames it tries. A `..` at its root stays there. No reply or refusal depends on what's outside.
-2. Nobody can forge a handle, look inside one or print one. Nor can an owner, a tree or a trial be printed.
-3. Following links always ends, and a loop is reported.
-4. Once a handle's folder is removed, every call on it fails, for good.
-5. Under either policy, no link that a handle makes, moves or copies leads any handle out of that handle's folder. If the link is moved or copied out of that folder, it leads nowhere but into the folder that went with it.
-6. If the host lets links point outside, following such a link is refused. A link's target is followed as it's written, or refused, and is never bent to end somewhere else. If the host doesn't, every link resolves inside.
-7. A call that fails changes nothing, and no rename cuts a folder off from the tree.
-8. Trying a plugin out never changes the real tree, and replaying its calls on the same snapshot does the same again.
-9. Applying a plan makes exactly the changes that it lists, or is refused and changes nothing at all, not even a handle or a fence. No task sees it half applied.
-10. If the folder hasn't changed since the trial began, the trial's plan applies.
-11. Applying a plan changes nothing outside the handle's folder, and its answer doesn't depend on what's out there, whoever wrote the plan.
-12. Code that holds only a handle can't take or apply a plan.
-13. Every example in README.md builds and runs as shown, in a program that has added the package.
-14. All the plain data that the package returns can be printed there, and two different values of one kind never print alike. No name, target or contents in one can pass for another entry or start a new line. This doesn't cover bare bytes and strings, such as what `read` and `read_link` return or `change.path`, which are printed as README.md says.
-15. A plan that was saved before still opens.
-16. A copy has the same names, bytes and link targets as its original, and making it leaves the original as it was.
-17. A copy is made whole, in one step, or is refused and changes nothing.
-18. A copy and its original are separate: writing or removing an entry of one leaves the other's as it was.
-19. If applying a plan moves or ends a handle, the plan lists the path where that handle's folder was.
-20. No link has a target of more than 4,095 bytes.
-21. If a trial reads a file that was there when it began, the paths read have that file's first path, or a folder above it that was renamed or copied.
+1. A handle never reaches anything outside its folder, whatever mix of `..`, links and renames it tries, and no reply or refusal depends on what's out there. The same goes for a plan that's applied to it, whoever wrote the plan. A `..` at its root stays there.
+2. Nobody can forge a handle, look inside one or print one, or use one alone to take or apply a plan. Nor can an owner, a tree or a trial be printed.
+3. Once a handle's folder is removed, every call on it fails, for good.
+4. A call or a plan that's refused changes nothing, not even a handle or a fence. Any other happens whole, so no task sees it half done.
+5. No rename cuts a folder off from the tree.
+6. Following links always ends, and a loop is reported. No link has a target of more than 4,095 bytes.
+7. Under either policy, no link that a handle makes, moves or copies leads any handle out of that handle's folder. If the link is moved or copied out of that folder, it leads nowhere but into the folder that went with it.
+8. If the host lets links point outside, following such a link is refused. A link's target is followed as it's written, or refused, and is never bent to end somewhere else. If the host doesn't, every link resolves inside.
+9. A copy has the same names, bytes and link targets as its original, and is separate from it. Making the copy, or writing or removing an entry of one, leaves the other as it was.
+10. Trying a plugin out never changes the real tree. If the folder hasn't changed since the trial began, a replay of its calls does the same again, and its plan applies.
+11. If a trial reads a file that was there when it began, the paths read have that file's first path, or a folder above it that was renamed or copied.
+12. A plan that applies makes exactly the changes that it lists. If it moves or ends a handle, those include the path where that handle's folder was.
+13. A plan that was saved before still opens.
+14. A program that has added the package can print all the plain data that it returns, and two different values of one kind never print alike. No name, target or contents in one can pass for another entry or start a new line. This doesn't cover bare bytes and strings, such as what `read` and `read_link` return or `change.path`, which are printed as README.md says.
+15. Every example in README.md builds and runs as shown, in a program that has added the package.
 
 ## Other rules
 - To "open" a file is to read or write all of it by its path. Only folders have handles.
