@@ -1,6 +1,6 @@
 import capdir { LinkPolicy }
 import system { FakeLog, FakeStdout }
-import /tests/helpers { change, plan_of, with_guest }
+import /tests/helpers { change, plan_of, with_site }
 
 test "the plugin builds its page, and doesn't get the key" {
   var stdout = FakeStdout.new()
@@ -23,7 +23,8 @@ test "the plugin builds its page, and doesn't get the key" {
 }
 
 test "a plan that links the output to the key is declined" {
-  (tree, _, site, _) = with_guest(each(LinkPolicy.all))
+  var (tree, _, site) = with_site(each(LinkPolicy.all))
+  with Folders = edit tree { site.remove("out") }
   plan = plan_of(tree, site, [:make_folder("out"), :make_link("out/log", "../conf/key")])
   expect plan.outcomes == [:ok(:done), :ok(:done)]
   expect plan.changes

@@ -1,8 +1,8 @@
 import capdir { Call, Folders, Plan, Step }
-import ./helpers { change, file, names_in, plan_of, text_at, with_site, write }
+import ./helpers { change, file, names_in, plan_of, sources, text_at, with_site, write }
 
 test "a plan applies despite other work, but only once" {
-  var (tree, host, site, _) = with_site(), trial = tree.trial(site)
+  var (tree, host, site) = with_site(more: sources), trial = tree.trial(site)
   dir = trial.dir()
   with Folders = edit trial {
     dir.write("tmp", "T")
@@ -28,7 +28,8 @@ test "a plan applies despite other work, but only once" {
 }
 
 test "a handle goes along with a folder that a plan moves" {
-  var (tree, _, site, src) = with_site()
+  var (tree, _, site) = with_site(more: sources)
+  src = tree.open_folder("site/src")
   plan = plan_of(tree, site, [:rename("src", "lib"), write("src", "F")])
   expect tree.apply(site, plan) == :applied
   with Folders = edit tree {
@@ -37,19 +38,19 @@ test "a handle goes along with a folder that a plan moves" {
 }
 
 test "an approved write can't be led elsewhere by a new link" {
-  var (tree, _, site, _) = with_site()
-  plan = plan_of(tree, site, [write("out/a", "new")])
+  var (tree, _, site) = with_site(more: sources)
+  plan = plan_of(tree, site, [write("out/key", "new")])
   with Folders = edit tree {
     site.remove("out")
     site.make_link("out", "conf")
   }
 
-  expect tree.apply(site, plan) == :changes_differ(["conf/a", "out/a"])
-  with Folders = edit tree { expect text_at(site, "conf/a") == "keep" }
+  expect tree.apply(site, plan) == :changes_differ(["conf/key", "out/key"])
+  with Folders = edit tree { expect text_at(site, "conf/key") == "secret" }
 }
 
 test "a step that was refused has to be refused again, and a plan can be tried later" {
-  var (tree, _, site, _) = with_site()
+  var (tree, _, site) = with_site(more: sources)
   plan = plan_of(tree, site, [write("out/a", "A"), :remove("lock")])
   expect plan.outcomes[1] == :refused(:missing)
   with Folders = edit tree { site.write("lock", "") }
@@ -63,7 +64,8 @@ test "a step that was refused has to be refused again, and a plan can be tried l
 }
 
 test "a removal takes nothing that wasn't listed, and ends handles only once it's applied" {
-  var (tree, _, site, src) = with_site()
+  var (tree, _, site) = with_site(more: sources)
+  src = tree.open_folder("site/src")
   plan = plan_of(tree, site, [:remove_all("src")])
   with Folders = edit tree { site.write("src/z", "Z") }
   expect tree.apply(site, plan) == :changes_differ(["src/z"])
@@ -77,7 +79,7 @@ test "a removal takes nothing that wasn't listed, and ends handles only once it'
 }
 
 test "a plan is refused once another has changed what it read" {
-  var (tree, _, site, _) = with_site()
+  var (tree, _, site) = with_site(more: sources)
   a = plan_of(tree, site, [:read("src/x"), write("out/a", "A")])
   b = plan_of(tree, site, [write("src/x", "9")])
   if each(true, false) {
@@ -88,18 +90,18 @@ test "a plan is refused once another has changed what it read" {
 }
 
 test "a fence moves only if the plan lists its link" {
-  var (tree, host, site, _) = with_site(:may_point_outside)
+  var (tree, host, site) = with_site(:may_point_outside, sources)
   with Folders = edit tree { host.make_link("site/key", "../secret") }
   plan = plan_of(tree, site, [:rename("key", "k"), :rename("k", "key")])
   expect tree.apply(site, Plan { ..plan, changes: [] }) == :changes_differ(["key"])
-  with Folders = edit tree { expect text_at(host, "site/key") == "S" }
+  with Folders = edit tree { expect text_at(host, "site/key") == "keep out" }
 
   expect tree.apply(site, plan) == :applied
   with Folders = edit tree { expect host.read("site/key") fails :link_outside }
 }
 
 test "even an empty plan needs a live handle for the same tree" {
-  var (tree, host, site, _) = with_site()
+  var (tree, host, site) = with_site(more: sources)
   trial = tree.trial(site)
   plan = trial.plan()
   expect plan == Plan { steps: [], outcomes: [], changes: [] }
@@ -110,30 +112,30 @@ test "even an empty plan needs a live handle for the same tree" {
 }
 
 test "a plan is refused if what it would overwrite has changed" {
-  var (tree, _, site, _) = with_site()
+  var (tree, _, site) = with_site(more: sources)
   plan = plan_of(tree, site, [write("src/x", "9")])
   with Folders = edit tree { site.write("src/x", "edited") }
   expect tree.apply(site, plan) == :changes_differ(["src/x"])
 }
 
 test "a plan that's written by hand reaches no further than its handle" {
-  var (tree, host, site, _) = with_site()
+  var (tree, host, site) = with_site(more: sources)
   peek = Plan {
     steps: [Step { call: :read("../secret") }],
-    outcomes: [:ok(:contents(copy each("S", "a wrong guess").bytes))],
+    outcomes: [:ok(:contents(copy each("keep out", "a wrong guess").bytes))],
     changes: [],
   }
 
   expect tree.apply(site, peek) == :step_differs(0)
 
   var plan = plan_of(tree, site, [write("../secret", "mine")])
-  plan.changes = [change("../secret", file("S"), file("mine"))]
+  plan.changes = [change("../secret", file("keep out"), file("mine"))]
   expect tree.apply(site, plan) == :changes_differ(["../secret", "secret"])
-  with Folders = edit tree { expect text_at(host, "secret") == "S" }
+  with Folders = edit tree { expect text_at(host, "secret") == "keep out" }
 }
 
 test "a plan needs one outcome for each step" {
-  var (tree, _, site, _) = with_site()
+  var (tree, _, site) = with_site(more: sources)
   plan = plan_of(tree, site, [write("a", "A"), :read("a")])
   expect tree.apply(site, Plan { ..plan, outcomes: plan.outcomes[..1] }) == :step_differs(1)
   expect tree.apply(site, Plan { ..plan, outcomes: plan.outcomes + [:ok(:done)] })
@@ -141,7 +143,7 @@ test "a plan needs one outcome for each step" {
 }
 
 test "changes may be in any order, but none may be repeated or made up" {
-  var (tree, _, site, _) = with_site()
+  var (tree, _, site) = with_site(more: sources)
   plan = plan_of(tree, site, [write("a", "A"), write("b", "B")])
   extra = each(
     change("a", :nothing, file("A")),

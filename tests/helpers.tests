@@ -1,54 +1,42 @@
 import capdir { Call, Change, Dir, Folders, Item, LinkPolicy, Outcome, Plan, Tree }
 import random
 
-// Returns a tree with the file `secret`, and the folder `jail` that holds `file` and `sub/`. With
-// it come handles for the top and for `jail`.
-pub fn jailed(policy: LinkPolicy = :stay_inside) -> (Tree, Dir, Dir) {
+// Returns a tree with the file `secret` beside a folder, and handles for the top and that folder.
+// The host fills the folder by these calls, so their paths start at the top.
+fn tree_with(policy: LinkPolicy, folder: Str, calls: [Call]) -> (Tree, Dir, Dir) {
   var tree = Tree.new(policy)
   host = tree.root()
-  jail = with Folders = edit tree {
+  dir = with Folders = edit tree {
     host.write("secret", "keep out")
-    host.make_folder("jail")
-    host.write("jail/file", "hello")
-    host.make_folder("jail/sub")
-    host.open_folder("jail")
+    host.make_folder(folder)
+    for call in calls { _ = Folders.call(host, call) }
+    host.open_folder(folder)
   }
 
-  (tree, host, jail)
+  (tree, host, dir)
 }
 
-// Returns a tree with the file `secret`, and the folder `site` that holds `conf/a`, `src/x`,
-// `src/y` and an empty `out`. With it come handles for the top, for `site` and for `site/src`.
-pub fn with_site(policy: LinkPolicy = :stay_inside) -> (Tree, Dir, Dir, Dir) {
-  var tree = Tree.new(policy)
-  host = tree.root()
-  with Folders = edit tree {
-    host.write("secret", "S")
-    for folder in ["site", "site/conf", "site/src", "site/out"] { host.make_folder(folder) }
-    host.write("site/conf/a", "keep")
-    host.write("site/src/x", "1")
-    host.write("site/src/y", "2")
-  }
-
-  site = tree.open_folder("site")
-  src = tree.open_folder("site/src")
-  (tree, host, site, src)
+// A small folder for a handle to try to get out of.
+pub fn jailed(policy: LinkPolicy = :stay_inside) -> (Tree, Dir, Dir) {
+  tree_with(policy, "jail", [write("jail/file", "hello"), :make_folder("jail/sub")])
 }
 
-// Returns a tree with the folder `site`, that holds `conf/key` and an empty `uploads`. With it come
-// handles for the top, for `site` and for `site/uploads`.
-pub fn with_guest(policy: LinkPolicy) -> (Tree, Dir, Dir, Dir) {
-  var tree = Tree.new(policy)
-  host = tree.root()
-  with Folders = edit tree {
-    for folder in ["site", "site/conf", "site/uploads"] { host.make_folder(folder) }
-    host.write("site/conf/key", "secret")
-  }
-
-  site = tree.open_folder("site")
-  guest = tree.open_folder("site/uploads")
-  (tree, host, site, guest)
+// A folder for a plugin to work in, with whatever `more` adds.
+pub fn with_site(policy: LinkPolicy = :stay_inside, more: [Call] = []) -> (Tree, Dir, Dir) {
+  calls: List<Call> = [
+    :make_folder("site/conf"),
+    write("site/conf/key", "secret"),
+    :make_folder("site/out"),
+  ]
+  tree_with(policy, "site", calls + more)
 }
+
+// Two more files for a site, which a plan can change.
+pub const sources: List<Call> = [
+  :make_folder("site/src"),
+  write("site/src/x", "1"),
+  write("site/src/y", "2"),
+]
 
 // Returns the plan of a trial that makes these calls, whether or not they're refused.
 pub fn plan_of(tree: Tree, dir: Dir, calls: [Call]) -> Plan {

@@ -1,6 +1,6 @@
 import capdir { Folders, LinkPolicy, Plan, Step }
 import json { Json }
-import ./helpers { change, jailed, names_in, text_at, with_guest }
+import ./helpers { change, jailed, names_in, text_at, with_site }
 
 test "a link that stays inside is followed under either policy" {
   var (tree, _, jail) = jailed(each(LinkPolicy.all))
@@ -102,7 +102,7 @@ test "a link's target has to be well formed" {
 }
 
 test "a link's target may have 4,095 bytes, and no more" {
-  var (tree, _, site, _) = with_guest(each(LinkPolicy.all))
+  var (tree, _, site) = with_site(each(LinkPolicy.all))
   too_long = each("a".repeat(4096), "é".repeat(2048), "/{"a".repeat(4095)}")
   with Folders = edit tree {
     site.make_link("l", "l{"/.".repeat(2047)}")
@@ -112,12 +112,12 @@ test "a link's target may have 4,095 bytes, and no more" {
     expect site.make_link("m", too_long) fails :invalid_path
     expect site.make_link("conf", too_long) fails :exists
     expect site.make_link("nope/m", too_long) fails :missing
-    expect names_in(site, ".") == ["conf", "l", "uploads"]
+    expect names_in(site, ".") == ["conf", "l", "out"]
   }
 }
 
 test "the refusal of a long target gives the limit" {
-  var (tree, _, site, _) = with_guest(each(LinkPolicy.all))
+  var (tree, _, site) = with_site(each(LinkPolicy.all))
   with Folders = edit tree {
     site.make_link("m", "a".repeat(4096)) catch e {
       expect "{e}" == "the path or target is empty or has a NUL, or the target is over 4,095 bytes"
@@ -129,7 +129,7 @@ test "the refusal of a long target gives the limit" {
 }
 
 test "the paths that calls are given have no such limit" {
-  var (tree, _, site, _) = with_guest(each(LinkPolicy.all))
+  var (tree, _, site) = with_site(each(LinkPolicy.all))
   long = "a".repeat(5000)
   with Folders = edit tree {
     site.make_link(long, "conf")
@@ -142,7 +142,7 @@ data Saved { plan: Plan }
 Saved is Json
 
 test "a saved plan that makes a longer target still opens, and is refused" {
-  var (tree, _, site, _) = with_guest(each(LinkPolicy.all))
+  var (tree, _, site) = with_site(each(LinkPolicy.all))
   target = "a".repeat(4096)
   plan = Plan {
     steps: [Step { call: :make_link("m", target) }],

@@ -1,25 +1,10 @@
 // Under :may_point_outside, a plugin can make a link to anywhere, but no handle follows it out of
 // the plugin's folder.
-import capdir { Dir, Folders, Tree }
-import ./helpers { text_at }
-
-// Returns a tree with `secret`, `shared/f` and an empty `jail`, and handles for the top and `jail`.
-fn shared_and_jailed() -> (Tree, Dir, Dir) {
-  var tree = Tree.new(:may_point_outside)
-  host = tree.root()
-  jail = with Folders = edit tree {
-    host.write("secret", "S")
-    host.make_folder("shared")
-    host.write("shared/f", "F")
-    host.make_folder("jail")
-    host.open_folder("jail")
-  }
-
-  (tree, host, jail)
-}
+import capdir { Folders }
+import ./helpers { jailed, text_at }
 
 test "a plugin's link can't widen the next handle, but can still be read and removed" {
-  var (tree, host, jail) = shared_and_jailed()
+  var (tree, host, jail) = jailed(:may_point_outside)
   with Folders = edit tree { jail.make_link("work", "..") }
   expect tree.open_folder("jail/work") fails :link_outside
   with Folders = edit tree {
@@ -30,12 +15,12 @@ test "a plugin's link can't widen the next handle, but can still be read and rem
 }
 
 test "the host can't read or write outside through a plugin's link, even on a snapshot" {
-  var (tree, host, jail) = shared_and_jailed()
+  var (tree, host, jail) = jailed(:may_point_outside)
   with Folders = edit tree {
     jail.make_link("log", "../secret")
     expect host.read("jail/log") fails :link_outside
     expect host.write("jail/log", "output") fails :link_outside
-    expect text_at(host, "secret") == "S"
+    expect text_at(host, "secret") == "keep out"
   }
 
   var snapshot = tree.snapshot()
@@ -44,7 +29,7 @@ test "the host can't read or write outside through a plugin's link, even on a sn
 }
 
 test "a plugin's link is refused if it climbs out of a folder that the host has collected" {
-  var (tree, host, jail) = shared_and_jailed()
+  var (tree, host, jail) = jailed(:may_point_outside)
   with Folders = edit tree {
     jail.write("secret", "mine")
     jail.make_folder("out")
@@ -56,7 +41,7 @@ test "a plugin's link is refused if it climbs out of a folder that the host has 
 }
 
 test "a plugin's link can be renamed in its folder, but not taken out alone" {
-  var (tree, host, jail) = shared_and_jailed()
+  var (tree, host, jail) = jailed(:may_point_outside)
   with Folders = edit tree {
     jail.make_link("a", "b")
     expect host.rename("jail/a", "a") fails :link_outside
@@ -65,8 +50,10 @@ test "a plugin's link can be renamed in its folder, but not taken out alone" {
 }
 
 test "a link of the host's leads out, unless a plugin has linked to it or moved it" {
-  var (tree, host, jail) = shared_and_jailed()
+  var (tree, host, jail) = jailed(:may_point_outside)
   with Folders = edit tree {
+    host.make_folder("shared")
+    host.write("shared/f", "F")
     host.make_link("jail/lib", "../shared")
     expect text_at(host, "jail/lib/f") == "F"
     expect jail.read("lib/f") fails :link_outside
@@ -80,17 +67,17 @@ test "a link of the host's leads out, unless a plugin has linked to it or moved 
 }
 
 test "the host's own dot-dot stays at the fence of a link that it has followed" {
-  var (tree, host, jail) = shared_and_jailed()
+  var (tree, host, jail) = jailed(:may_point_outside)
   with Folders = edit tree {
     jail.write("secret", "mine")
     jail.make_link("e", ".")
     expect text_at(host, "jail/e/../secret") == "mine"
-    expect text_at(host, "jail/../secret") == "S"
+    expect text_at(host, "jail/../secret") == "keep out"
   }
 }
 
 test "a link that a replay makes is fenced too" {
-  var (tree, host, jail) = shared_and_jailed()
+  var (tree, host, jail) = jailed(:may_point_outside)
   var trial = tree.trial(jail)
   dir = trial.dir()
   with Folders = edit trial { dir.make_link("work", "..") }
@@ -99,7 +86,7 @@ test "a link that a replay makes is fenced too" {
 }
 
 test "a link that climbs above its fence is refused, even if it would come back in" {
-  var (tree, host, jail) = shared_and_jailed()
+  var (tree, host, jail) = jailed(:may_point_outside)
   with Folders = edit tree {
     jail.write("file", "mine")
     jail.make_link("back", "../jail/file")
@@ -108,7 +95,7 @@ test "a link that climbs above its fence is refused, even if it would come back 
 }
 
 test "a trial has the tree's fences, and fences the links that are made on it" {
-  var (tree, host, jail) = shared_and_jailed()
+  var (tree, host, jail) = jailed(:may_point_outside)
   with Folders = edit tree { jail.make_link("before", "../secret") }
   var trial = tree.trial(host)
   top = trial.dir()

@@ -1,10 +1,10 @@
 import bytes { Bytes }
 import capdir { Call, Folders, LinkPolicy, Plan, Step }
 import json { Json }
-import ./helpers { change, file, plan_of, with_site, write }
+import ./helpers { change, file, plan_of, sources, with_site, write }
 
 test "a plan has just the net changes, and later calls don't alter it" {
-  (tree, _, site, _) = with_site()
+  (tree, _, site) = with_site(more: sources)
   var trial = tree.trial(site)
   dir = trial.dir()
   with Folders = edit trial {
@@ -25,7 +25,7 @@ test "a plan has just the net changes, and later calls don't alter it" {
 }
 
 test "a move is a removal and a creation, of all that's under the folder" {
-  (tree, _, site, _) = with_site()
+  (tree, _, site) = with_site(more: sources)
   expect plan_of(tree, site, [:rename("src", "lib"), write("src", "F")]).changes == [
     change("lib", :nothing, :folder),
     change("lib/x", :nothing, file("1")),
@@ -37,7 +37,7 @@ test "a move is a removal and a creation, of all that's under the folder" {
 }
 
 test "a file that's made again as it was isn't listed, nor is a folder that's moved back" {
-  (tree, _, site, _) = with_site()
+  (tree, _, site) = with_site(more: sources)
   calls: List<Call> = [:remove_all("src"), :make_folder("src"), write("src/x", "1")]
   expect plan_of(tree, site, calls).changes
     == [change("src", :folder, :folder), change("src/y", file("2"), :nothing)]
@@ -45,7 +45,7 @@ test "a file that's made again as it was isn't listed, nor is a folder that's mo
 }
 
 test "links aren't followed, and an empty file isn't nothing" {
-  (tree, _, site, _) = with_site()
+  (tree, _, site) = with_site(more: sources)
   expect plan_of(tree, site, [
     :remove("out"),
     :make_link("out", "conf"),
@@ -54,14 +54,14 @@ test "links aren't followed, and an empty file isn't nothing" {
 }
 
 test "whole paths are sorted byte for byte, and not folder by folder" {
-  (tree, _, site, _) = with_site()
+  (tree, _, site) = with_site(more: sources)
   paths = ["Z", "out-", "out.b", "out/a", "out0", "z", "é"]
   plan = plan_of(tree, site, paths.reversed().map(path => write(path, "")))
   expect plan.changes.map(listed => listed.path) == paths.map(path => "{path}")
 }
 
 test "a link differs if its fence has moved in from outside" {
-  var (tree, host, site, _) = with_site(:may_point_outside)
+  var (tree, host, site) = with_site(:may_point_outside, sources)
   with Folders = edit tree { host.make_link("site/key", "../secret") }
   expect plan_of(tree, site, [:read_link("key")]).changes == []
   expect plan_of(tree, site, [:rename("key", "k"), :rename("k", "key")]).changes
@@ -69,7 +69,7 @@ test "a link differs if its fence has moved in from outside" {
 }
 
 test "a fence is compared by its path, and not by which folder it is" {
-  var (tree, _, site, _) = with_site(each(LinkPolicy.all))
+  var (tree, _, site) = with_site(each(LinkPolicy.all), sources)
   with Folders = edit tree { site.open_folder("out").make_link("l", "x") }
 
   // Another folder at the same path is the fence.
@@ -112,7 +112,7 @@ test "a host can save a plan in a record of its own" (plan: Plan) {
 }
 
 test "a host can print a plan" {
-  (tree, _, site, _) = with_site()
+  (tree, _, site) = with_site(more: sources)
   expect "{plan_of(tree, site, [:remove("out")])}".lines() == [
     `Plan {`,
     `  step 0: remove("out") -> ok(done)`,

@@ -1,18 +1,19 @@
 import capdir { Call, Folders, LinkPolicy, Plan }
 import json { Json }
-import ./helpers { change, names_in, plan_of, text_at, with_guest }
+import ./helpers { change, names_in, plan_of, text_at, with_site }
 
 test "a plan lists two folders that were swapped, and is refused without them" {
-  var (tree, _, site, guest) = with_guest(each(LinkPolicy.all))
+  var (tree, _, site) = with_site(each(LinkPolicy.all))
+  guest = tree.open_folder("site/out")
   plan = plan_of(tree, site, [
-    :rename("conf/key", "uploads/key"),
+    :rename("conf/key", "out/key"),
     :rename("conf", "t"),
-    :rename("uploads", "conf"),
-    :rename("t", "uploads"),
+    :rename("out", "conf"),
+    :rename("t", "out"),
   ])
 
-  expect plan.changes == [change("conf", :folder, :folder), change("uploads", :folder, :folder)]
-  expect tree.apply(site, Plan { ..plan, changes: [] }) == :changes_differ(["conf", "uploads"])
+  expect plan.changes == [change("conf", :folder, :folder), change("out", :folder, :folder)]
+  expect tree.apply(site, Plan { ..plan, changes: [] }) == :changes_differ(["conf", "out"])
   with Folders = edit tree { expect names_in(guest, ".") == [] }
 
   expect tree.apply(site, plan) == :applied
@@ -20,33 +21,34 @@ test "a plan lists two folders that were swapped, and is refused without them" {
 }
 
 test "a plan lists a folder that's removed and made again, and ends its handles" {
-  var (tree, _, site, guest) = with_guest(each(LinkPolicy.all))
-  plan = plan_of(tree, site, [:remove("uploads"), :make_folder("uploads")])
-  expect plan.changes == [change("uploads", :folder, :folder)]
+  var (tree, _, site) = with_site(each(LinkPolicy.all))
+  guest = tree.open_folder("site/out")
+  plan = plan_of(tree, site, [:remove("out"), :make_folder("out")])
+  expect plan.changes == [change("out", :folder, :folder)]
   expect tree.apply(site, plan) == :applied
   with Folders = edit tree { expect guest.list(".") fails :root_removed }
 }
 
 test "a plan lists a folder that a rename replaces" {
-  (tree, _, site, _) = with_guest(each(LinkPolicy.all))
-  expect plan_of(tree, site, [:make_folder("t"), :rename("t", "uploads")]).changes
-    == [change("uploads", :folder, :folder)]
+  (tree, _, site) = with_site(each(LinkPolicy.all))
+  expect plan_of(tree, site, [:make_folder("t"), :rename("t", "out")]).changes
+    == [change("out", :folder, :folder)]
 }
 
 test "under a folder that's replaced by its copy, a plan lists the folders and no file" {
-  (tree, host, _, _) = with_guest(each(LinkPolicy.all))
+  (tree, host, _) = with_site(each(LinkPolicy.all))
   calls: List<Call> = [:copy("site", "t"), :remove_all("site"), :rename("t", "site")]
   expect plan_of(tree, host, calls).changes
-    == ["site", "site/conf", "site/uploads"].map(path => change(path, :folder, :folder))
+    == ["site", "site/conf", "site/out"].map(path => change(path, :folder, :folder))
 }
 
 test "a folder that ends where it began isn't listed, even if the one above it is new" {
-  (tree, host, _, _) = with_guest(each(LinkPolicy.all))
+  (tree, host, _) = with_site(each(LinkPolicy.all))
   expect plan_of(tree, host, [
     :rename("site", "t"),
     :make_folder("site"),
     :rename("t/conf", "site/conf"),
-    :rename("t/uploads", "site/uploads"),
+    :rename("t/out", "site/out"),
     :remove("t"),
   ]).changes == [change("site", :folder, :folder)]
 }
@@ -61,7 +63,8 @@ const old_plan = [
 ].join("")
 
 test "an old plan that leaves out a replaced folder still opens, and is refused" {
-  var (tree, _, site, guest) = with_guest(each(LinkPolicy.all))
+  var (tree, _, site) = with_site(each(LinkPolicy.all), [:make_folder("site/uploads")])
+  guest = tree.open_folder("site/uploads")
   expect tree.apply(site, json.decode<Saved>(old_plan).plan) == :changes_differ(["uploads"])
   with Folders = edit tree { expect names_in(guest, ".") == [] }
 }

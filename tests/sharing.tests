@@ -1,6 +1,6 @@
 import capdir { Applying, Dir, Folders, Planning, Tree }
 import tasks
-import ./helpers { jailed, names_in, plan_of, text_at, with_site, write }
+import ./helpers { jailed, names_in, plan_of, sources, text_at, with_site, write }
 
 // Moves one folder into another, and then tries to write above it. Other tasks run in between.
 fn nest(dir: Dir, inner: Str, outer: Str) -> Bool {
@@ -49,7 +49,7 @@ fn write_slowly(dir: Dir, paths: [Str]) {
 }
 
 test "a plan that's taken while tasks use the trial is of one moment" {
-  var (tree, _, site, _) = with_site(), trial = tree.trial(site)
+  var (tree, _, site) = with_site(more: sources), trial = tree.trial(site)
   dir = trial.dir()
   owner = trial.owner()
   (_, _, plan) = with Folders, Planning = edit trial {
@@ -72,7 +72,7 @@ test "a plan that's taken while tasks use the trial is of one moment" {
 }
 
 test "of two plans that clash just one applies, and no task sees any part of one alone" {
-  var (tree, _, site, _) = with_site()
+  var (tree, _, site) = with_site(more: sources)
   first = plan_of(tree, site, [write("out/a", "1"), write("out/b", "1"), write("src/x", "a")])
   second = plan_of(tree, site, [write("out/c", "2"), write("out/d", "2"), write("src/x", "c")])
   owner = tree.owner()
@@ -105,7 +105,7 @@ fn publishes(dir: Dir, path: Str) -> Bool {
 }
 
 test "of two copies to one path just one is made, and no task sees any part of one alone" {
-  var (tree, _, site, _) = with_site()
+  var (tree, _, site) = with_site(more: sources)
   with Folders = edit tree {
     (src_won, conf_won, _) = simulate(
       only: [],
@@ -115,7 +115,7 @@ test "of two copies to one path just one is made, and no task sees any part of o
         () => {
           for _ in 0..4 {
             if names_in(site, "out") != [] {
-              expect ["x y", "a"].has(names_in(site, "out/live").join(" "))
+              expect ["x y", "key"].has(names_in(site, "out/live").join(" "))
             }
 
             _ = tasks.yield_now()
@@ -130,7 +130,7 @@ test "of two copies to one path just one is made, and no task sees any part of o
 }
 
 test "a plugin can't take or apply a plan as the owner of a tree of its own" {
-  var (tree, _, site, _) = with_site(), trial = tree.trial(site)
+  var (tree, _, site) = with_site(more: sources), trial = tree.trial(site)
   plan = plan_of(tree, site, [write("a", "A")])
   own = Tree.new(:stay_inside)
   stranger = each(own.owner(), own.trial(own.root()).owner())

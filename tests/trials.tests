@@ -1,5 +1,5 @@
 import capdir { Folders, LinkPolicy, Step, Touched }
-import ./helpers { jailed, names_in, text_at, with_guest }
+import ./helpers { jailed, names_in, text_at, with_site }
 
 test "a trial tells where calls really led, and leaves the tree alone" {
   var (tree, host, jail) = jailed()
@@ -22,7 +22,7 @@ test "a trial tells where calls really led, and leaves the tree alone" {
 }
 
 test "a file that's read under another name has its old folder among the paths read" {
-  var (tree, _, site, _) = with_guest(each(LinkPolicy.all)), trial = tree.trial(site)
+  var (tree, _, site) = with_site(each(LinkPolicy.all)), trial = tree.trial(site)
   dir = trial.dir()
   with Folders = edit trial {
     dir.rename("conf", "t")
@@ -36,12 +36,12 @@ test "a file that's read under another name has its old folder among the paths r
 }
 
 test "a rename reads its source only if it succeeds" {
-  var (tree, _, site, _) = with_guest(each(LinkPolicy.all)), trial = tree.trial(site)
+  var (tree, _, site) = with_site(each(LinkPolicy.all)), trial = tree.trial(site)
   dir = trial.dir()
   with Folders = edit trial {
     dir.rename("conf/key", "k")
     expect dir.rename("nope", "x") fails :missing
-    expect dir.rename("uploads", "k") fails :not_a_folder
+    expect dir.rename("out", "k") fails :not_a_folder
   }
 
   expect trial.touched() == Touched { read: ["conf/key"], changed: ["conf/key", "k"] }
