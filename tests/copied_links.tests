@@ -1,6 +1,6 @@
 // A copy can't free a link from its fence, or make one that its handle couldn't have moved there.
 import capdir { Dir, Folders, LinkPolicy }
-import ./helpers { jailed, names_in, text_at }
+import ./helpers { jailed, names_in, text_at, with_site }
 
 // This link climbs above its fence on the way to `secret`, so it's refused, or held and dangling.
 fn expect_stopped(host: Dir, path: Str, policy: LinkPolicy) {
@@ -22,6 +22,23 @@ test "a plugin's links stay in the copy of its output that the host publishes" {
 
     // The original still has the plugin's whole folder as its fence.
     expect text_at(host, "jail/sub/key") == "mine"
+  }
+}
+
+test "a link that climbs out of a copy reads another file if it's held, and is otherwise refused" {
+  policy = each(LinkPolicy.all)
+  var (tree, host, site) = with_site(policy)
+  with Folders = edit tree {
+    site.write("data", "far")
+    site.write("out/data", "near")
+    site.make_link("out/up", "../data")
+    host.copy("site/out", "pub")
+    expect text_at(host, "site/out/up") == "far"
+    if policy is :stay_inside {
+      expect text_at(host, "pub/up") == "near"
+    } else {
+      expect host.read("pub/up") fails :link_outside
+    }
   }
 }
 

@@ -1,5 +1,5 @@
-import capdir { Folders }
-import ./helpers { jailed, names_in, text_at }
+import capdir { Folders, LinkPolicy }
+import ./helpers { jailed, names_in, text_at, with_site }
 
 test "a handle goes along with its folder, and sees nothing of the new surroundings" {
   var (tree, host, jail) = jailed()
@@ -90,5 +90,20 @@ test "where links may point outside, one that a rename has lifted is refused" {
     jail.make_link("sub/out", "../secret")
     jail.rename("sub/out", "out")
     expect jail.read("out") fails :link_outside
+  }
+}
+
+test "a plugin can still change a folder that the host renamed out, but not one that it copied" {
+  var (tree, host, site) = with_site(each(LinkPolicy.all))
+  with Folders = edit tree {
+    out = site.open_folder("out")
+    out.write("page", "good")
+    host.copy("site/out", "kept")
+    host.rename("site/out", "pub")
+    host.remove_all("site")
+
+    expect site.list(".") fails :root_removed
+    out.write("page", "evil")
+    expect text_at(host, "pub/page") == "evil" and text_at(host, "kept/page") == "good"
   }
 }

@@ -1,5 +1,5 @@
 import capdir { Folders, LinkPolicy, Step, Touched }
-import ./helpers { jailed, names_in, text_at, with_site }
+import ./helpers { change, file, jailed, names_in, text_at, with_site }
 
 test "a trial tells where calls really led, and leaves the tree alone" {
   var (tree, host, jail) = jailed()
@@ -45,6 +45,35 @@ test "a rename reads its source only if it succeeds" {
   }
 
   expect trial.touched() == Touched { read: ["conf/key"], changed: ["conf/key", "k"] }
+}
+
+test "a folder that was touched stands for what's under it, which a plan spells out" {
+  var (tree, _, site) = with_site(each(LinkPolicy.all)), trial = tree.trial(site)
+  dir = trial.dir()
+  with Folders = edit trial {
+    dir.rename("conf", "conf")
+    dir.remove_all("conf")
+  }
+
+  expect trial.touched() == Touched { read: ["conf"], changed: ["conf"] }
+  expect trial.plan().changes
+    == [change("conf", :folder, :nothing), change("conf/key", file("secret"), :nothing)]
+}
+
+test "a link that's made again the same is no change, and a write through it changes its target" {
+  var (tree, _, site) = with_site(each(LinkPolicy.all))
+  with Folders = edit tree { site.make_link("out/log", "../conf/key") }
+  var trial = tree.trial(site)
+  dir = trial.dir()
+  with Folders = edit trial {
+    dir.remove("out/log")
+    dir.make_link("out/log", "../conf/key")
+  }
+
+  expect trial.plan().changes == []
+  with Folders = edit trial { dir.write("out/log", "done") }
+  expect trial.plan().changes == [change("conf/key", file("secret"), file("done"))]
+  expect trial.touched() == Touched { read: [], changed: ["conf/key", "out/log"] }
 }
 
 test "a trial and its tree refuse each other's handles, and such a call isn't recorded" {
