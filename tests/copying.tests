@@ -1,6 +1,4 @@
-import bytes { Bytes }
 import capdir { Call, Dir, Entry, Folders, LinkPolicy, Outcome, Plan, Step, Touched }
-import json { Json }
 import ./helpers { change, file, names_in, text_at, with_site }
 
 // With this link, a site has every kind of entry.
@@ -131,9 +129,6 @@ test "the refusal to put a folder in itself speaks of both moving and copying" {
   panic("a folder can't go into itself")
 }
 
-data Saved { plan: Plan }
-Saved is Json, Bytes
-
 test "a copy is one step of a plan, which applies only while it would copy the same" {
   var (tree, host, site) = with_site(each(LinkPolicy.all), latest)
   var trial = tree.trial(site)
@@ -147,16 +142,14 @@ test "a copy is one step of a plan, which applies only while it would copy the s
   expect plan.changes
     == [change("spare", :nothing, :folder), change("spare/key", :nothing, file("secret"))]
 
-  opened = json.decode<Saved>(json.encode(Saved { plan })).plan
-  expect bytes.try_decode<Saved>(bytes.encode(Saved { plan }))?.plan == opened
   with Folders = edit tree { host.write("site/conf/key", "new") }
-  expect tree.apply(site, opened) == :changes_differ(["spare/key"])
+  expect tree.apply(site, plan) == :changes_differ(["spare/key"])
   with Folders = edit tree {
     expect host.list("site/spare") fails :missing
     host.write("site/conf/key", "secret")
   }
 
-  expect tree.apply(site, opened) == :applied
+  expect tree.apply(site, plan) == :applied
   with Folders = edit tree { expect text_at(host, "site/spare/key") == "secret" }
 }
 

@@ -1,6 +1,5 @@
-import capdir { Folders, LinkPolicy, Plan, Step }
-import json { Json }
-import ./helpers { change, jailed, names_in, text_at, with_site }
+import capdir { Folders, LinkPolicy }
+import ./helpers { jailed, names_in, text_at, with_site }
 
 test "a link that stays inside is followed under either policy" {
   var (tree, _, jail) = jailed(each(LinkPolicy.all))
@@ -136,19 +135,4 @@ test "the paths that calls are given have no such limit" {
     site.rename(long, "{long}b")
     expect text_at(site, "{"./".repeat(5000)}{long}b/key") == "secret"
   }
-}
-
-data Saved { plan: Plan }
-Saved is Json
-
-test "a saved plan that makes a longer target still opens, and is refused" {
-  var (tree, _, site) = with_site(each(LinkPolicy.all))
-  target = "a".repeat(4096)
-  plan = Plan {
-    steps: [Step { call: :make_link("m", target) }],
-    outcomes: [:ok(:done)],
-    changes: [change("m", :nothing, :link(target))],
-  }
-
-  expect tree.apply(site, json.decode<Saved>(json.encode(Saved { plan })).plan) == :step_differs(0)
 }

@@ -1,6 +1,4 @@
-import bytes { Bytes }
 import capdir { Call, Folders, LinkPolicy, Plan, Step }
-import json { Json }
 import ./helpers { change, file, plan_of, sources, with_site, write }
 
 test "a plan has just the net changes, and later calls don't alter it" {
@@ -101,14 +99,6 @@ test "a fence is compared by its path, and not by which folder it is" {
     change("up/out", :folder, :folder),
     change("up/out/l", :link("x"), :link("x")),
   ]
-}
-
-data Saved { plan: Plan }
-Saved is Json, Bytes
-
-test "a host can save a plan in a record of its own" (plan: Plan) {
-  expect json.decode<Saved>(json.encode(Saved { plan })).plan == plan
-  expect bytes.try_decode<Saved>(bytes.encode(Saved { plan }))?.plan == plan
 }
 
 test "a host can print a plan" {

@@ -1,5 +1,4 @@
 import capdir { Call, Folders, LinkPolicy, Plan }
-import json { Json }
 import ./helpers { change, names_in, plan_of, text_at, with_site }
 
 test "a plan lists two folders that were swapped, and is refused without them" {
@@ -51,20 +50,4 @@ test "a folder that ends where it began isn't listed, even if the one above it i
     :rename("t/out", "site/out"),
     :remove("t"),
   ]).changes == [change("site", :folder, :folder)]
-}
-
-data Saved { plan: Plan }
-Saved is Json
-
-// This is as it was saved when plans didn't list such folders.
-const old_plan = [
-  `{"plan":{"steps":[{"call":{"remove":"uploads"}},{"call":{"make_folder":"uploads"}}],`,
-  `"outcomes":[{"ok":"done"},{"ok":"done"}],"changes":[]}}`,
-].join("")
-
-test "an old plan that leaves out a replaced folder still opens, and is refused" {
-  var (tree, _, site) = with_site(each(LinkPolicy.all), [:make_folder("site/uploads")])
-  guest = tree.open_folder("site/uploads")
-  expect tree.apply(site, json.decode<Saved>(old_plan).plan) == :changes_differ(["uploads"])
-  with Folders = edit tree { expect names_in(guest, ".") == [] }
 }

@@ -1,5 +1,4 @@
 import capdir { Folders, LinkPolicy, Step, Touched, Tree }
-import json { Json }
 import ./helpers { jailed, names_in, text_at, with_site }
 
 test "each step runs on the handle that it names, and a refusal doesn't stop the rest" {
@@ -46,11 +45,4 @@ test "a replay needs a handle for the same tree" {
   var (tree, _, _) = jailed()
   stranger = Tree.new(:stay_inside).root()
   expect tree.replay(stranger, [Step { call: :read("secret") }]) == [:refused(:unknown_handle)]
-}
-
-data Saved { steps: List<Step> }
-Saved is Json
-
-test "a host can save steps in a record of its own" (steps: List<Step>) {
-  expect json.decode<Saved>(json.encode(Saved { steps })).steps == steps
 }

@@ -1,11 +1,38 @@
 import bytes { Bytes }
-import capdir { Applied, Change, Entry, Plan, Step, Touched }
+import capdir { Applied, Change, Entry, Folders, LinkPolicy, Plan, Step, Touched }
 import codec
 import json { Json }
+import ./helpers { change, names_in, plan_of, with_site }
 
-data Saved { plan: Plan, touched: Touched, answers: List<Applied> }
+// Two records that a host might save. Bytes name each field of their record, so the old bytes below
+// fix these two shapes, and they can't be made one.
+data Saved {
+  plan: Plan,
+  touched: Touched = Touched { read: [], changed: [] },
+  answers: List<Applied> = [],
+}
+
+data SavedStep { step: Step }
+
 Saved is Json { is_saved = true }
 Saved is Bytes
+SavedStep is Json { is_saved = true }
+SavedStep is Bytes
+
+// Saves a plan and opens it again, which has to give the same by JSON as by bytes.
+fn reopened(plan: Plan) -> Plan {
+  opened = json.decode<Saved>(json.encode(Saved { plan }))
+  expect bytes.try_decode<Saved>(bytes.encode(Saved { plan })) == opened
+  opened.plan
+}
+
+test "a host can save a plan in a record of its own" (plan: Plan) { expect reopened(plan) == plan }
+
+test "a host can save steps in a record of its own" (steps: List<Step>) {
+  for step in steps {
+    expect json.decode<SavedStep>(json.encode(SavedStep { step })).step == step
+  }
+}
 
 // It has every case of a reply, an outcome, an item and an answer, and of a call but for a copy.
 fn saved() -> Saved {
@@ -71,12 +98,40 @@ test "what a host saved as bytes still opens, and is written the same" {
   expect codec.hex(bytes.encode(saved())) == saved_hex
 }
 
-data SavedStep { step: Step }
-SavedStep is Json { is_saved = true }
-SavedStep is Bytes
-
 test "a copy's step is written the same from now on" {
   record = SavedStep { step: Step { call: :copy("a", "b") } }
   expect json.encode(record) == `{"step":{"call":{"copy":["a","b"]}}}`
   expect codec.hex(bytes.encode(record)) == "814bdd825837617fc2260f41614162e0"
+}
+
+test "a plan that copies a folder still applies once it has been saved" {
+  var (tree, _, site) = with_site(each(LinkPolicy.all))
+  plan = plan_of(tree, site, [:copy("conf", "spare")])
+  opened = reopened(plan)
+  expect opened == plan and tree.apply(site, opened) == :applied
+}
+
+// This is as it was saved when plans didn't list replaced folders.
+const old_plan = [
+  `{"plan":{"steps":[{"call":{"remove":"uploads"}},{"call":{"make_folder":"uploads"}}],`,
+  `"outcomes":[{"ok":"done"},{"ok":"done"}],"changes":[]}}`,
+].join("")
+
+test "an old plan that leaves out a replaced folder still opens, and is refused" {
+  var (tree, _, site) = with_site(each(LinkPolicy.all), [:make_folder("site/uploads")])
+  guest = tree.open_folder("site/uploads")
+  expect tree.apply(site, json.decode<Saved>(old_plan).plan) == :changes_differ(["uploads"])
+  with Folders = edit tree { expect names_in(guest, ".") == [] }
+}
+
+test "a saved plan that makes a longer target still opens, and is refused" {
+  var (tree, _, site) = with_site(each(LinkPolicy.all))
+  target = "a".repeat(4096)
+  plan = Plan {
+    steps: [Step { call: :make_link("m", target) }],
+    outcomes: [:ok(:done)],
+    changes: [change("m", :nothing, :link(target))],
+  }
+
+  expect tree.apply(site, reopened(plan)) == :step_differs(0)
 }
