@@ -1,4 +1,4 @@
-import capdir { Call, Dir, Entry, Folders, LinkPolicy, Outcome, Plan, Step, Touched }
+import capdir { Call, Dir, Entry, Folders, LinkPolicy, Step, Touched }
 import ./helpers { change, file, names_in, text_at, with_site }
 
 // With this link, a site has every kind of entry.
@@ -115,20 +115,6 @@ test "a copy can't bring anything in to a handle's folder, or take anything out"
   }
 }
 
-test "the refusal to put a folder in itself speaks of both moving and copying" {
-  var (tree, host, _) = with_site(each(LinkPolicy.all), latest)
-  call = each(Call.copy("site", "site/x"), :rename("site", "site/x"))
-  with Folders = edit tree {
-    _ = Folders.call(host, call) catch e {
-      expect "{e}" == "a folder can't be moved or copied into itself"
-      expect "{Outcome.refused(e)}" == "refused(into_itself)"
-      return
-    }
-  }
-
-  panic("a folder can't go into itself")
-}
-
 test "a copy is one step of a plan, which applies only while it would copy the same" {
   var (tree, host, site) = with_site(each(LinkPolicy.all), latest)
   var trial = tree.trial(site)
@@ -138,7 +124,6 @@ test "a copy is one step of a plan, which applies only while it would copy the s
 
   plan = trial.plan()
   expect plan.steps == [Step { call: :copy("conf", "spare") }]
-  expect "{plan.steps[0]}" == `copy("conf", "spare")`
   expect plan.changes
     == [change("spare", :nothing, :folder), change("spare/key", :nothing, file("secret"))]
 

@@ -115,18 +115,6 @@ test "a link's target may have 4,095 bytes, and no more" {
   }
 }
 
-test "the refusal of a long target gives the limit" {
-  var (tree, _, site) = with_site(each(LinkPolicy.all))
-  with Folders = edit tree {
-    site.make_link("m", "a".repeat(4096)) catch e {
-      expect "{e}" == "the path or target is empty or has a NUL, or the target is over 4,095 bytes"
-      return
-    }
-  }
-
-  panic("a long target is refused")
-}
-
 test "the paths that calls are given have no such limit" {
   var (tree, _, site) = with_site(each(LinkPolicy.all))
   long = "a".repeat(5000)

@@ -100,21 +100,3 @@ test "a fence is compared by its path, and not by which folder it is" {
     change("up/out/l", :link("x"), :link("x")),
   ]
 }
-
-test "a host can print a plan" {
-  (tree, _, site) = with_site(more: sources)
-  expect "{plan_of(tree, site, [:remove("out")])}".lines() == [
-    `Plan {`,
-    `  step 0: remove("out") -> ok(done)`,
-    `  Change { path: "out", before: folder, after: nothing }`,
-    `}`,
-  ]
-}
-
-test "a printed plan says which handle a step used, and what an edit has left unpaired" {
-  step = Step { call: :read("a"), opened_by: 3 }
-  expect "{Plan { steps: [step], outcomes: [], changes: [] }}".lines()
-    == [`Plan {`, `  step 0: read("a") on the handle from step 3 -> no outcome`, `}`]
-  expect "{Plan { steps: [], outcomes: [:refused(:exists)], changes: [] }}".lines()
-    == [`Plan {`, `  step 0: no call -> refused(exists)`, `}`]
-}

@@ -1,6 +1,29 @@
 import capdir {
   Applied, Call, Change, Entry, Error, Item, Kind, Outcome, Plan, Reply, Step, Touched,
 }
+import ./helpers { plan_of, with_site }
+
+test "a host can print a plan" {
+  (tree, _, site) = with_site()
+  expect "{plan_of(tree, site, [:remove("out")])}".lines() == [
+    `Plan {`,
+    `  step 0: remove("out") -> ok(done)`,
+    `  Change { path: "out", before: folder, after: nothing }`,
+    `}`,
+  ]
+}
+
+test "a printed plan says which handle a step used, and what an edit has left unpaired" {
+  step = Step { call: :read("a"), opened_by: 3 }
+  expect "{Plan { steps: [step], outcomes: [], changes: [] }}".lines()
+    == [`Plan {`, `  step 0: read("a") on the handle from step 3 -> no outcome`, `}`]
+  expect "{Plan { steps: [], outcomes: [:refused(:exists)], changes: [] }}".lines()
+    == [`Plan {`, `  step 0: no call -> refused(exists)`, `}`]
+}
+
+test "a copy's step prints both of its paths" {
+  expect "{Step { call: :copy("conf", "spare") }}" == `copy("conf", "spare")`
+}
 
 // Each of these makes a value of every case, with each of the names in each place that takes one.
 

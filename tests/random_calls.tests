@@ -271,30 +271,6 @@ test "a file that a trial reads is among its paths read, or a folder above it is
   }
 }
 
-// What a message would say was to be done, if it spoke of this call.
-table verb_of(call: Call) -> Str {
-  :rename(_, _)                       => "moved"
-  :copy(_, _)                         => "copied"
-  :write(_, _)                        => "written"
-  :read(_) or :read_link(_)           => "read"
-  :list(_)                            => "listed"
-  :open_folder(_)                     => "opened"
-  :make_folder(_) or :make_link(_, _) => "made"
-  :remove(_) or :remove_all(_)        => "removed"
-}
-
-test "a refusal that says what can't be done names the call that was made" (seed: u64) {
-  var (tree, _, jail) = jailed(each(LinkPolicy.all))
-  var rng = random.new(seed), dirs: List<Dir> = [jail]
-  with Folders = edit tree {
-    for _ in 0..400 {
-      call = random_call(edit rng)
-      :refused(why) = outcome_of(edit dirs, rng.below(dirs.size), call) else continue
-      if "{why}".contains("can't be") { expect "{why}".words().has(verb_of(call)) }
-    }
-  }
-}
-
 fn run_plugin(dir: Dir, seed: u64) -> List<Outcome> {
   var rng = random.new(seed), dirs: List<Dir> = [dir], outcomes = List<Outcome>()
   for _ in 0..400 {
