@@ -1,4 +1,4 @@
-import capdir { Call, Folders, Plan, Step }
+import capdir { Call, Folders, LinkPolicy, Plan, Step, Touched }
 import ./helpers { change, file, names_in, plan_of, sources, text_at, with_site, write }
 
 test "a plan applies despite other work, but only once" {
@@ -76,6 +76,56 @@ test "a removal takes nothing that wasn't listed, and ends handles only once it'
 
   expect tree.apply(site, plan) == :applied
   with Folders = edit tree { expect src.list(".") fails :root_removed }
+}
+
+test "a plan lists two folders that were swapped, and is refused without them" {
+  var (tree, _, site) = with_site(each(LinkPolicy.all))
+  guest = tree.open_folder("site/out")
+  plan = plan_of(tree, site, [
+    :rename("conf/key", "out/key"),
+    :rename("conf", "t"),
+    :rename("out", "conf"),
+    :rename("t", "out"),
+  ])
+
+  expect plan.changes == [change("conf", :folder, :folder), change("out", :folder, :folder)]
+  expect tree.apply(site, Plan { ..plan, changes: [] }) == :changes_differ(["conf", "out"])
+  with Folders = edit tree { expect names_in(guest, ".") == [] }
+
+  expect tree.apply(site, plan) == :applied
+  with Folders = edit tree { expect text_at(guest, "key") == "secret" }
+}
+
+test "a plan lists a folder that's removed and made again, and ends its handles" {
+  var (tree, _, site) = with_site(each(LinkPolicy.all))
+  guest = tree.open_folder("site/out")
+  plan = plan_of(tree, site, [:remove("out"), :make_folder("out")])
+  expect plan.changes == [change("out", :folder, :folder)]
+  expect tree.apply(site, plan) == :applied
+  with Folders = edit tree { expect guest.list(".") fails :root_removed }
+}
+
+test "a copy is one step of a plan, which applies only while it would copy the same" {
+  var (tree, host, site) = with_site(each(LinkPolicy.all))
+  var trial = tree.trial(site)
+  dir = trial.dir()
+  with Folders = edit trial { dir.copy("conf", "spare") }
+  expect trial.touched() == Touched { read: ["conf"], changed: ["spare"] }
+
+  plan = trial.plan()
+  expect plan.steps == [Step { call: :copy("conf", "spare") }]
+  expect plan.changes
+    == [change("spare", :nothing, :folder), change("spare/key", :nothing, file("secret"))]
+
+  with Folders = edit tree { host.write("site/conf/key", "new") }
+  expect tree.apply(site, plan) == :changes_differ(["spare/key"])
+  with Folders = edit tree {
+    expect host.list("site/spare") fails :missing
+    host.write("site/conf/key", "secret")
+  }
+
+  expect tree.apply(site, plan) == :applied
+  with Folders = edit tree { expect text_at(host, "site/spare/key") == "secret" }
 }
 
 test "a plan is refused once another has changed what it read" {

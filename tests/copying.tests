@@ -1,5 +1,5 @@
-import capdir { Call, Dir, Entry, Folders, LinkPolicy, Step, Touched }
-import ./helpers { change, file, names_in, text_at, with_site }
+import capdir { Call, Dir, Entry, Folders, LinkPolicy }
+import ./helpers { names_in, text_at, with_site }
 
 // With this link, a site has every kind of entry.
 const latest: List<Call> = [:make_link("site/latest", "conf")]
@@ -113,39 +113,4 @@ test "a copy can't bring anything in to a handle's folder, or take anything out"
     conf.copy("key", "../../smuggled")
     expect names_in(host, ".") == ["secret", "site"] and names_in(conf, ".") == ["key", "smuggled"]
   }
-}
-
-test "a copy is one step of a plan, which applies only while it would copy the same" {
-  var (tree, host, site) = with_site(each(LinkPolicy.all), latest)
-  var trial = tree.trial(site)
-  dir = trial.dir()
-  with Folders = edit trial { dir.copy("conf", "spare") }
-  expect trial.touched() == Touched { read: ["conf"], changed: ["spare"] }
-
-  plan = trial.plan()
-  expect plan.steps == [Step { call: :copy("conf", "spare") }]
-  expect plan.changes
-    == [change("spare", :nothing, :folder), change("spare/key", :nothing, file("secret"))]
-
-  with Folders = edit tree { host.write("site/conf/key", "new") }
-  expect tree.apply(site, plan) == :changes_differ(["spare/key"])
-  with Folders = edit tree {
-    expect host.list("site/spare") fails :missing
-    host.write("site/conf/key", "secret")
-  }
-
-  expect tree.apply(site, plan) == :applied
-  with Folders = edit tree { expect text_at(host, "site/spare/key") == "secret" }
-}
-
-test "a trial tells where a copy's paths really led, and a refused one touches nothing" {
-  var (tree, host, _) = with_site(each(LinkPolicy.all), latest), trial = tree.trial(host)
-  dir = trial.dir()
-  with Folders = edit trial {
-    dir.copy("site/latest/key", "site/latest/old")
-    expect dir.copy("site/out", "site") fails :exists
-  }
-
-  expect trial.touched() == Touched { read: ["site/conf/key"], changed: ["site/conf/old"] }
-  expect tree.replay(host, trial.steps()) == [:ok(:done), :refused(:exists)]
 }

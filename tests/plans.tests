@@ -42,6 +42,30 @@ test "a file that's made again as it was isn't listed, nor is a folder that's mo
   expect plan_of(tree, site, [:rename("src", "lib"), :rename("lib", "src")]).changes == []
 }
 
+test "a plan lists a folder that a rename replaces" {
+  (tree, _, site) = with_site(each(LinkPolicy.all))
+  expect plan_of(tree, site, [:make_folder("t"), :rename("t", "out")]).changes
+    == [change("out", :folder, :folder)]
+}
+
+test "under a folder that's replaced by its copy, a plan lists the folders and no file" {
+  (tree, host, _) = with_site(each(LinkPolicy.all))
+  calls: List<Call> = [:copy("site", "t"), :remove_all("site"), :rename("t", "site")]
+  expect plan_of(tree, host, calls).changes
+    == ["site", "site/conf", "site/out"].map(path => change(path, :folder, :folder))
+}
+
+test "a folder that ends where it began isn't listed, even if the one above it is new" {
+  (tree, host, _) = with_site(each(LinkPolicy.all))
+  expect plan_of(tree, host, [
+    :rename("site", "t"),
+    :make_folder("site"),
+    :rename("t/conf", "site/conf"),
+    :rename("t/out", "site/out"),
+    :remove("t"),
+  ]).changes == [change("site", :folder, :folder)]
+}
+
 test "links aren't followed, and an empty file isn't nothing" {
   (tree, _, site) = with_site(more: sources)
   expect plan_of(tree, site, [

@@ -47,6 +47,19 @@ test "a rename reads its source only if it succeeds" {
   expect trial.touched() == Touched { read: ["conf/key"], changed: ["conf/key", "k"] }
 }
 
+test "a trial tells where a copy's paths really led, and a refused one touches nothing" {
+  var (tree, host, _) = with_site(each(LinkPolicy.all), [:make_link("site/latest", "conf")])
+  var trial = tree.trial(host)
+  dir = trial.dir()
+  with Folders = edit trial {
+    dir.copy("site/latest/key", "site/latest/old")
+    expect dir.copy("site/out", "site") fails :exists
+  }
+
+  expect trial.touched() == Touched { read: ["site/conf/key"], changed: ["site/conf/old"] }
+  expect tree.replay(host, trial.steps()) == [:ok(:done), :refused(:exists)]
+}
+
 test "a folder that was touched stands for what's under it, which a plan spells out" {
   var (tree, _, site) = with_site(each(LinkPolicy.all)), trial = tree.trial(site)
   dir = trial.dir()
