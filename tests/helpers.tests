@@ -93,6 +93,23 @@ pub fn random_call(edit rng: random.Rng) -> Call {
   }
 }
 
+// Makes random calls on `dir` and the handles that they open, and returns how each ended. If there
+// are handles in `others`, someone else makes a random call on the first of them before each one.
+pub fn run_plugin(dir: Dir, seed: u64, take others: List<Dir> = []) -> List<Outcome> {
+  var rng = random.new(seed), other_rng = random.new(~seed)
+  var dirs: List<Dir> = [dir], other_dirs = others, outcomes = List<Outcome>()
+  for _ in 0..400 {
+    if not other_dirs.is_empty() {
+      _ = outcome_of(edit other_dirs, 0, random_call(edit other_rng))
+    }
+
+    handle = [0, rng.below(dirs.size)][rng.below(2)]
+    outcomes.push(outcome_of(edit dirs, handle, random_call(edit rng)))
+  }
+
+  outcomes
+}
+
 // Returns the plan of a short trial. Most random calls are refused, so it goes on until a few of
 // them have changed something.
 pub fn random_plan(tree: Tree, dir: Dir, edit rng: random.Rng) -> Plan {

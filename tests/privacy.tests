@@ -1,8 +1,8 @@
 // The proof that the outside is hidden is about one call, on two trees with the same ids inside.
 // These run whole sequences, on trees whose ids differ too.
-import capdir { Dir, Folders, LinkPolicy, Outcome, Tree }
+import capdir { Dir, Folders, LinkPolicy, Tree }
 import random
-import ./helpers { names_in, outcome_of, random_call, random_plan, text_at }
+import ./helpers { names_in, random_plan, run_plugin, text_at }
 
 // Returns a tree of these nested folders, with handles for the top and the innermost. That one
 // holds a link of the host's that leads out.
@@ -19,25 +19,9 @@ fn world(policy: LinkPolicy, folders: [Str]) -> (Tree, Dir, Dir) {
   (tree, host, jail)
 }
 
-// Runs a plugin, while someone else makes random calls on the handles in `others`.
-fn run_beside(jail: Dir, seed: u64, take others: List<Dir>) -> List<Outcome> {
-  var rng = random.new(seed), other_rng = random.new(~seed)
-  var dirs: List<Dir> = [jail], other_dirs = others, outcomes = List<Outcome>()
-  for _ in 0..300 {
-    if not other_dirs.is_empty() {
-      _ = outcome_of(edit other_dirs, 0, random_call(edit other_rng))
-    }
-
-    handle = [0, rng.below(dirs.size)][rng.below(2)]
-    outcomes.push(outcome_of(edit dirs, handle, random_call(edit rng)))
-  }
-
-  outcomes
-}
-
 test "a plugin can't tell a bare tree from a busy one" (seed: u64, policy: LinkPolicy) {
   var (bare, _, bare_jail) = world(policy, ["jail"])
-  expected = with Folders = edit bare { run_beside(bare_jail, seed, []) }
+  expected = with Folders = edit bare { run_plugin(bare_jail, seed) }
 
   // Random calls never name `cell`, so the host's calls beside it can't reach into it.
   var (busy, host, jail) = world(policy, ["deep", "down", "cell"])
@@ -48,18 +32,18 @@ test "a plugin can't tell a bare tree from a busy one" (seed: u64, policy: LinkP
 
   var trial = busy.trial(jail), snapshot = busy.snapshot()
   start = trial.dir()
-  expect expected == with Folders = edit trial { run_beside(start, seed, []) }
+  expect expected == with Folders = edit trial { run_plugin(start, seed) }
   expect expected == snapshot.replay(snapshot.open_folder("deep/down/cell"), trial.steps())
-  expect expected == with Folders = edit busy { run_beside(jail, seed, [beside]) }
+  expect expected == with Folders = edit busy { run_plugin(jail, seed, [beside]) }
 }
 
 test "a plugin can't tell whether its folder is the top" (seed: u64, policy: LinkPolicy) {
   var whole = Tree.new(policy), (part, _, jail) = world(policy, ["jail"])
   top = whole.root()
-  expected = with Folders = edit whole { run_beside(top, seed, []) }
+  expected = with Folders = edit whole { run_plugin(top, seed) }
   with Folders = edit part {
     jail.remove("c")
-    expect run_beside(jail, seed, []) == expected
+    expect run_plugin(jail, seed) == expected
   }
 }
 

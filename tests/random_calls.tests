@@ -1,6 +1,8 @@
 import capdir { Call, Dir, Error, Folders, LinkPolicy, Outcome, Tree }
 import random
-import ./helpers { jailed, names_in, outcome_of, random_call, random_path, random_plan, text_at }
+import ./helpers {
+  jailed, names_in, outcome_of, random_call, random_path, random_plan, run_plugin, text_at,
+}
 import ./model { Model }
 
 fn expect_same(edit model: Model, edit dirs: List<Dir>, handle: Int, call: Call) {
@@ -269,16 +271,6 @@ test "a file that a trial reads is among its paths read, or a folder above it is
       expect trial.touched().read.any(named => "{first}/".starts_with("{named}/"))
     }
   }
-}
-
-fn run_plugin(dir: Dir, seed: u64) -> List<Outcome> {
-  var rng = random.new(seed), dirs: List<Dir> = [dir], outcomes = List<Outcome>()
-  for _ in 0..400 {
-    handle = [0, rng.below(dirs.size)][rng.below(2)]
-    outcomes.push(outcome_of(edit dirs, handle, random_call(edit rng)))
-  }
-
-  outcomes
 }
 
 fn dump(dir: Dir) -> List<(Text, Outcome)> {
