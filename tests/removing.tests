@@ -52,6 +52,7 @@ test "a handle whose folder was removed fails every call, even once the name is 
       :make_folder(path),
       :make_link(path, "a"),
       :rename(path, "a"),
+      :copy(path, "a"),
       :remove(path),
       :remove_all(path),
     )
