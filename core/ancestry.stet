@@ -116,6 +116,46 @@ proof fn meets_on_way_up(by_id: IdMap<Node>, a: NodeId, b: NodeId, id: NodeId, l
   }
 }
 
+proof fn ancestor_by_last_step(by_id: IdMap<Node>, id: NodeId, levels: Int) {
+  require levels >= 0
+  claim ancestor(by_id, id, levels + 1)
+    == if ancestor(by_id, id, levels) is some(above) { parent_in(by_id, above) } else { none }
+  decreases levels
+
+  if levels > 0 and parent_in(by_id, id) is some(parent) {
+    ancestor_by_last_step(by_id, parent, levels - 1)
+  }
+}
+
+// A node that's `depth` levels below the top isn't its own ancestor.
+proof fn has_no_cycle(nodes: Nodes, id: NodeId, depth: Int, levels: Int) {
+  require levels > 0
+  claim if ancestor(nodes.by_id, id, depth) == nodes.top { ancestor(nodes.by_id, id, levels) != id }
+  decreases max(depth, 0)
+
+  if depth > 0 and parent_in(nodes.by_id, id) is some(parent) {
+    has_no_cycle(nodes, parent, depth - 1, levels)
+    ancestor_by_last_step(nodes.by_id, parent, levels - 1)
+  }
+}
+
+// A node's parent is never under it.
+pub proof fn parent_is_outside(nodes: Nodes, id: NodeId) {
+  require nodes.has(id)
+  claim if parent_in(nodes.by_id, id) is some(parent) { not nodes.is_inside(id, parent) }
+
+  parent = parent_in(nodes.by_id, id) else return
+  prove every depth: Height {
+    every height: Height {
+      if ancestor(nodes.by_id, id, depth.levels) == nodes.top {
+        ancestor(nodes.by_id, parent, height.levels) != id
+      }
+    }
+  } by {
+    has_no_cycle(nodes, id, depth.levels, max(height.levels, 0) + 1)
+  }
+}
+
 // Every node but `changed` has the parent that it had.
 pub spec fn keeps_other_parents(before: IdMap<Node>, after: IdMap<Node>, changed: NodeId) -> Bool {
   every id: NodeId {

@@ -92,23 +92,6 @@ proof fn descendants_are_found(
   }
 }
 
-// A node's parent is never under it.
-pub proof fn parent_is_outside(nodes: Nodes, id: NodeId) {
-  require nodes.has(id)
-  claim if parent_in(nodes.by_id, id) is some(parent) { not nodes.is_inside(id, parent) }
-
-  parent = parent_in(nodes.by_id, id) else return
-  prove every depth: Height {
-    every height: Height {
-      if ancestor(nodes.by_id, id, depth.levels) == nodes.top {
-        ancestor(nodes.by_id, parent, height.levels) != id
-      }
-    }
-  } by {
-    has_no_cycle(nodes, id, depth.levels, max(height.levels, 0) + 1)
-  }
-}
-
 // Giving a copied link another fence changes nothing else about a copy.
 pub proof fn still_copies(copies: Copies, before: Nodes, was: Nodes, now: Nodes, id: NodeId) {
   require are_copies(copies, before, was)

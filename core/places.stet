@@ -23,29 +23,6 @@ pub proof fn found_is_below(nodes: Nodes, root: NodeId, names: [Str]) {
   if names.size > 0 { found_is_below(nodes, root, names[..names.size - 1]) }
 }
 
-proof fn ancestor_by_last_step(by_id: IdMap<Node>, id: NodeId, levels: Int) {
-  require levels >= 0
-  claim ancestor(by_id, id, levels + 1)
-    == if ancestor(by_id, id, levels) is some(above) { parent_in(by_id, above) } else { none }
-  decreases levels
-
-  if levels > 0 and parent_in(by_id, id) is some(parent) {
-    ancestor_by_last_step(by_id, parent, levels - 1)
-  }
-}
-
-// A node that's `depth` levels below the top isn't its own ancestor.
-proof fn has_no_cycle(nodes: Nodes, id: NodeId, depth: Int, levels: Int) {
-  require levels > 0
-  claim if ancestor(nodes.by_id, id, depth) == nodes.top { ancestor(nodes.by_id, id, levels) != id }
-  decreases max(depth, 0)
-
-  if depth > 0 and parent_in(nodes.by_id, id) is some(parent) {
-    has_no_cycle(nodes, parent, depth - 1, levels)
-    ancestor_by_last_step(nodes.by_id, parent, levels - 1)
-  }
-}
-
 // No names lead from a folder back to itself.
 pub proof fn root_has_no_names(nodes: Nodes, root: NodeId, names: [Str]) {
   require nodes.has(root)
