@@ -116,7 +116,13 @@ pub spec fn is_from_inside(reply: Reply, nodes: Nodes, root: NodeId) -> Bool {
 }
 
 // Whether every link that a rename carried is now held inside `root`.
-spec fn holds_moved_links(before: Nodes, after: Nodes, root: NodeId, from: Spot, to: Spot) -> Bool {
+spec fn holds_moved_links_at(
+  before: Nodes,
+  after: Nodes,
+  root: NodeId,
+  from: Spot,
+  to: Spot,
+) -> Bool {
   moved = id_at(before, from) else return false
   id_at(before, to) == moved or every id: NodeId {
     if before.link(id) is not none and before.is_inside(moved, id) {
@@ -126,7 +132,7 @@ spec fn holds_moved_links(before: Nodes, after: Nodes, root: NodeId, from: Spot,
 }
 
 // The same, of the links that a copy made. None has a wider fence than its original, either.
-spec fn holds_copied_links(
+spec fn holds_copied_links_at(
   before: Nodes,
   after: Nodes,
   root: NodeId,
@@ -134,8 +140,8 @@ spec fn holds_copied_links(
   to: Spot,
 ) -> Bool {
   source = id_at(before, from) else return false
-  twin = id_at(after, to) else return false
-  links.holds_copied_links(before, after, root, source, twin)
+  copy_id = id_at(after, to) else return false
+  links.holds_copied_links(before, after, root, source, copy_id)
 }
 
 // Whether a call has left what it was asked to, where its path ended.
@@ -155,11 +161,11 @@ spec fn has_happened(before: Nodes, after: Nodes, call: Call, done: Done) -> Boo
 // Whether `to` has a copy of what was at `from`, made of new nodes, and all else is as it was.
 spec fn is_copied(before: Nodes, after: Nodes, from: Spot, to: Spot) -> Bool {
   source = id_at(before, from) else return false
-  twin = id_at(after, to) else return false
+  copy_id = id_at(after, to) else return false
   name = to.name else return false
   id_at(before, to) is none
     and not before.is_inside(source, to.folder)
-    and after.has_copy(before, source, twin)
+    and after.has_copy(before, source, copy_id)
     and after.only_adds_to(before, to.folder, name)
 }
 
@@ -208,12 +214,12 @@ pub fn perform(edit nodes: Nodes, scope: Scope, call: Call) -> Done {
 
   claim if succeeds and call is :rename(_, _) {
     result.destination is some(to)
-      and holds_moved_links(old nodes, nodes, scope.root, result.spot, to)
+      and holds_moved_links_at(old nodes, nodes, scope.root, result.spot, to)
   }
 
   claim if succeeds and call is :copy(_, _) {
     result.destination is some(to)
-      and holds_copied_links(old nodes, nodes, scope.root, result.spot, to)
+      and holds_copied_links_at(old nodes, nodes, scope.root, result.spot, to)
   }
 
   if not nodes.is_folder(scope.root) { fail Error.root_removed }
@@ -222,7 +228,7 @@ pub fn perform(edit nodes: Nodes, scope: Scope, call: Call) -> Done {
   match call {
     :read(_) => done.reply = :contents(contents_of(nodes, spot))
     :read_link(_) => done.reply = :target(target_of(nodes, spot))
-    :list(_) => done.reply = :entries(entries_of(nodes, folder_at(nodes, spot)))
+    :list(_) => done.reply = :entries(sorted_entries(nodes, folder_at(nodes, spot)))
     :open_folder(_) => _ = folder_at(nodes, spot)
     :write(_, bytes) => write(edit nodes, spot, bytes)
     :make_folder(_) => create(edit nodes, spot, :folder)
@@ -273,7 +279,7 @@ fn target_of(nodes: Nodes, spot: Spot) -> Text {
   link.target
 }
 
-fn entries_of(nodes: Nodes, folder: NodeId) -> List<Entry> {
+fn sorted_entries(nodes: Nodes, folder: NodeId) -> List<Entry> {
   proved require nodes.has(folder)
   claim result == by_name(listing(nodes, nodes.at(folder)))
 
@@ -355,7 +361,7 @@ fn rename(edit nodes: Nodes, scope: Scope, from: Spot, to: Spot) {
   claim if fails e { rename_verdict(old nodes, scope, from, to) == :refused(e) }
   claim if fails { identical(nodes, old nodes) }
   claim nodes.keeps_outside_of(old nodes, scope.root)
-  claim if succeeds { holds_moved_links(old nodes, nodes, scope.root, from, to) }
+  claim if succeeds { holds_moved_links_at(old nodes, nodes, scope.root, from, to) }
 
   id = entry_at(nodes, from)
   name = to.name else fail Error.no_name
@@ -401,7 +407,9 @@ fn copy_entry(edit nodes: Nodes, scope: Scope, from: Spot, to: Spot) {
   claim if fails e { copy_verdict(old nodes, scope, from, to) == :refused(e) }
   claim if fails { identical(nodes, old nodes) }
   claim nodes.keeps_outside_of(old nodes, scope.root)
-  claim if succeeds { holds_copied_links(old nodes, nodes, scope.root, from, to) }
+  claim if succeeds {
+    holds_copied_links_at(old nodes, nodes, scope.root, from, to)
+  }
 
   id = entry_at(nodes, from)
   name = to.name else fail Error.no_name

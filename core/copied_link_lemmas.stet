@@ -49,15 +49,16 @@ proof fn copy_is_fenced(
   }
 
   claim are_fenced(after)
-  claim copies.get(source) is some(twin) and holds_copied_links(before, after, root, source, twin)
+  claim copies.get(source) is some(copy_id)
+    and holds_copied_links(before, after, root, source, copy_id)
 
-  twin = copies.get(source) else return
+  copy_id = copies.get(source) else return
   prove every id: NodeId {
-    if copies.get(id) is some(made) and before.link(id) is some(was) {
-      after.link(made) is some(link)
-        and link.fence != made
-        and is_held_in(after, root, made)
-        and is_no_wider(before, after, source, twin, was.fence, link.fence)
+    if copies.get(id) is some(new_link) and before.link(id) is some(was) {
+      after.link(new_link) is some(link)
+        and link.fence != new_link
+        and is_held_in(after, root, new_link)
+        and is_no_wider(before, after, source, copy_id, was.fence, link.fence)
     }
   } by {
     if narrowed.get(id) is some(link) {
@@ -66,7 +67,7 @@ proof fn copy_is_fenced(
   }
 
   prove every place: Place {
-    after.find(twin, place.names) == copy_of(copies, before.find(source, place.names))
+    after.find(copy_id, place.names) == copy_of(copies, before.find(source, place.names))
   } by {
     paths_lead_to_copies(copies, before, after, source, place.names)
   }
@@ -101,18 +102,18 @@ proof fn link_is_fenced(
   claim before.link(id) is some(was)
     and is_no_wider(before, after, source, copies[source], was.fence, fence)
 
-  twin = copies[source]
+  copy_id = copies[source]
   copies_keep_places(copies, before, after, source, source)
-  is_under_is_transitive(after.by_id, root, twin)
+  is_under_is_transitive(after.by_id, root, copy_id)
   if copies.has(link.fence) {
     copies_keep_places(copies, before, after, source, link.fence)
     prove every place: Place {
-      after.find(twin, place.names) == copy_of(copies, before.find(source, place.names))
+      after.find(copy_id, place.names) == copy_of(copies, before.find(source, place.names))
     } by {
       paths_lead_to_copies(copies, before, after, source, place.names)
     }
   } else {
     is_under_by_parent(before.by_id, root, link.fence)
-    is_under_is_transitive(after.by_id, link.fence, twin)
+    is_under_is_transitive(after.by_id, link.fence, copy_id)
   }
 }

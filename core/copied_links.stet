@@ -23,9 +23,9 @@ pub fn copy_fenced(
   claim are_fenced(nodes)
   claim if succeeds { nodes.only_adds_to(before, folder, name) }
   claim if succeeds {
-    nodes.child(folder, name) is some(twin)
-      and nodes.has_copy(before, source, twin)
-      and holds_copied_links(before, nodes, root, source, twin)
+    nodes.child(folder, name) is some(copy_id)
+      and nodes.has_copy(before, source, copy_id)
+      and holds_copied_links(before, nodes, root, source, copy_id)
   }
 
   claim Nodes.contains.calls.size + Nodes.names_down_to.calls.size <= 2
@@ -33,7 +33,7 @@ pub fn copy_fenced(
 
   found = carried(nodes, policy, root, source, folder)
   narrowed = all_narrowed(nodes, root, source, folder, found)
-  copies = nodes.duplicate(source, folder, name)
+  copies = nodes.add_copy(source, folder, name)
   for id, link in narrowed {
     invariant are_copies(copies, before, nodes) and nodes.child(folder, name) == copies[source]
     invariant nodes.only_adds_to(before, folder, name) and nodes.keeps_places_of(before)
@@ -113,21 +113,21 @@ spec fn is_narrowed(
     }
 }
 
-// Whether each link in `twin`, which is a copy of `source`, is held inside `root`, and reaches no
-// further than its original.
+// Whether each link in `copy_id`, which is a copy of `source`, is held inside `root`, and reaches
+// no further than its original.
 pub spec fn holds_copied_links(
   before: Nodes,
   after: Nodes,
   root: NodeId,
   source: NodeId,
-  twin: NodeId,
+  copy_id: NodeId,
 ) -> Bool {
   every place: Place {
     if before.find(source, place.names) is some(original) and before.link(original) is some(was) {
-      after.find(twin, place.names) is some(id)
+      after.find(copy_id, place.names) is some(id)
         and is_held_in(after, root, id)
         and after.link(id) is some(link)
-        and is_no_wider(before, after, source, twin, was.fence, link.fence)
+        and is_no_wider(before, after, source, copy_id, was.fence, link.fence)
     }
   }
 }
@@ -138,12 +138,12 @@ pub spec fn is_no_wider(
   before: Nodes,
   after: Nodes,
   source: NodeId,
-  twin: NodeId,
+  copy_id: NodeId,
   was: NodeId,
   fence: NodeId,
 ) -> Bool {
-  if not before.is_inside(source, was) { return fence == twin or before.is_inside(was, fence) }
-  after.is_inside(twin, fence) and every place: Place {
-    if before.find(source, place.names) == was { after.find(twin, place.names) == fence }
+  if not before.is_inside(source, was) { return fence == copy_id or before.is_inside(was, fence) }
+  after.is_inside(copy_id, fence) and every place: Place {
+    if before.find(source, place.names) == was { after.find(copy_id, place.names) == fence }
   }
 }

@@ -1,6 +1,6 @@
 // The tree itself: folders, files and links that are found by id. It knows nothing of paths or
 // handles. An id survives a rename, and never finds anything again once its node is removed.
-part ancestry, duplicate_lemmas, duplicates, places
+part ancestry, copies, copy_lemmas, places
 
 import idmap { Id, IdMap }
 

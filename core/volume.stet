@@ -45,8 +45,8 @@ pub fn Volume.snapshot_with(self, key: Key) -> (Volume, Key) {
   @check_brand(key)
   if not @nodes.has(key.root) { fail Error.root_removed }
   snapshot = @snapshot()
-  twin = Key { brand: snapshot.brand, root: key.root }
-  (snapshot, twin)
+  snapshot_key = Key { brand: snapshot.brand, root: key.root }
+  (snapshot, snapshot_key)
 }
 
 // Whether a key has this tree's mark.

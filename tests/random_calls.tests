@@ -210,9 +210,9 @@ test "a trial says just what a run does, and so does its replay" (seed: u64) {
   ran = with Folders = edit tree { run_plugin(jail, seed) }
   expect tried == ran and trial.outcomes() == ran
 
-  twin = snapshot.open_folder("jail")
+  snapshot_jail = snapshot.open_folder("jail")
   top = snapshot.root()
-  expect snapshot.replay(twin, trial.steps()) == ran
+  expect snapshot.replay(snapshot_jail, trial.steps()) == ran
   after_run = with Folders = edit tree { dump(host) }
   expect after_run == with Folders = edit snapshot { dump(top) }
 }
@@ -262,9 +262,9 @@ test "a file that a trial reads is among its paths read, or a folder above it is
 
     // The files are found in a snapshot, since listing the trial's folders would read them all.
     var snapshot = tree.snapshot()
-    twin = snapshot.open_folder("jail")
-    _ = snapshot.replay(twin, trial.steps())
-    for path in with Folders = edit snapshot { paths_under(twin, ".") } {
+    snapshot_jail = snapshot.open_folder("jail")
+    _ = snapshot.replay(snapshot_jail, trial.steps())
+    for path in with Folders = edit snapshot { paths_under(snapshot_jail, ".") } {
       outcome = with Folders = edit trial { outcome_of(edit dirs, 0, :read(path)) }
       :ok(:contents(bytes)) = outcome else continue
       first = first_paths.first_where(known => "from {known}".bytes == bytes) else continue

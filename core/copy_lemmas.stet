@@ -1,4 +1,4 @@
-// Lemmas on why a duplicate is whole, and has the shape of its original.
+// Lemmas on why a copy is whole, and has the shape of its original.
 part of nodes
 
 // Whether a node's copy belongs here: under its parent's copy by the same name, if there is one.
@@ -9,8 +9,8 @@ spec fn is_place_for_copy(
   into: NodeId,
   name: Str,
 ) -> Bool {
-  if copy_of(copies, parent_in(before.by_id, id)) is some(twin) {
-    into == twin and before.by_id.get(id)?.name == name
+  if copy_of(copies, parent_in(before.by_id, id)) is some(copy_id) {
+    into == copy_id and before.by_id.get(id)?.name == name
   } else {
     before.has(into)
   }
@@ -60,11 +60,11 @@ proof fn one_more_copy(
   require is_place_for_copy(copied, before, id, into, name)
   require every other: NodeId { other == id or copies.get(other) == copied.get(other) }
   require was.is_folder(into), now.only_adds_to(was, into, name)
-  require copies.get(id) is some(twin)
-    and not was.has(twin)
-    and now.child(into, name) == twin
-    and now.at(twin).entries.is_empty()
-    and now.at(twin).content == before.at(id).content
+  require copies.get(id) is some(copy_id)
+    and not was.has(copy_id)
+    and now.child(into, name) == copy_id
+    and now.at(copy_id).entries.is_empty()
+    and now.at(copy_id).content == before.at(id).content
   require every other: NodeId {
     now.has(other) == (was.has(other) or copies.get(id) == other)
   }
@@ -145,14 +145,14 @@ pub proof fn copies_keep_places(
   require is_whole_copy(copies, before, after, source), copies.has(root)
   claim every id: NodeId {
     if before.is_inside(root, id) {
-      copies.get(id) is some(twin) and after.is_inside(copies[root], twin)
+      copies.get(id) is some(copy_id) and after.is_inside(copies[root], copy_id)
     }
   }
 
   prove every id: NodeId {
     every height: Height {
       if ancestor(before.by_id, id, height.levels) == root {
-        copies.get(id) is some(twin) and after.is_inside(copies[root], twin)
+        copies.get(id) is some(copy_id) and after.is_inside(copies[root], copy_id)
       }
     }
   } by {
@@ -171,12 +171,12 @@ proof fn copy_is_below(
 ) {
   require is_whole_copy(copies, before, after, source), copies.has(root)
   claim if ancestor(before.by_id, id, levels) == root {
-    copies.get(id) is some(twin) and after.is_inside(copies[root], twin)
+    copies.get(id) is some(copy_id) and after.is_inside(copies[root], copy_id)
   }
 
   decreases max(levels, 0)
 
-  if copies.get(id) is some(twin) { is_under_by_parent(after.by_id, copies[root], twin) }
+  if copies.get(id) is some(copy_id) { is_under_by_parent(after.by_id, copies[root], copy_id) }
   if levels > 0 and before.by_id.get(id) is some(node) and node.parent is some(parent) {
     copy_is_below(copies, before, after, source, root, parent, levels - 1)
   }

@@ -6,7 +6,7 @@ pub type Copies = Map<NodeId, NodeId>
 
 // Adds a copy of `source` and all that's under it to `folder`. Files share their bytes, and links
 // still have their originals' fences.
-pub fn Nodes.duplicate(edit self, source: NodeId, folder: NodeId, name: Str) -> Copies {
+pub fn Nodes.add_copy(edit self, source: NodeId, folder: NodeId, name: Str) -> Copies {
   proved require @has(source) and not @is_inside(source, folder)
   proved require @is_folder(folder) and @child(folder, name) is none
   spec before = old self
@@ -128,17 +128,17 @@ pub spec fn are_alike(a: Content?, b: Content?) -> Bool {
 // are the copies of that one's.
 pub spec fn are_copies(copies: Copies, before: Nodes, after: Nodes) -> Bool {
   (every id: NodeId {
-    if copies.get(id) is some(twin) {
+    if copies.get(id) is some(copy_id) {
       before.has(id)
-        and after.has(twin)
-        and not before.has(twin)
-        and are_alike(before.by_id.get(id)?.content, after.by_id.get(twin)?.content)
+        and after.has(copy_id)
+        and not before.has(copy_id)
+        and are_alike(before.by_id.get(id)?.content, after.by_id.get(copy_id)?.content)
     }
   })
     and (every id: NodeId {
       every name: Text {
-        if copies.get(id) is some(twin) {
-          child_in(after.by_id, twin, name) == copy_of(copies, child_in(before.by_id, id, name))
+        if copies.get(id) is some(copy_id) {
+          child_in(after.by_id, copy_id, name) == copy_of(copies, child_in(before.by_id, id, name))
         }
       }
     })
@@ -147,20 +147,20 @@ pub spec fn are_copies(copies: Copies, before: Nodes, after: Nodes) -> Bool {
         if copies.has(a) and copies.get(a) == copies.get(b) { a == b }
       }
     })
-    and every twin: NodeId {
-      if after.has(twin) and not before.has(twin) {
-        any id: NodeId { copies.get(id) == twin }
+    and every copy_id: NodeId {
+      if after.has(copy_id) and not before.has(copy_id) {
+        any id: NodeId { copies.get(id) == copy_id }
       }
     }
 }
 
 pub spec fn copy_of(copies: Copies, id: NodeId?) -> NodeId? { copies.get(try id) }
 
-// Whether every path leads to something under `twin` just if it did under `source`, and to a new
+// Whether every path leads to something under `copy_id` just if it did under `source`, and to a new
 // node that holds the same.
-pub spec fn Nodes.has_copy(self, before: Nodes, source: NodeId, twin: NodeId) -> Bool {
+pub spec fn Nodes.has_copy(self, before: Nodes, source: NodeId, copy_id: NodeId) -> Bool {
   every place: Place {
-    match (before.find(source, place.names), @find(twin, place.names)) {
+    match (before.find(source, place.names), @find(copy_id, place.names)) {
       (some(original), some(id)) => not before.has(id)
         and are_alike(before.by_id.get(original)?.content, @by_id.get(id)?.content)
       (none, none) => true
