@@ -156,6 +156,18 @@ pub proof fn parent_is_outside(nodes: Nodes, id: NodeId) {
   }
 }
 
+// A node is only one number of levels below another.
+pub proof fn has_one_level(nodes: Nodes, root: NodeId, id: NodeId, a: Int, b: Int) {
+  require nodes.has(root)
+  claim if is_below(nodes.by_id, root, id, a) and is_below(nodes.by_id, root, id, b) { a == b }
+  decreases max(a, 0)
+
+  parent = parent_in(nodes.by_id, id) else return
+  parent_is_outside(nodes, root)
+  ancestor_is_above(nodes.by_id, root, parent, Height { levels: max(a, b) - 1 })
+  if a > 0 and b > 0 { has_one_level(nodes, root, parent, a - 1, b - 1) }
+}
+
 // Every node but `changed` has the parent that it had.
 pub spec fn keeps_other_parents(before: IdMap<Node>, after: IdMap<Node>, changed: NodeId) -> Bool {
   every id: NodeId {
@@ -358,22 +370,5 @@ proof fn ancestors_stay_outside(
   is_under_by_parent(before.by_id, root, id)
   if levels > 0 and parent_in(before.by_id, id) is some(parent) {
     ancestors_stay_outside(before, after, root, parent, levels - 1)
-  }
-}
-
-// Below a level that has no nodes, there are no more.
-pub proof fn nothing_is_deeper(
-  by_id: IdMap<Node>,
-  root: NodeId,
-  last: Int,
-  id: NodeId,
-  levels: Int,
-) {
-  require last >= 0, every other: NodeId { not is_below(by_id, root, other, last) }
-  claim if is_below(by_id, root, id, levels) { levels < last }
-  decreases max(levels, 0)
-
-  if levels > last and parent_in(by_id, id) is some(parent) {
-    nothing_is_deeper(by_id, root, last, parent, levels - 1)
   }
 }

@@ -31,9 +31,10 @@ pub fn copy_fenced(
   claim Nodes.contains.calls.size + Nodes.names_down_to.calls.size <= 2
   claim Nodes.ancestors.calls.size <= 3
 
-  found = carried(nodes, policy, root, source, folder)
+  subtree = nodes.subtree(source)
+  found = carried(nodes, policy, root, source, subtree, folder)
   narrowed = all_narrowed(nodes, root, source, folder, found)
-  copies = nodes.add_copy(source, folder, name)
+  copies = nodes.add_copy(source, subtree, folder, name)
   for id, link in narrowed {
     invariant are_copies(copies, before, nodes) and nodes.child(folder, name) == copies[source]
     invariant nodes.only_adds_to(before, folder, name) and nodes.keeps_places_of(before)

@@ -4,24 +4,34 @@ part of nodes
 // For each node that was copied, its copy.
 pub type Copies = Map<NodeId, NodeId>
 
-// Adds a copy of `source` and all that's under it to `folder`. Files share their bytes, and links
-// still have their originals' fences.
-pub fn Nodes.add_copy(edit self, source: NodeId, folder: NodeId, name: Str) -> Copies {
-  proved require @has(source) and not @is_inside(source, folder)
+// Adds a copy of `source` and the rest of its subtree to `folder`. Files share their bytes, and
+// links still have their originals' fences.
+pub fn Nodes.add_copy(
+  edit self,
+  source: NodeId,
+  subtree: [Descendant],
+  folder: NodeId,
+  name: Str,
+) -> Copies {
+  proved require @has(source)
+    and is_subtree(self, source, subtree)
+    and not @is_inside(source, folder)
   proved require @is_folder(folder) and @child(folder, name) is none
   spec before = old self
   claim is_whole_copy(result, before, self, source) and @child(folder, name) == result.get(source)
   claim @only_adds_to(before, folder, name) and @keeps_places_of(before)
 
-  originals = @subtree(source)
+  spec originals = ids_of(subtree)
   var copies = Copies()
-  for done, id in originals {
+  for done, original in subtree {
     invariant every other: NodeId { copies.has(other) == originals[..done].has(other) }
     invariant are_copies(copies, before, self)
     invariant @child(folder, name) == copies.get(source)
     invariant @only_adds_to(before, folder, name)
     invariant @keeps_places_of(before)
 
+    id = original.id
+    prove id == originals[done]
     prove not copies.has(id) and before.is_inside(source, id) and before.has(id) and id != folder
     prove id == source or (parent_in(before.by_id, id) is some(up) and copies.has(up))
     prove every child: NodeId {
@@ -48,60 +58,6 @@ pub fn Nodes.add_copy(edit self, source: NodeId, folder: NodeId, name: Str) -> C
   }
 
   copies
-}
-
-// Returns a node and all that's under it, with each folder before its entries. It's a loop, since a
-// tree can be deeper than the stack.
-fn Nodes.subtree(self, root: NodeId) -> List<NodeId> {
-  proved require @has(root)
-  claim every id: NodeId { result.has(id) == @is_inside(root, id) }
-  claim is_top_down(self, root, result)
-
-  var found: List<NodeId> = [root], done: Size = 0
-  while done < found.size {
-    invariant done <= found.size and is_top_down(self, root, found)
-    invariant every id: NodeId {
-      found.has(id) == (id == root or (parent_in(@by_id, id) is some(up) and found[..done].has(up)))
-    }
-
-    proof parent_is_outside(self, root)
-    entries = @entries_of(found[done])
-    prove every id in entries { @is_inside(root, id) } by { is_under_by_parent(@by_id, root, id) }
-    prove every id in entries { not found.has(id) }
-    found.append(entries)
-    done += 1
-  }
-
-  prove every id: NodeId {
-    every height: Height {
-      if ancestor(@by_id, id, height.levels) == root { found.has(id) }
-    }
-  } by {
-    descendants_are_found(self, found, root, id, height.levels)
-  }
-
-  found
-}
-
-fn Nodes.entries_of(self, folder: NodeId) -> List<NodeId> {
-  proved require @has(folder)
-  claim every id: NodeId { result.has(id) == (parent_in(@by_id, id) == folder) }
-  claim are_distinct(result)
-
-  @at(folder).entries.values()
-}
-
-spec fn are_distinct(ids: [NodeId]) -> Bool {
-  every i in 0..ids.size {
-    every j in 0..i { ids[i] != ids[j] }
-  }
-}
-
-// Whether these start with `root`, and have each other node once, after its parent.
-spec fn is_top_down(nodes: Nodes, root: NodeId, ids: [NodeId]) -> Bool {
-  ids.first() == root and are_distinct(ids) and every i in 1..ids.size {
-    parent_in(nodes.by_id, ids[i]) is some(parent) and ids[..i].has(parent)
-  }
 }
 
 // Whether every node is still there as it was, but for one more name in `folder`.

@@ -16,13 +16,6 @@ spec fn is_place_for_copy(
   }
 }
 
-proof fn comes_after_parent(nodes: Nodes, root: NodeId, ids: [NodeId], at: Int, child: NodeId) {
-  require is_top_down(nodes, root, ids), 0 <= at < ids.size, nodes.is_inside(root, ids[at])
-  claim if parent_in(nodes.by_id, child) == ids[at] { not ids[..at].has(child) }
-
-  if nodes.has(root) { parent_is_outside(nodes, root) }
-}
-
 proof fn place_is_free(
   copies: Copies,
   before: Nodes,
@@ -70,26 +63,6 @@ proof fn one_more_copy(
   }
 
   claim are_copies(copies, before, now)
-}
-
-proof fn descendants_are_found(
-  nodes: Nodes,
-  found: [NodeId],
-  root: NodeId,
-  id: NodeId,
-  levels: Int,
-) {
-  require found.has(root)
-  require every next: NodeId {
-    if parent_in(nodes.by_id, next) is some(up) and found.has(up) { found.has(next) }
-  }
-
-  claim if ancestor(nodes.by_id, id, levels) == root { found.has(id) }
-  decreases max(levels, 0)
-
-  if levels > 0 and parent_in(nodes.by_id, id) is some(parent) {
-    descendants_are_found(nodes, found, root, parent, levels - 1)
-  }
 }
 
 // Giving a copied link another fence changes nothing else about a copy.

@@ -9,9 +9,10 @@ part copied_link_lemmas, copied_links
 
 import ./error { Error }
 import ./nodes {
-  Copies, Height, Link, NodeId, Nodes, Place, are_copies, copies_keep_places, copy_is_whole,
-  copy_of, is_whole_copy, paths_lead_to_copies, still_copies, is_below, is_under_by_parent,
-  is_under_is_transitive, nothing_is_deeper, on_one_line, parent_in, parent_is_outside, passes,
+  Copies, Descendant, Height, Link, NodeId, Nodes, Place, are_copies, copies_keep_places,
+  copy_is_whole, copy_of, is_whole_copy, paths_lead_to_copies, still_copies, is_below,
+  is_under_by_parent, is_under_is_transitive, has_one_level, is_subtree, on_one_line, parent_in,
+  parent_is_outside, passes,
 }
 import ./paths
 import ./resolve { LinkPolicy }
@@ -81,8 +82,8 @@ spec fn Found.is_right(self, nodes: Nodes, start: NodeId) -> Bool {
 }
 
 // Returns every link at or under a node.
-fn under(nodes: Nodes, start: NodeId) -> List<Found> {
-  proved require nodes.has(start)
+fn links_in(nodes: Nodes, start: NodeId, subtree: [Descendant]) -> List<Found> {
+  proved require nodes.has(start) and is_subtree(nodes, start, subtree)
   claim every link in result { nodes.has(link.id) and nodes.is_inside(start, link.id) }
   claim every link in result { link.is_right(nodes, start) }
   claim every id: NodeId {
@@ -99,46 +100,16 @@ fn under(nodes: Nodes, start: NodeId) -> List<Found> {
     }
   }
 
-  var found = List<Found>(), level: List<NodeId> = [start], levels: Size = 0
-  while not level.is_empty() {
-    invariant every id: NodeId { level.has(id) == is_below(nodes.by_id, start, id, levels) }
-    invariant every id: NodeId {
-      every height: Height {
-        if height.levels < levels
-            and is_below(nodes.by_id, start, id, height.levels)
-            and nodes.link(id) is not none {
-          found.any(link => link.id == id and link.levels == height.levels)
-        }
-      }
-    }
-
-    found.append(among(nodes, level, levels))
-    level = nodes.children_of(level)
-    levels += 1
-  }
-
-  prove every id: NodeId {
+  prove every next in subtree {
     every height: Height {
-      if is_below(nodes.by_id, start, id, height.levels) { height.levels < levels }
+      if is_below(nodes.by_id, start, next.id, height.levels) { height.levels == next.levels }
     }
   } by {
-    nothing_is_deeper(nodes.by_id, start, levels, id, height.levels)
+    has_one_level(nodes, start, next.id, next.levels, height.levels)
   }
 
-  found
-}
-
-// Returns the links among one level's nodes.
-fn among(nodes: Nodes, level: [NodeId], levels: Size) -> List<Found> {
-  claim every link in result {
-    level.has(link.id) and link.levels == levels and nodes.link(link.id)?.target == link.target
-  }
-
-  claim every id in level {
-    if nodes.link(id) is not none { result.any(link => link.id == id) }
-  }
-
-  level.filter_map(id => nodes.link(id).map(link => Found { id, target: link.target, levels }))
+  subtree.filter_map(next => nodes.link(next.id)
+    .map(link => Found { id: next.id, target: link.target, levels: next.levels }))
 }
 
 // Whether these links would stay inside, if the node that they were found under were in `folder`.
@@ -226,7 +197,7 @@ pub fn prepare_move(
     }
   }
 
-  found = carried(nodes, policy, root, moved, folder)
+  found = carried(nodes, policy, root, moved, nodes.subtree(moved), folder)
   fence_in(edit nodes, root, moved, folder, found)
 }
 
@@ -236,8 +207,10 @@ fn carried(
   policy: LinkPolicy,
   root: NodeId,
   moved: NodeId,
+  subtree: [Descendant],
   folder: NodeId,
 ) -> List<Found> {
+  proved require is_subtree(nodes, moved, subtree)
   proved require nodes.is_folder(root) and nodes.has(moved) and nodes.has(folder)
   proved require nodes.is_inside(root, moved) and nodes.is_inside(root, folder)
   proved require are_fenced(nodes)
@@ -263,7 +236,7 @@ fn carried(
 
   // The depth needn't change, since a wider handle may have left a link here that already leads
   // out.
-  found = under(nodes, moved)
+  found = links_in(nodes, moved, subtree)
   if policy is :stay_inside and not all_stay_inside(nodes, root, folder, found) {
     fail Error.link_outside
   }

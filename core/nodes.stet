@@ -1,6 +1,6 @@
 // The tree itself: folders, files and links that are found by id. It knows nothing of paths or
 // handles. An id survives a rename, and never finds anything again once its node is removed.
-part ancestry, copies, copy_lemmas, places
+part ancestry, copies, copy_lemmas, places, subtrees
 
 import idmap { Id, IdMap }
 
@@ -95,16 +95,6 @@ pub fn Nodes.child(self, folder: NodeId, name: Str) -> NodeId? {
   }
 
   (try @by_id.get(folder)).entries.get(name)
-}
-
-// Returns the entries of all these folders.
-pub fn Nodes.children_of(self, folders: [NodeId]) -> List<NodeId> {
-  proved require every folder in folders { @has(folder) }
-  claim every id: NodeId {
-    result.has(id) == (parent_in(@by_id, id) is some(parent) and folders.has(parent))
-  }
-
-  folders.flat_map(folder => @at(folder).entries.values())
 }
 
 pub fn Nodes.contains(self, root: NodeId, id: NodeId) -> Bool {
