@@ -124,11 +124,7 @@ spec fn holds_moved_links_at(
   to: Spot,
 ) -> Bool {
   moved = id_at(before, from) else return false
-  id_at(before, to) == moved or every id: NodeId {
-    if before.link(id) is not none and before.is_inside(moved, id) {
-      links.is_held_in(after, root, id)
-    }
-  }
+  id_at(before, to) == moved or links.holds_moved_links(before, after, root, moved)
 }
 
 // The same, of the links that a copy made. None has a wider fence than its original, either.
@@ -369,20 +365,7 @@ fn rename(edit nodes: Nodes, scope: Scope, from: Spot, to: Spot) {
   if replaced == id { return }
   if nodes.contains(id, to.folder) { fail Error.into_itself }
   if replaced is some(other) { check_replacement(nodes, id, other) }
-
-  links.prepare_move(edit nodes, scope.policy, scope.root, id, to.folder)
-
-  proof is_under_is_transitive(nodes.by_id, scope.root, id)
-  proof if replaced is some(other) { is_under_by_parent(nodes.by_id, id, other) }
-  if replaced is some(other) { nodes.remove(other) }
-  spec ready = nodes
-  prove every link: NodeId {
-    if (old nodes).link(link) is not none and (old nodes).is_inside(id, link) {
-      links.is_ready(ready, scope.root, id, to.folder, link)
-    }
-  }
-
-  nodes.move(id, to.folder, name)
+  links.move_fenced(edit nodes, scope, id, to.folder, name)
 }
 
 // A folder may replace an empty folder, and a file or a link may replace a file or a link.
@@ -415,7 +398,7 @@ fn copy_entry(edit nodes: Nodes, scope: Scope, from: Spot, to: Spot) {
   name = to.name else fail Error.no_name
   if nodes.contains(id, to.folder) { fail Error.into_itself }
   if to.node(nodes) is not none { fail Error.exists }
-  links.copy_fenced(edit nodes, scope.policy, scope.root, id, to.folder, name)
+  links.copy_fenced(edit nodes, scope, id, to.folder, name)
 }
 
 fn remove(edit nodes: Nodes, spot: Spot) {

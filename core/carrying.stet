@@ -1,290 +1,271 @@
 // How a rename and a copy carry links to another folder.
+//
+// Both start with `carried_links`, which refuses the trip or gives each link's new fence. Otherwise
+// a copy could take a link out of its fence, or give a plugin one with the host's. They only differ
+// in which links get those fences: the ones that moved, or the new ones.
 part of links
 
-// Gets the links at or under `moved` ready for `root`'s handle to move it to `folder`, or refuses.
-pub fn prepare_move(
-  edit nodes: Nodes,
-  policy: LinkPolicy,
-  root: NodeId,
-  moved: NodeId,
-  folder: NodeId,
-) {
-  proved require nodes.is_folder(root) and nodes.has(moved) and nodes.has(folder)
-  proved require nodes.is_inside(root, moved) and nodes.is_inside(root, folder)
-  proved require are_fenced(nodes)
-  claim fails
-    == (leaves_fence(old nodes, root, moved, folder)
-      or (policy is :stay_inside and any_may_leave(old nodes, root, folder, moved)))
-  claim if fails e { e == Error.link_outside and identical(nodes, old nodes) }
-  claim are_fenced(nodes) and no_fence_widens(old nodes, nodes)
-  claim nodes.keeps_places_of(old nodes)
-  claim Nodes.contains.calls.size + Nodes.names_down_to.calls.size <= 2
-  claim Nodes.ancestors.calls.size <= 3
-  claim if succeeds {
-    every id: NodeId {
-      if (old nodes).link(id) is not none and (old nodes).is_inside(moved, id) {
-        is_ready(nodes, root, moved, folder, id)
-          and parent_in(nodes.by_id, id) == parent_in((old nodes).by_id, id)
-      } else {
-        identical(nodes.by_id.get(id), (old nodes).by_id.get(id))
-      }
-    }
+// A link that goes along, and the fence that it's to have when it gets there.
+data Carried { id: NodeId, fence: NodeId }
+
+// Has a handle move `source` to a name in `folder`, in place of any entry that has that name.
+pub fn move_fenced(edit nodes: Nodes, scope: Scope, source: NodeId, folder: NodeId, name: Str) {
+  proved require is_trip(nodes, scope.root, source, folder) and are_fenced(nodes)
+  proved require if nodes.child(folder, name) is some(replaced) {
+    replaced != source and nodes.at(replaced).entries.is_empty()
   }
 
-  found = carried(nodes, policy, root, moved, nodes.subtree(moved), folder)
-  fence_in(edit nodes, root, moved, folder, found)
+  spec before = old nodes
+  claim fails == stops_trip(before, scope, source, folder)
+  claim if fails e { e == Error.link_outside and identical(nodes, before) }
+  claim are_fenced(nodes) and no_fence_widens(before, nodes)
+  claim nodes.keeps_outside_of(before, scope.root)
+  claim if succeeds {
+    nodes.child(folder, name) == source and holds_moved_links(before, nodes, scope.root, source)
+  }
+
+  claim Nodes.contains.calls.size + Nodes.names_down_to.calls.size <= 2
+  claim Nodes.ancestors.calls.size <= 3
+
+  carried = carried_links(nodes, scope, source, nodes.subtree(source), folder)
+  proof is_under_by_parent(nodes.by_id, nodes.top, source)
+  proof is_under_is_transitive(nodes.by_id, scope.root, source)
+  proof is_under_by_parent(nodes.by_id, scope.root, source)
+  if nodes.child(folder, name) is some(replaced) {
+    proof is_under_by_parent(nodes.by_id, source, replaced)
+    proof is_under_by_parent(nodes.by_id, scope.root, replaced)
+    nodes.remove(replaced)
+  }
+
+  prove every link in carried {
+    nodes.has(link.id)
+      and nodes.link(link.id) is not none
+      and nodes.is_kept_by_move(link.fence, source, folder)
+      and fits(nodes, scope.root, link.id, link.fence)
+  }
+
+  nodes.move(source, folder, name)
+  for done, link in carried {
+    invariant nodes.child(folder, name) == source and nodes.keeps_outside_of(before, scope.root)
+    invariant every other in carried {
+      nodes.link(other.id) is not none and fits(nodes, scope.root, other.id, other.fence)
+    }
+
+    invariant every at in 0..done { nodes.link(carried[at].id)?.fence == carried[at].fence }
+    invariant every id: NodeId {
+      if nodes.link(id) is some(other) {
+        before.link(id) is some(was)
+          and (before.is_inside(source, id) or (other == was and nodes.is_inside(was.fence, id)))
+      }
+    }
+
+    nodes.set_fence(link.id, link.fence)
+  }
 }
 
-// Has `root`'s handle copy `source` to `folder`, or refuses as it would refuse to move it there.
-pub fn copy_fenced(
-  edit nodes: Nodes,
-  policy: LinkPolicy,
-  root: NodeId,
-  source: NodeId,
-  folder: NodeId,
-  name: Str,
-) {
-  proved require nodes.is_folder(root) and nodes.has(source) and nodes.is_folder(folder)
-  proved require nodes.is_inside(root, source) and nodes.is_inside(root, folder)
-  proved require not nodes.is_inside(source, folder) and nodes.child(folder, name) is none
-  proved require are_fenced(nodes)
+// Has a handle copy `source` to a free name in `folder`. If a link's fence is copied too, the new
+// link gets the copy.
+pub fn copy_fenced(edit nodes: Nodes, scope: Scope, source: NodeId, folder: NodeId, name: Str) {
+  proved require is_trip(nodes, scope.root, source, folder) and are_fenced(nodes)
+  proved require nodes.child(folder, name) is none
   spec before = old nodes
-  claim fails
-    == (leaves_fence(before, root, source, folder)
-      or (policy is :stay_inside and any_may_leave(before, root, folder, source)))
+  claim fails == stops_trip(before, scope, source, folder)
   claim if fails e { e == Error.link_outside and identical(nodes, before) }
   claim are_fenced(nodes)
   claim if succeeds { nodes.only_adds_to(before, folder, name) }
   claim if succeeds {
     nodes.child(folder, name) is some(copy_id)
       and nodes.has_copy(before, source, copy_id)
-      and holds_copied_links(before, nodes, root, source, copy_id)
+      and holds_copied_links(before, nodes, scope.root, source, copy_id)
   }
 
   claim Nodes.contains.calls.size + Nodes.names_down_to.calls.size <= 2
   claim Nodes.ancestors.calls.size <= 3
 
   subtree = nodes.subtree(source)
-  found = carried(nodes, policy, root, source, subtree, folder)
-  narrowed = all_narrowed(nodes, root, source, folder, found)
+  carried = carried_links(nodes, scope, source, subtree, folder)
   copies = nodes.add_copy(source, subtree, folder, name)
-  for id, link in narrowed {
+  for done, link in carried {
     invariant are_copies(copies, before, nodes) and nodes.child(folder, name) == copies[source]
     invariant nodes.only_adds_to(before, folder, name) and nodes.keeps_places_of(before)
-    invariant every done: NodeId {
-      if narrowed.get(done) is some(moved) and not _rest.has(done) {
-        nodes.link(copies[done])?.fence == (copies.get(moved.fence) else moved.fence)
-      }
+    invariant every at in 0..done {
+      nodes.link(copies[carried[at].id])?.fence
+        == (copies.get(carried[at].fence) else carried[at].fence)
     }
 
     spec was = nodes
-    fence = copies.get(link.fence) else link.fence
-    nodes.overwrite(copies[id], :link(Link { ..link, fence }))
-    proof still_copies(copies, before, was, nodes, copies[id])
+    nodes.set_fence(copies[link.id], copies.get(link.fence) else link.fence)
+    proof still_copies(copies, before, was, nodes, copies[link.id])
   }
 
   proof copy_is_whole(copies, before, nodes, source)
-  proof copy_is_fenced(copies, narrowed, before, nodes, root, source, folder, name)
+  proof copy_is_fenced(copies, carried, before, nodes, scope.root, source, folder, name)
 }
 
-// Returns the links at or under `moved`, or refuses if `root`'s handle can't take them to `folder`.
-fn carried(
+// Returns the links in the subtree of `source`, or refuses if the handle can't take them to
+// `folder`.
+fn carried_links(
   nodes: Nodes,
-  policy: LinkPolicy,
-  root: NodeId,
-  moved: NodeId,
+  scope: Scope,
+  source: NodeId,
   subtree: [Descendant],
   folder: NodeId,
-) -> List<Found> {
-  proved require is_subtree(nodes, moved, subtree)
-  proved require nodes.is_folder(root) and nodes.has(moved) and nodes.has(folder)
-  proved require nodes.is_inside(root, moved) and nodes.is_inside(root, folder)
-  proved require are_fenced(nodes)
-  claim fails
-    == (leaves_fence(nodes, root, moved, folder)
-      or (policy is :stay_inside and any_may_leave(nodes, root, folder, moved)))
+) -> List<Carried> {
+  proved require is_trip(nodes, scope.root, source, folder) and are_fenced(nodes)
+  proved require is_subtree(nodes, source, subtree)
+  claim fails == stops_trip(nodes, scope, source, folder)
   claim if fails e { e == Error.link_outside }
+  claim if succeeds { are_carried(result, nodes, scope.root, source, folder) }
   claim Nodes.contains.calls.size + Nodes.names_down_to.calls.size <= 2
-  claim Nodes.ancestors.calls.size == 0
-  claim if succeeds and nodes.link(moved)?.fence is some(fence) { nodes.is_inside(fence, folder) }
-  claim if succeeds {
-    every id: NodeId {
-      result.any(link => link.id == id)
-        == (nodes.link(id) is not none and nodes.is_inside(moved, id))
-    }
-  }
+  claim Nodes.ancestors.calls.size <= 3
 
-  if nodes.link(moved)?.fence is some(fence) {
-    proof on_one_line(nodes.by_id, fence, root, moved)
+  root = scope.root
+  if nodes.link(source)?.fence is some(fence) {
+    proof on_one_line(nodes.by_id, fence, root, source)
     proof if nodes.is_inside(fence, root) { is_under_is_transitive(nodes.by_id, fence, root) }
     if not nodes.contains(fence, folder) { fail Error.link_outside }
   }
 
+  // The rest walks up the tree, which is only worth doing for a link.
+  found = links_in(nodes, source, subtree)
+  if found.is_empty() { return [] }
+
   // The depth needn't change, since a wider handle may have left a link here that already leads
   // out.
-  found = links_in(nodes, moved, subtree)
-  if policy is :stay_inside and not all_stay_inside(nodes, root, folder, found) {
+  if scope.policy is :stay_inside and not all_stay_inside(nodes, root, folder, found) {
     fail Error.link_outside
   }
 
-  found
+  all_narrowed(nodes, root, source, folder, found)
+}
+
+// Whether these are just the links at or under `source`, each with one fence that's right for it.
+spec fn are_carried(
+  carried: [Carried],
+  nodes: Nodes,
+  root: NodeId,
+  source: NodeId,
+  folder: NodeId,
+) -> Bool {
+  (every link in carried {
+    nodes.is_inside(source, link.id)
+      and is_narrowed(nodes, root, source, folder, link.id, link.fence)
+  })
+    and (every a in carried {
+      every b in carried {
+        if a.id == b.id { a.fence == b.fence }
+      }
+    })
+    and every id: NodeId {
+      if nodes.link(id) is not none and nodes.is_inside(source, id) {
+        carried.any(link => link.id == id)
+      }
+    }
 }
 
 // A link that's this many levels below the node where a search began.
-data Found { id: NodeId, target: Text, levels: Size }
+data Found { id: NodeId, link: read Link, levels: Size }
 
-spec fn Found.is_right(self, nodes: Nodes, start: NodeId) -> Bool {
-  is_below(nodes.by_id, start, @id, @levels) and nodes.link(@id)?.target == @target
+// Whether these are just the links at or under `source`, each with its level.
+spec fn are_found(found: [Found], nodes: Nodes, source: NodeId) -> Bool {
+  (every next in found {
+    nodes.link(next.id) == next.link
+      and nodes.is_inside(source, next.id)
+      and is_below(nodes.by_id, source, next.id, next.levels)
+  })
+    and every id: NodeId {
+      if nodes.link(id) is not none and nodes.is_inside(source, id) {
+        found.any(next => next.id == id)
+      }
+    }
 }
 
-// Returns every link at or under a node.
-fn links_in(nodes: Nodes, start: NodeId, subtree: [Descendant]) -> List<Found> {
-  proved require nodes.has(start) and is_subtree(nodes, start, subtree)
-  claim every link in result { nodes.has(link.id) and nodes.is_inside(start, link.id) }
-  claim every link in result { link.is_right(nodes, start) }
-  claim every id: NodeId {
-    if nodes.is_inside(start, id) and nodes.link(id) is not none {
-      result.any(link => link.id == id)
-    }
-  }
-
+fn links_in(nodes: Nodes, source: NodeId, subtree: [Descendant]) -> List<Found> {
+  proved require nodes.has(source) and is_subtree(nodes, source, subtree)
+  claim are_found(result, nodes, source)
   claim every id: NodeId {
     every height: Height {
-      if is_below(nodes.by_id, start, id, height.levels) and nodes.link(id) is not none {
-        result.any(link => link.id == id and link.levels == height.levels)
+      if is_below(nodes.by_id, source, id, height.levels) and nodes.link(id) is not none {
+        result.any(next => next.id == id and next.levels == height.levels)
       }
     }
   }
 
   prove every next in subtree {
     every height: Height {
-      if is_below(nodes.by_id, start, next.id, height.levels) { height.levels == next.levels }
+      if is_below(nodes.by_id, source, next.id, height.levels) { height.levels == next.levels }
     }
   } by {
-    has_one_level(nodes, start, next.id, next.levels, height.levels)
+    has_one_level(nodes, source, next.id, next.levels, height.levels)
   }
 
-  subtree.filter_map(next => nodes.link(next.id)
-    .map(link => Found { id: next.id, target: link.target, levels: next.levels }))
+  subtree.filter_map(next => Found {
+    id: next.id,
+    link: try nodes.link(next.id),
+    levels: next.levels,
+  })
 }
 
 // Whether these links would stay inside, if the node that they were found under were in `folder`.
 fn all_stay_inside(nodes: Nodes, root: NodeId, folder: NodeId, found: [Found]) -> Bool {
   proved require nodes.has(folder) and nodes.is_inside(root, folder)
-  claim result
-    == every link in found { not may_leave(nodes, root, folder, link.target, link.levels) }
+  claim result == every next in found {
+    not may_leave(nodes, root, folder, next.link.target, next.levels)
+  }
 
-  if found.is_empty() { return true }
   depth = nodes.depth(root, folder)
-  found.all(link => stays_inside(link.target, depth + link.levels))
+  found.all(next => stays_inside(next.link.target, depth + next.levels))
 }
 
-// Returns each of these links as it would be, if `root`'s handle moved `moved` to `folder`.
+// Gives each of these links the fence that it needs, for `root`'s handle to take it to `folder`.
 fn all_narrowed(
   nodes: Nodes,
   root: NodeId,
-  moved: NodeId,
+  source: NodeId,
   folder: NodeId,
   found: [Found],
-) -> Map<NodeId, Link> {
-  proved require nodes.has(root) and nodes.has(moved) and nodes.has(folder)
-  proved require nodes.is_inside(root, moved) and nodes.is_inside(root, folder)
-  proved require not nodes.is_inside(moved, folder) and are_fenced(nodes)
-  proved require if nodes.link(moved)?.fence is some(fence) { nodes.is_inside(fence, folder) }
-  proved require every link in found {
-    nodes.link(link.id) is not none and nodes.is_inside(moved, link.id)
-  }
-
-  claim every id: NodeId { result.has(id) == found.any(link => link.id == id) }
-  claim every id, link in result { is_narrowed(nodes, root, moved, folder, id, link) }
+) -> List<Carried> {
+  proved require is_trip(nodes, root, source, folder) and are_fenced(nodes)
+  proved require if nodes.link(source)?.fence is some(fence) { nodes.is_inside(fence, folder) }
+  proved require are_found(found, nodes, source)
+  claim are_carried(result, nodes, root, source, folder)
   claim Nodes.contains.calls.size + Nodes.names_down_to.calls.size == 0
   claim Nodes.ancestors.calls.size <= 3
 
-  var narrowed = Map<NodeId, Link>()
-  if found.is_empty() { return narrowed }
-
-  trip = Trip.new(nodes, root, moved, folder)
-  for done, next in found {
-    invariant every id: NodeId { narrowed.has(id) == found[..done].any(link => link.id == id) }
-
-    link = nodes.link(next.id) else panic("only links are found")
-    proof trip_narrows(nodes, trip, folder, next.id, link)
-    narrowed[next.id] = Link { ..link, fence: trip.narrowed(link.fence) }
+  trip = Trip.new(nodes, root, source, folder)
+  prove every next in found {
+    is_narrowed(nodes, root, source, folder, next.id, trip.narrowed(next.link.fence))
+  } by {
+    trip_narrows(nodes, trip, folder, next.id, next.link)
   }
 
-  narrowed
+  found.map(next => Carried { id: next.id, fence: trip.narrowed(next.link.fence) })
 }
 
-// A trip that `root`'s handle takes `moved` on, to another folder. The folders above each of the
+// A trip that `root`'s handle takes `source` on, to another folder. The folders above each of the
 // three are found once, and not for each link.
 type Trip {
   root: NodeId,
-  moved: NodeId,
+  source: NodeId,
   above_root: Set<NodeId>,
-  above_moved: Set<NodeId>,
+  above_source: Set<NodeId>,
   above_folder: Set<NodeId>,
 }
 
-fn Trip.new(nodes: Nodes, root: NodeId, moved: NodeId, folder: NodeId) -> Trip {
-  proved require nodes.has(root) and nodes.has(moved) and nodes.has(folder)
+fn Trip.new(nodes: Nodes, root: NodeId, source: NodeId, folder: NodeId) -> Trip {
+  proved require nodes.has(root) and nodes.has(source) and nodes.has(folder)
 
   Trip {
     root,
-    moved,
+    source,
     above_root: nodes.ancestors(root),
-    above_moved: nodes.ancestors(moved),
+    above_source: nodes.ancestors(source),
     above_folder: nodes.ancestors(folder),
   }
 }
 
-// A fence that's wider than `root` becomes `root`, and one that's left behind becomes `moved`.
+// A fence that's wider than `root` becomes `root`, and one that's left behind becomes `source`.
 fn Trip.narrowed(self, fence: NodeId) -> NodeId {
-  is_left_behind = @above_moved.has(fence) and not @above_folder.has(fence)
-  if @above_root.has(fence) { @root } else if is_left_behind { @moved } else { fence }
-}
-
-// Narrows the fences of the links under `moved`, before `root`'s handle moves it to `folder`.
-fn fence_in(edit nodes: Nodes, root: NodeId, moved: NodeId, folder: NodeId, found: [Found]) {
-  proved require nodes.is_folder(root) and nodes.has(moved) and nodes.has(folder)
-  proved require nodes.is_inside(root, moved) and nodes.is_inside(root, folder)
-  proved require are_fenced(nodes)
-  proved require if nodes.link(moved)?.fence is some(fence) { nodes.is_inside(fence, folder) }
-  proved require every link in found {
-    nodes.link(link.id) is not none and nodes.is_inside(moved, link.id)
-  }
-
-  claim every link in found { is_ready(nodes, root, moved, folder, link.id) }
-  claim are_fenced(nodes) and no_fence_widens(old nodes, nodes)
-  claim changes_only(old nodes, nodes, found)
-
-  if found.is_empty() { return }
-
-  trip = Trip.new(nodes, root, moved, folder)
-  for done, next in found {
-    invariant every i in 0..done { is_ready(nodes, root, moved, folder, found[i].id) }
-    invariant are_fenced(nodes) and no_fence_widens(old nodes, nodes)
-    invariant changes_only(old nodes, nodes, found)
-    invariant if nodes.link(moved)?.fence is some(fence) { nodes.is_inside(fence, folder) }
-
-    link = nodes.link(next.id) else panic("only links are found")
-    was = link.fence
-    proof is_under_is_transitive(nodes.by_id, root, moved)
-    proof on_one_line(nodes.by_id, was, root, next.id)
-    proof if (old nodes).link(next.id)?.fence is some(first) and first != was {
-      is_under_is_transitive((old nodes).by_id, first, was)
-    }
-
-    nodes.overwrite(next.id, :link(Link { ..link, fence: trip.narrowed(was) }))
-  }
-}
-
-// Whether these links are still links, and nothing else is different.
-spec fn changes_only(before: Nodes, after: Nodes, found: [Found]) -> Bool {
-  after.keeps_places_of(before) and every id: NodeId {
-    if found.any(link => link.id == id) {
-      after.link(id) is not none and parent_in(after.by_id, id) == parent_in(before.by_id, id)
-    } else {
-      identical(after.by_id.get(id), before.by_id.get(id))
-    }
-  }
+  is_left_behind = @above_source.has(fence) and not @above_folder.has(fence)
+  if @above_root.has(fence) { @root } else if is_left_behind { @source } else { fence }
 }

@@ -1,34 +1,31 @@
-// Lemmas on why a copy's links are under their fences, and why no fence is wider.
+// Lemmas on why carried links are under their fences, and why no fence is wider.
 part of links
 
 proof fn trip_narrows(nodes: Nodes, trip: Trip, folder: NodeId, id: NodeId, link: Link) {
   spec root = trip.root
-  spec moved = trip.moved
+  spec source = trip.source
 
-  require nodes.has(moved), nodes.link(id) == link, nodes.is_inside(moved, id), are_fenced(nodes)
-  require nodes.is_inside(root, moved), nodes.is_inside(root, folder)
-  require not nodes.is_inside(moved, folder), id != moved or nodes.is_inside(link.fence, folder)
+  require nodes.has(source), nodes.link(id) == link, nodes.is_inside(source, id), are_fenced(nodes)
+  require nodes.is_inside(root, source), nodes.is_inside(root, folder)
+  require not nodes.is_inside(source, folder), id != source or nodes.is_inside(link.fence, folder)
   require trip.above_root.has(link.fence) == nodes.is_inside(link.fence, root)
-  require trip.above_moved.has(link.fence) == nodes.is_inside(link.fence, moved)
+  require trip.above_source.has(link.fence) == nodes.is_inside(link.fence, source)
   require trip.above_folder.has(link.fence) == nodes.is_inside(link.fence, folder)
 
-  claim is_narrowed(nodes, root, moved, folder, id, Link {
-    ..link,
-    fence: trip.narrowed(link.fence),
-  })
+  claim is_narrowed(nodes, root, source, folder, id, trip.narrowed(link.fence))
 
   was = link.fence
-  is_under_is_transitive(nodes.by_id, root, moved)
-  on_one_line(nodes.by_id, was, moved, id)
+  is_under_is_transitive(nodes.by_id, root, source)
+  on_one_line(nodes.by_id, was, source, id)
   is_under_by_parent(nodes.by_id, root, root)
-  parent_is_outside(nodes, moved)
-  if nodes.is_inside(moved, was) { is_under_is_transitive(nodes.by_id, moved, was) }
-  if nodes.is_inside(moved, root) { is_under_is_transitive(nodes.by_id, moved, root) }
+  parent_is_outside(nodes, source)
+  if nodes.is_inside(source, was) { is_under_is_transitive(nodes.by_id, source, was) }
+  if nodes.is_inside(source, root) { is_under_is_transitive(nodes.by_id, source, root) }
 }
 
 proof fn copy_is_fenced(
   copies: Copies,
-  narrowed: Map<NodeId, Link>,
+  carried: [Carried],
   before: Nodes,
   after: Nodes,
   root: NodeId,
@@ -40,12 +37,9 @@ proof fn copy_is_fenced(
   require before.is_folder(folder), before.is_inside(root, folder), before.has(root)
   require after.child(folder, name) == copies.get(source)
   require after.only_adds_to(before, folder, name), after.keeps_places_of(before)
-  require every id: NodeId {
-    if copies.has(id) and before.link(id) is not none {
-      narrowed.get(id) is some(link)
-        and is_narrowed(before, root, source, folder, id, link)
-        and after.link(copies[id])?.fence == (copies.get(link.fence) else link.fence)
-    }
+  require are_carried(carried, before, root, source, folder)
+  require every link in carried {
+    after.link(copies[link.id])?.fence == (copies.get(link.fence) else link.fence)
   }
 
   claim are_fenced(after)
@@ -61,8 +55,8 @@ proof fn copy_is_fenced(
         and is_no_wider(before, after, source, copy_id, was.fence, link.fence)
     }
   } by {
-    if narrowed.get(id) is some(link) {
-      link_is_fenced(copies, before, after, root, source, folder, id, link)
+    if carried.first_where(next => next.id == id) is some(link) {
+      link_is_fenced(copies, before, after, root, source, folder, id, link.fence)
     }
   }
 
@@ -87,17 +81,17 @@ proof fn link_is_fenced(
   source: NodeId,
   folder: NodeId,
   id: NodeId,
-  link: Link,
+  narrowed: NodeId,
 ) {
   require is_whole_copy(copies, before, after, source), copies.has(id)
   require before.is_folder(folder), before.is_inside(root, folder), before.has(root)
   require parent_in(after.by_id, copies[source]) == folder, after.keeps_places_of(before)
-  require is_narrowed(before, root, source, folder, id, link)
+  require is_narrowed(before, root, source, folder, id, narrowed)
   require every other: NodeId {
     if before.has(other) { after.has(other) }
   }
 
-  spec fence = copies.get(link.fence) else link.fence
+  spec fence = copies.get(narrowed) else narrowed
   claim fence != copies[id] and after.is_inside(fence, copies[id]) and after.is_inside(root, fence)
   claim before.link(id) is some(was)
     and is_no_wider(before, after, source, copies[source], was.fence, fence)
@@ -105,15 +99,15 @@ proof fn link_is_fenced(
   copy_id = copies[source]
   copies_keep_places(copies, before, after, source, source)
   is_under_is_transitive(after.by_id, root, copy_id)
-  if copies.has(link.fence) {
-    copies_keep_places(copies, before, after, source, link.fence)
+  if copies.has(narrowed) {
+    copies_keep_places(copies, before, after, source, narrowed)
     prove every place: Place {
       after.find(copy_id, place.names) == copy_of(copies, before.find(source, place.names))
     } by {
       paths_lead_to_copies(copies, before, after, source, place.names)
     }
   } else {
-    is_under_by_parent(before.by_id, root, link.fence)
-    is_under_is_transitive(after.by_id, link.fence, copy_id)
+    is_under_by_parent(before.by_id, root, narrowed)
+    is_under_is_transitive(after.by_id, narrowed, copy_id)
   }
 }

@@ -32,41 +32,52 @@ pub spec fn leaves_fence(nodes: Nodes, root: NodeId, id: NodeId, folder: NodeId)
     and not nodes.is_inside(fence, folder)
 }
 
-// Whether a link has a fence inside `root` that it stays under, when `moved` goes to `folder`.
-pub spec fn is_ready(
-  nodes: Nodes,
-  root: NodeId,
-  moved: NodeId,
-  folder: NodeId,
-  id: NodeId,
-) -> Bool {
-  nodes.link(id)?.fence is some(fence)
-    and nodes.is_inside(root, fence)
-    and nodes.is_kept_by_move(fence, moved, folder)
+// Whether `root`'s handle could move or copy `source` to `folder`, if no link were in the way.
+pub spec fn is_trip(nodes: Nodes, root: NodeId, source: NodeId, folder: NodeId) -> Bool {
+  nodes.is_folder(root)
+    and nodes.has(source)
+    and nodes.is_folder(folder)
+    and nodes.is_inside(root, source)
+    and nodes.is_inside(root, folder)
+    and not nodes.is_inside(source, folder)
 }
 
-// Whether `link` is the link `id`, with a fence inside `root` that's no wider. That fence either
-// goes along with `moved`, or is above `folder` too.
+// Whether a link at or under `source` keeps a handle from moving or copying it to `folder`.
+pub spec fn stops_trip(nodes: Nodes, scope: Scope, source: NodeId, folder: NodeId) -> Bool {
+  leaves_fence(nodes, scope.root, source, folder)
+    or (scope.policy is :stay_inside and any_may_leave(nodes, scope.root, folder, source))
+}
+
+// Whether `fence` could hold the link `id` inside `root`.
+spec fn fits(nodes: Nodes, root: NodeId, id: NodeId, fence: NodeId) -> Bool {
+  fence != id and nodes.is_inside(fence, id) and nodes.is_inside(root, fence)
+}
+
+// Whether `fence` fits the link `id`, and is no wider than the one that it has. It also either goes
+// along with `source`, or is above `folder` too.
 spec fn is_narrowed(
   nodes: Nodes,
   root: NodeId,
-  moved: NodeId,
+  source: NodeId,
   folder: NodeId,
   id: NodeId,
-  link: Link,
+  fence: NodeId,
 ) -> Bool {
-  was = nodes.link(id) else return false
-  link.target == was.target
-    and link.fence != id
-    and nodes.is_inside(link.fence, id)
-    and nodes.is_inside(root, link.fence)
-    and nodes.is_inside(was.fence, link.fence)
-    and if nodes.is_inside(moved, was.fence) {
-      link.fence == was.fence
+  was = nodes.link(id)?.fence else return false
+  fits(nodes, root, id, fence)
+    and nodes.is_inside(was, fence)
+    and if nodes.is_inside(source, was) {
+      fence == was
     } else {
-      link.fence == moved
-        or (not nodes.is_inside(moved, link.fence) and nodes.is_inside(link.fence, folder))
+      fence == source or (not nodes.is_inside(source, fence) and nodes.is_inside(fence, folder))
     }
+}
+
+// Whether every link that was at or under `source` is now held inside `root`.
+pub spec fn holds_moved_links(before: Nodes, after: Nodes, root: NodeId, source: NodeId) -> Bool {
+  every id: NodeId {
+    if before.link(id) is not none and before.is_inside(source, id) { is_held_in(after, root, id) }
+  }
 }
 
 // Whether each link in `copy_id`, which is a copy of `source`, is held inside `root`, and reaches

@@ -15,7 +15,7 @@ import ./nodes {
   parent_is_outside, passes,
 }
 import ./paths
-import ./resolve { LinkPolicy }
+import ./resolve { Scope }
 
 // Whether a target is absolute, or has a `..` after a name.
 spec fn is_unsafe(target: Str) -> Bool {
@@ -39,22 +39,22 @@ pub spec fn may_leave(
 }
 
 // The same, of any link at or under a node, if that were moved to `folder`.
-pub spec fn any_may_leave(nodes: Nodes, root: NodeId, folder: NodeId, moved: NodeId) -> Bool {
+pub spec fn any_may_leave(nodes: Nodes, root: NodeId, folder: NodeId, source: NodeId) -> Bool {
   any id: NodeId {
-    any height: Height { would_leave(nodes, root, folder, moved, id, height) }
+    any height: Height { would_leave(nodes, root, folder, source, id, height) }
   }
 }
 
-// Whether `id` is such a link, and is that far below `moved`.
+// Whether `id` is such a link, and is that far below `source`.
 pub spec fn would_leave(
   nodes: Nodes,
   root: NodeId,
   folder: NodeId,
-  moved: NodeId,
+  source: NodeId,
   id: NodeId,
   height: Height,
 ) -> Bool {
-  is_below(nodes.by_id, moved, id, height.levels)
+  is_below(nodes.by_id, source, id, height.levels)
     and nodes.link(id) is some(link)
     and may_leave(nodes, root, folder, link.target, height.levels)
 }

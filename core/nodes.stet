@@ -234,6 +234,27 @@ pub fn Nodes.overwrite(edit self, id: NodeId, take content: Content) {
   }
 }
 
+pub fn Nodes.set_fence(edit self, id: NodeId, fence: NodeId) {
+  proved require @link(id) is not none
+  claim (old self).link(id) is some(was) and @link(id) == Link { ..was, fence }
+  claim identical(@at(id).entries, (old self).at(id).entries)
+  claim every other: NodeId {
+    other == id or identical(@by_id.get(other), (old @by_id).get(other))
+  }
+
+  claim every root: NodeId {
+    every other: NodeId { @is_inside(root, other) == (old self).is_inside(root, other) }
+  }
+
+  if edit @by_id.at(id).content is :link(link) { link.fence = fence }
+  prove every root: NodeId {
+    every other: NodeId { @is_inside(root, other) == (old self).is_inside(root, other) }
+  } by {
+    leaf_changes_no_other(old @by_id, @by_id, id, root)
+    is_under_by_parent(@by_id, root, id)
+  }
+}
+
 // Whether all that's under `root` is still there once `moved` has gone to `folder`.
 pub spec fn Nodes.is_kept_by_move(self, root: NodeId, moved: NodeId, folder: NodeId) -> Bool {
   root == moved or not @is_inside(root, moved) or @is_inside(root, folder)

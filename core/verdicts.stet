@@ -112,12 +112,7 @@ spec fn copy_verdict(nodes: Nodes, scope: Scope, from: Spot, to: Spot) -> Verdic
 
 // Whether the links at or under a node may be moved or copied to `folder`.
 spec fn carrying_verdict(nodes: Nodes, scope: Scope, id: NodeId, folder: NodeId) -> Verdict {
-  if links.leaves_fence(nodes, scope.root, id, folder) { return :refused(:link_outside) }
-  if scope.policy is :stay_inside and links.any_may_leave(nodes, scope.root, folder, id) {
-    return :refused(:link_outside)
-  }
-
-  :ok(:done)
+  if links.stops_trip(nodes, scope, id, folder) { :refused(:link_outside) } else { :ok(:done) }
 }
 
 spec fn id_at(nodes: Nodes, spot: Spot) -> NodeId? {
