@@ -8,9 +8,10 @@ pub module
 must be proved
 must only panic explicitly
 
-import ./core/calls { Done }
+import ./core/calls
 import ./core/changes
 import ./core/error
+import ./core/operations { Done }
 import ./core/plans
 import ./core/recording { Recording }
 import ./core/replay
@@ -45,7 +46,7 @@ fn Answer.dir(self) -> Dir { @opened else panic("opening a folder gives a handle
 // Whether the reply, and any handle that comes with it, are from inside `dir`.
 spec fn Answer.is_from_inside(self, volume: Volume, dir: Dir) -> Bool {
   root = dir.unsealed().root
-  calls.is_from_inside(@reply, volume.nodes, root)
+  operations.is_from_inside(@reply, volume.nodes, root)
     and (if @opened is some(opened) { volume.nodes.is_inside(root, opened.unsealed().root) })
 }
 

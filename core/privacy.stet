@@ -1,5 +1,5 @@
 // A handle can't learn what's outside its folder, from a reply or from a refusal.
-part of calls
+part of operations
 
 // Whether two trees hold the same under `root`. They may differ anywhere else, and even in that
 // folder's own name and place.
@@ -17,8 +17,8 @@ pub proof fn outside_is_hidden(a: Nodes, b: Nodes, scope: Scope, call: Call) {
   claim verdict(a, scope, call) == verdict(b, scope, call)
 
   is_under_by_parent(a.by_id, scope.root, scope.root)
-  same_end(a, b, scope, call.path(), call.last_link())
-  if end_of_path(a, scope, call.path(), call.last_link()) is :at(spot) {
+  same_end(a, b, scope, call.path(), last_link_of(call))
+  if end_of_path(a, scope, call.path(), last_link_of(call)) is :at(spot) {
     same_verdict_at(a, b, scope, call, spot)
   }
 }

@@ -1,9 +1,10 @@
 // A snapshot that keeps a record of the calls that are made on it, and of what they touched.
 import format
-import ./calls { Call, Done, is_from_inside }
+import ./calls { Call }
 import ./changes
 import ./error { Error }
 import ./nodes { NodeId, Nodes }
+import ./operations { Done, is_from_inside }
 import ./plans { Plan }
 import ./quoting { quoted_list }
 import ./replay { Outcome, Step }

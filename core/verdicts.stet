@@ -1,5 +1,5 @@
 // What each call replies, or why it's refused. `perform` is proved to agree.
-part of calls
+part of operations
 
 pub spec type Verdict = ok(Reply) | refused(Error)
 

@@ -1,8 +1,9 @@
 // A tree together with the keys that open it. A key is what a handle holds under its seal.
-import ./calls { Call, Done, Verdict, is_from_inside, perform }
+import ./calls { Call }
 import ./error { Error }
 import ./links
 import ./nodes { NodeId, Nodes }
+import ./operations { Done, Verdict, is_from_inside, perform }
 import ./resolve { LinkPolicy, Scope }
 
 // Tells one tree from every other. Ids repeat from tree to tree, so without it, untrusted code
@@ -61,21 +62,21 @@ pub fn Volume.root(self) -> Key { Key { brand: @brand, root: @nodes.top } }
 // What a call with this key replies, or why it's refused.
 pub spec fn Volume.verdict(self, key: Key, call: Call) -> Verdict {
   if not @owns(key) { return :refused(:unknown_handle) }
-  calls.verdict(@nodes, Scope { root: key.root, policy: @policy }, call)
+  operations.verdict(@nodes, Scope { root: key.root, policy: @policy }, call)
 }
 
 // The folder that a call with this key gives a new key for, if it succeeds.
 pub spec fn Volume.folder_opened(self, key: Key, call: Call) -> NodeId? {
-  calls.folder_opened(@nodes, Scope { root: key.root, policy: @policy }, call)
+  operations.folder_opened(@nodes, Scope { root: key.root, policy: @policy }, call)
 }
 
 // A key gets the same from any two trees that it opens, if they hold the same in its folder.
 pub proof fn outside_is_hidden(a: Volume, b: Volume, key_a: Key, key_b: Key, call: Call) {
   require a.owns(key_a), b.owns(key_b), key_a.root == key_b.root, a.policy == b.policy
-  require calls.are_alike_inside(a.nodes, b.nodes, key_a.root)
+  require operations.are_alike_inside(a.nodes, b.nodes, key_a.root)
   claim a.verdict(key_a, call) == b.verdict(key_b, call)
 
-  calls.outside_is_hidden(a.nodes, b.nodes, Scope { root: key_a.root, policy: a.policy }, call)
+  operations.outside_is_hidden(a.nodes, b.nodes, Scope { root: key_a.root, policy: a.policy }, call)
 }
 
 // Carries out a call. If it opens a folder, this also returns the key to that folder.
