@@ -68,10 +68,21 @@ pub fn Call.path(self) -> Str {
   }
 }
 
-pub fn Call.is_change(self) -> Bool {
-  match self {
-    :read(_) | :read_link(_) | :list(_) | :open_folder(_) => false
-    :write(_, _) | :make_folder(_) | :make_link(_, _) => true
-    :rename(_, _) | :remove(_) | :remove_all(_) | :copy(_, _) => true
-  }
+pub fn Call.is_change(self) -> Bool { access_of(self) is not :reading }
+
+// What a call does to the entry at its first path. A second path is always changed. Moving or
+// copying an entry reads it, since all that's there can then be read by another path.
+pub table Access | reads_path: Bool | changes_path: Bool {
+  reading        | true             | false
+  changing       | false            | true
+  moving         | true             | true
+  copying        | true             | false
+}
+
+pub table access_of(call: Call) -> Access {
+  :read(_) or :read_link(_) or :list(_) or :open_folder(_) => :reading
+  :write(_, _) or :make_folder(_) or :make_link(_, _) => :changing
+  :remove(_) or :remove_all(_)                        => :changing
+  :rename(_, _)                                       => :moving
+  :copy(_, _)                                         => :copying
 }

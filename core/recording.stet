@@ -1,6 +1,6 @@
 // A snapshot that keeps a record of the calls that are made on it, and of what they touched.
 import format
-import ./calls { Call }
+import ./calls { Call, access_of }
 import ./changes
 import ./error { Error }
 import ./nodes { NodeId, Nodes }
@@ -82,10 +82,10 @@ pub fn Recording.call(edit self, key: Key, call: Call) -> (Done, Key?) {
 
   @outcomes.push(:ok(done.reply))
 
-  // A rename or a copy reads its source, since all that's there can now be read by another path.
+  access = access_of(call)
   path = path_to(@volume.nodes, @start.root, done.spot)
-  if not call.is_change() or call is :rename(_, _) | :copy(_, _) { @read.add(path) }
-  if call.is_change() and call is not :copy(_, _) { @changed.add(path) }
+  if access.reads_path { @read.add(path) }
+  if access.changes_path { @changed.add(path) }
   if done.destination is some(to) { @changed.add(path_to(@volume.nodes, @start.root, to)) }
 
   if edit opened is some(new_key) { new_key.opened_by = position }
