@@ -1,5 +1,5 @@
 // How a folder differs between two versions of a tree, path by path.
-part differences
+part differences, twin_lemmas, twins
 
 import format
 import ./nodes { NodeId, Nodes, Place, child_in, found_is_below, has_one_path }
@@ -32,9 +32,6 @@ Change is Shown {
     "Change \{ path: {quoted(@path)}, before: {@before}, after: {@after} }"
   }
 }
-
-// For each node in a folder, the node that has the same path in the other tree, if there is one.
-type Twins = Map<NodeId, NodeId?>
 
 // Returns a change for each path under `root` that differs, sorted by path. Only those paths are
 // spelled out, since all the paths of a deep folder would take the square of its size.
@@ -141,47 +138,6 @@ fn added(before: Nodes, after: Nodes, root: NodeId, earlier: Twins) -> List<Chan
   }
 
   changes
-}
-
-fn twins_of(nodes: Nodes, other: Nodes, root: NodeId) -> Twins {
-  proved require nodes.has(root)
-  claim are_twins(result, nodes, other, root)
-
-  var twins = Twins(), pending: List<NodeId> = [root]
-  twins[root] = root
-  proof share_a_path_by(nodes, other, root, Place { names: [] })
-  while pending.pop() is some(folder) {
-    invariant twins.has(root) and has_only_twins(twins, nodes, other, root)
-    invariant every id in pending { nodes.has(id) and twins.has(id) }
-    invariant every id: NodeId {
-      if twins.has(id) { pending.has(id) or has_entries_of(twins, nodes, id) }
-    }
-
-    twin = twins[folder]
-    entries = nodes.at(folder).entries
-    for name, id in entries {
-      invariant twins.has(root) and has_only_twins(twins, nodes, other, root)
-      invariant every found in pending { nodes.has(found) and twins.has(found) }
-      invariant every found: NodeId {
-        if twins.has(found) {
-          found == folder or pending.has(found) or has_entries_of(twins, nodes, found)
-        }
-      }
-
-      invariant every entry: Text {
-        if child_in(nodes.by_id, folder, entry) is some(child) {
-          _rest.has(entry) or twins.has(child)
-        }
-      }
-
-      proof children_share_a_path(nodes, other, root, folder, twin, name)
-      twins[id] = if twin is some(there) { other.child(there, name) } else { none }
-      pending.push(id)
-    }
-  }
-
-  proof all_are_found(twins, nodes, other, root)
-  twins
 }
 
 // Compares two nodes that have the same path. Folders are told apart by id, since that's what their
