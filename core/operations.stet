@@ -11,7 +11,7 @@ import ./nodes {
 import ./paths
 import ./resolve {
   LastLink, Leg, Scope, Spot, end_of_path, fences_after, leads_out, leaves_by_route, legs_of,
-  legs_through, resolve, route,
+  legs_through, promised_max_links, resolve, route,
 }
 
 // A call that succeeded, and where its path led. Only a rename or a copy has a second path.

@@ -43,7 +43,16 @@ proof fn same_link_verdict(a: Nodes, b: Nodes, scope: Scope, spot: Spot, target:
 
   same_passes(a, b, scope.root, spot.folder, links.climb_of(target))
   vetting = Scope { root: scope.root, policy: :stay_inside, is_vetting: true }
-  same_route(a, b, vetting, :follow, spot.folder, [], legs_of(paths.segments(target), true), 40)
+  same_route(
+    a,
+    b,
+    vetting,
+    :follow,
+    spot.folder,
+    [],
+    legs_of(paths.segments(target), true),
+    promised_max_links,
+  )
 }
 
 proof fn same_two_path_verdicts(a: Nodes, b: Nodes, scope: Scope, from: Spot, to: Spot) {
@@ -106,7 +115,16 @@ proof fn same_end(a: Nodes, b: Nodes, scope: Scope, path: Str, last_link: LastLi
     a.is_inside(scope.root, spot.folder)
   }
 
-  same_route(a, b, scope, last_link, scope.root, [], legs_of(paths.segments(path), false), 40)
+  same_route(
+    a,
+    b,
+    scope,
+    last_link,
+    scope.root,
+    [],
+    legs_of(paths.segments(path), false),
+    promised_max_links,
+  )
 }
 
 proof fn same_route(

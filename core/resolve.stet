@@ -41,7 +41,7 @@ pub fn resolve(nodes: Nodes, scope: Scope, path: Str, last_link: LastLink) -> Sp
   claim if succeeds { result.is_inside(nodes, scope.root) }
   claim if succeeds { end_of_path(nodes, scope, path, last_link) == :at(result) }
   claim if fails e { end_of_path(nodes, scope, path, last_link) == :refused(e) }
-  claim link_segments.calls.size <= 40
+  claim link_segments.calls.size <= promised_max_links
   claim terminates
 
   pending = stacked(paths.parse(path), is_from_link: false)
@@ -70,10 +70,11 @@ fn walk(
   last_link: LastLink,
 ) -> Spot {
   proved require nodes.is_folder(start) and nodes.is_inside(scope.root, start)
-  spec end = route(nodes, scope, last_link, start, [], (old segments).reversed(), 40)
+  spec end =
+    route(nodes, scope, last_link, start, [], (old segments).reversed(), promised_max_links)
   claim if succeeds { result.is_inside(nodes, scope.root) and end == :at(result) }
   claim if fails e { end == :refused(e) }
-  claim link_segments.calls.size <= 40
+  claim link_segments.calls.size <= promised_max_links
   claim terminates
 
   var folder = start, pending = segments, links_followed = 0
@@ -81,8 +82,15 @@ fn walk(
   loop {
     invariant nodes.is_folder(folder) and nodes.is_inside(scope.root, folder)
     invariant link_segments.calls.size == links_followed <= max_links
-    invariant end
-      == route(nodes, scope, last_link, folder, fences, pending.reversed(), 40 - links_followed)
+    invariant end == route(
+      nodes,
+      scope,
+      last_link,
+      folder,
+      fences,
+      pending.reversed(),
+      promised_max_links - links_followed,
+    )
     decreases (max_links - links_followed, pending.size)
 
     proof if pending.size > 0 { reversed_after_pop(pending) }

@@ -1,6 +1,10 @@
 // Where a path leads, in the plainest terms, and what follows from that. `walk` is proved to agree.
 part of resolve
 
+// The limit that README.md gives. Specs and claims use this and not `max_links`, so that a wrong
+// value there fails a proof.
+pub const promised_max_links = 40
+
 pub spec type End = at(Spot) | refused(Error)
 
 pub spec fn legs_of(segments: [Segment], is_from_link: Bool) -> [Leg] {
@@ -11,14 +15,22 @@ pub spec fn legs_of(segments: [Segment], is_from_link: Bool) -> [Leg] {
 pub spec fn end_of_path(nodes: Nodes, scope: Scope, path: Str, last_link: LastLink) -> End {
   if path.size == 0 or path.has(0) { return :refused(:invalid_path) }
   if path.starts_with("/") { return :refused(:absolute_path) }
-  route(nodes, scope, last_link, scope.root, [], legs_of(paths.segments(path), false), 40)
+  route(
+    nodes,
+    scope,
+    last_link,
+    scope.root,
+    [],
+    legs_of(paths.segments(path), false),
+    promised_max_links,
+  )
 }
 
 // Whether following a link in `folder` with this relative target would climb above `root`.
 pub spec fn leaves_by_route(nodes: Nodes, root: NodeId, folder: NodeId, target: Str) -> Bool {
   legs = legs_of(paths.segments(target), true)
   scope = Scope { root, policy: :stay_inside, is_vetting: true }
-  route(nodes, scope, :follow, folder, [], legs, 40) == :refused(:link_outside)
+  route(nodes, scope, :follow, folder, [], legs, promised_max_links) == :refused(:link_outside)
 }
 
 // Where these legs lead from `folder`, within these fences, if only so many more links may be

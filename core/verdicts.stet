@@ -1,6 +1,10 @@
 // What each call replies, or why it's refused. `perform` is proved to agree.
 part of operations
 
+// The limit that README.md gives. A verdict uses this and not `max_target_size`, so that a wrong
+// value there fails a proof.
+const promised_max_target_size = 4095
+
 pub spec type Verdict = ok(Reply) | refused(Error)
 
 pub spec fn verdict(nodes: Nodes, scope: Scope, call: Call) -> Verdict {
@@ -75,7 +79,10 @@ spec fn verdict_at(nodes: Nodes, scope: Scope, call: Call, spot: Spot) -> Verdic
 
 spec fn link_verdict(nodes: Nodes, scope: Scope, spot: Spot, target: Str) -> Verdict {
   if found_at(nodes, spot) is not none { return :refused(:exists) }
-  if target.size == 0 or target.size > 4095 or target.has(0) { return :refused(:invalid_path) }
+  if target.size == 0 or target.size > promised_max_target_size or target.has(0) {
+    return :refused(:invalid_path)
+  }
+
   if scope.policy is :stay_inside
       and (links.may_leave(nodes, scope.root, spot.folder, target, 0)
         or leaves_by_route(nodes, scope.root, spot.folder, target)) {

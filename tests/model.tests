@@ -1,5 +1,6 @@
 // A slow, plain version of the package, which shares no code with it. It has no ids or parent
-// links. Entries and handles are whole paths from the top, which a rename rewrites.
+// links. Entries and handles are whole paths from the top, which a rename rewrites. Its limits of
+// 40 links and 4,095 bytes come from README.md, so that they check the package's constants.
 import capdir { Applied, Call, Change, Entry, Error, Kind, LinkPolicy, Outcome, Plan, Reply, Step }
 
 type Names = List<Text>
