@@ -1,12 +1,6 @@
 // Times the copying of folders that are very wide or very deep.
 import capdir { Dir, Folders, LinkPolicy, Tree }
-
-fn ensure(holds: Bool, what: Str) {
-  if not holds {
-    Log.line("wrong: {what}")
-    panic("a copy of a large folder went wrong")
-  }
-}
+import /test/support/large_trees { add_folder_of_links, count, ensure, nest_with_links }
 
 fn time_copy(dir: Dir, path: Str, new_path: Str, what: Str) {
   start = Clock.monotonic()
@@ -18,23 +12,23 @@ fn time_copy(dir: Dir, path: Str, new_path: Str, what: Str) {
 
 // This is on a trial, so that it covers recording the copy and applying its plan too.
 fn wide(policy: LinkPolicy) {
-  count = 100_000
+  file_count = 100_000
   var tree = Tree.new(policy)
   root = tree.root()
   with Folders = edit tree {
     root.make_folder("wide")
-    for n in 0..count { root.write("wide/{n}", "file {n}") }
+    for n in 0..file_count { root.write("wide/{n}", "file {n}") }
   }
 
   var trial = tree.trial(root)
   dir = trial.dir()
   with Folders = edit trial { time_copy(dir, "wide", "again", "100,000 files, {policy}") }
   plan = trial.plan()
-  ensure(plan.changes.size == count + 1, "the plan lists every entry")
+  ensure(plan.changes.size == file_count + 1, "the plan lists every entry")
   ensure(tree.apply(root, plan) is :applied, "the plan applies")
   with Folders = edit tree {
     ensure(root.list("again") == root.list("wide"), "every name is copied")
-    for n in 0..count {
+    for n in 0..file_count {
       ensure(root.read("again/{n}") == "file {n}".bytes, "so are its bytes")
     }
   }
@@ -43,19 +37,11 @@ fn wide(policy: LinkPolicy) {
 // Each level has a link with a fence of its own, and there are as many again at the bottom. A copy
 // that walked up the tree for each one would take the square of their number.
 fn deep(policy: LinkPolicy) {
-  count = 40_000
   var tree = Tree.new(policy)
   root = tree.root()
   with Folders = edit tree {
-    var bottom = root
-    for _ in 0..count {
-      bottom.make_folder("d")
-      bottom = bottom.open_folder("d")
-      bottom.make_link("here", ".")
-    }
-
-    bottom.make_folder("links")
-    for n in 0..count { bottom.open_folder("links").make_link("{n}", ".") }
+    bottom = nest_with_links(root)
+    add_folder_of_links(bottom)
 
     time_copy(root, "d", "e", "40,000 nested folders and links, {policy}")
     time_copy(bottom, "links", "again", "40,000 links under those, {policy}")

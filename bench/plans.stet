@@ -1,13 +1,7 @@
 // Times a plan of 1,000 small writes in folders that are very wide or very deep, and the printing
 // of a large plan.
-import capdir { Dir, Folders, LinkPolicy, Tree }
-
-fn ensure(holds: Bool, what: Str) {
-  if not holds {
-    Log.line("wrong: {what}")
-    panic("a plan for a large tree went wrong")
-  }
-}
+import capdir { Folders, LinkPolicy, Tree }
+import /test/support/large_trees { ensure, nest_with_links }
 
 fn time_plan(edit tree: Tree, what: Str) {
   root = tree.root()
@@ -45,14 +39,7 @@ fn wide() {
 fn deep(policy: LinkPolicy) {
   var tree = Tree.new(policy)
   root = tree.root()
-  with Folders = edit tree {
-    var bottom = root
-    for _ in 0..40_000 {
-      bottom.make_folder("d")
-      bottom = bottom.open_folder("d")
-      bottom.make_link("here", ".")
-    }
-  }
+  with Folders = edit tree { _ = nest_with_links(root) }
 
   time_plan(edit tree, "40,000 nested folders and links, {policy}")
 }

@@ -1,19 +1,9 @@
 // Runs calls on a tree that's very deep, and on one that's very wide.
 import capdir { Dir, Folders, LinkPolicy, Tree }
-
-// A development build has IdMap check all of its slots at each change, so the time here grows with
-// the square of this. An optimized build takes a second for 200,000.
-const count = 40_000
+import /test/support/large_trees { add_folder_of_links, count, ensure, nest_with_links }
 
 // The levels that each long link climbs.
 const climb = 1_250
-
-fn ensure(holds: Bool, what: Str) {
-  if not holds {
-    Log.line("wrong: {what}")
-    panic("a large tree gave a wrong answer")
-  }
-}
 
 fn deep(edit tree: Tree) {
   root = tree.root()
@@ -66,16 +56,8 @@ fn ensure_quick_rename(dir: Dir, path: Str, new_path: Str) {
 fn deep_links(edit tree: Tree) {
   root = tree.root()
   with Folders = edit tree {
-    var bottom = root
-    for _ in 0..count {
-      bottom.make_folder("d")
-      bottom = bottom.open_folder("d")
-      bottom.make_link("here", ".")
-    }
-
-    bottom.make_folder("links")
-    links = bottom.open_folder("links")
-    for n in 0..count { links.make_link("{n}", ".") }
+    bottom = nest_with_links(root)
+    add_folder_of_links(bottom)
 
     ensure_quick_rename(bottom, "links", "renamed")
     ensure_quick_rename(root, "d", "e")
