@@ -35,7 +35,7 @@ pub fn printed(value: capdir.$type) -> Text { "{value}" }
 fn main() {}
 END
   output=$(stet check 2>&1)
-  errors=$(echo "$output" | sed -n 's/.*: error: \([a-z-]*\):.*/\1/p')
+  errors=$(error_codes)
   [ "$errors" = not-printable ] || complain "Printing $type isn't refused as not-printable:"
 done
 

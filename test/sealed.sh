@@ -2,10 +2,11 @@
 # Tries to forge, look into and print a Dir, a Tree, a Trial and an Owner, from a program that
 # imports the package. A test can't do this, since the compiler has to refuse most of these programs.
 set -u
+. test/support/report.sh
+
 mkdir -p tmp
 work=$(mktemp -d tmp/sealed.XXXXXX) || exit 1
 trap 'rm -rf "$work"' EXIT
-status=0
 
 # Writes a program that runs the statement $1, and has the declarations $2.
 write_program() {
@@ -26,17 +27,12 @@ fn main() {
 END
 }
 
-complain() {
-  printf '%s\n%s\n\n' "$1" "$output" >&2
-  status=1
-}
-
 # The error has to be $1 and no other, so that a slip in this script can't pass for a refusal.
 expect_refused() {
   write_program "$2" "${3:-}"
   if output=$(stet check "$work/misuse.stet" 2>&1); then
     complain "This compiles: $2"
-  elif [ "$(echo "$output" | sed -n 's/.*: error: \([a-z-]*\):.*/\1/p' | sort -u)" != "$1" ]; then
+  elif [ "$(error_codes | sort -u)" != "$1" ]; then
     complain "This isn't refused as $1: $2"
   fi
 }

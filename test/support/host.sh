@@ -1,15 +1,11 @@
 # Makes a new program that has added the package as README.md says, and moves into its folder.
 # A file in this project won't do for that, since the compiler lets it do more with the package's
 # types than it lets a user, such as print them by their parts.
+. test/support/report.sh
+
 project=$PWD
 work=$(mktemp -d) || exit 1
 trap 'rm -rf "$work"' EXIT
-status=0
-
-complain() {
-  printf '%s\n%s\n\n' "$1" "$output" >&2
-  status=1
-}
 
 # Runs src/main.stet, which has to print just $2.
 expect_printed() {
