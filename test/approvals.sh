@@ -63,9 +63,24 @@ fn all_runs() -> List<[Call; 3]> {
   runs
 }
 
+// Whether a plan that makes \`out\`, and then puts \`out/log\` there by this call, is approved.
+fn approves_log(policy: LinkPolicy, call: Call) -> Bool {
+  var tree = new_site(policy)
+  apply_if_approved(edit tree, [:make_folder("out"), call])
+  root = tree.root()
+  entries = with Folders = edit tree { root.list("out") catch :missing { return false } }
+  if entries.map(entry => entry.name) != ["log"] { panic("both calls succeed") }
+  true
+}
+
 fn main() {
   var written = Set<Text>()
   for policy in LinkPolicy.all {
+    if not approves_log(policy, :write("out/log", [])) { Console.print("A file is declined") }
+    if approves_log(policy, :make_link("out/log", "../conf/key")) {
+      Console.print("A link to the key is approved")
+    }
+
     for calls in all_runs() {
       var tree = new_site(policy)
       apply_if_approved(edit tree, calls)

@@ -1,5 +1,6 @@
 #!/bin/sh
-# Runs every example in README.md, in a program that has added the package.
+# Runs every example in README.md, in a program that has added the package. approvals.sh tries the
+# first one's approval on other plans.
 set -u
 . test/support/host.sh
 
@@ -14,42 +15,6 @@ output=$(block stet 3)
 
 block stet 1 >src/main.stet
 expect_printed "The first example" hello
-
-# The first example's lines that approve a plan, which return if they decline it.
-approval=$(block stet 1 | sed -n '/^  plan = trial.plan()$/,/^$/p')
-
-cat >src/main.stet <<END
-import local/capdir { Call, Folders, LinkPolicy, Tree }
-
-// Prints the changes that these calls make, if the example approves them.
-fn print_if_approved(policy: LinkPolicy, calls: [Call]) {
-  var tree = Tree.new(policy)
-  root = tree.root()
-  with Folders = edit tree {
-    for folder in ["site", "site/conf", "site/uploads"] { root.make_folder(folder) }
-    root.write("site/conf/key", "secret")
-  }
-
-  site = tree.open_folder("site")
-  var trial = tree.trial(site)
-  dir = trial.dir()
-  with Folders = edit trial {
-    for call in calls { _ = Folders.call(dir, call) }
-  }
-
-$approval
-  Console.print("{plan.changes.map(change => change.path)}")
-}
-
-fn main() {
-  for policy in LinkPolicy.all {
-    print_if_approved(policy, [:make_folder("out"), :write("out/log", [])])
-    print_if_approved(policy, [:make_folder("out"), :make_link("out/log", "../conf/key")])
-  }
-}
-END
-expect_printed "The first example's approval" '["out", "out/log"]
-["out", "out/log"]'
 
 # The plugin writes what's there already, so the changes are the same whichever task runs first.
 cat >src/main.stet <<END
