@@ -164,7 +164,6 @@ pub proof fn has_one_level(nodes: Nodes, root: NodeId, id: NodeId, a: Int, b: In
 
   parent = parent_in(nodes.by_id, id) else return
   parent_is_outside(nodes, root)
-  ancestor_is_above(nodes.by_id, root, parent, Height { levels: max(a, b) - 1 })
   if a > 0 and b > 0 { has_one_level(nodes, root, parent, a - 1, b - 1) }
 }
 
