@@ -1,8 +1,8 @@
 // How a rename and a copy carry links to another folder.
 //
-// Both start with `carried_links`, which refuses the trip or gives each link's new fence. Otherwise
-// a copy could take a link out of its fence, or give a plugin one with the host's. They only differ
-// in which links get those fences: the ones that moved, or the new ones.
+// Both start with `carried_links`, which refuses the trip or gives each link's new fence. They then
+// change the tree, and set those fences on the links that moved, or on the new ones. A copy that
+// was treated more lightly could take a link out of its fence, or give a plugin the host's.
 part of links
 
 // A link that goes along, and the fence that it's to have when it gets there.
@@ -37,6 +37,7 @@ pub fn move_fenced(edit nodes: Nodes, scope: Scope, source: NodeId, folder: Node
     nodes.remove(replaced)
   }
 
+  // Each link will still be under its new fence once it has moved.
   prove every link in carried {
     nodes.has(link.id)
       and nodes.link(link.id) is not none

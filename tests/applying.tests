@@ -1,4 +1,4 @@
-import capdir { Call, Folders, LinkPolicy, Plan, Step, Touched }
+import capdir { Folders, LinkPolicy, Plan, Step, Touched }
 import ./helpers { change, file, names_in, plan_of, sources, text_at, with_site, write }
 
 test "a plan applies despite other work, but only once" {

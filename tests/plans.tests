@@ -1,4 +1,4 @@
-import capdir { Call, Folders, LinkPolicy, Plan, Step }
+import capdir { Call, Folders, LinkPolicy }
 import ./helpers { change, file, plan_of, sources, with_site, write }
 
 test "a plan has just the net changes, and later calls don't alter it" {
