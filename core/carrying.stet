@@ -20,6 +20,7 @@ pub fn move_fenced(edit nodes: Nodes, scope: Scope, source: NodeId, folder: Node
   claim if fails e { e == Error.link_outside and identical(nodes, before) }
   claim are_fenced(nodes) and no_fence_widens(before, nodes)
   claim nodes.keeps_outside_of(before, scope.root)
+  claim keeps_bystanders(before, nodes, source, folder, name)
   claim if succeeds {
     nodes.child(folder, name) == source and holds_moved_links(before, nodes, scope.root, source)
   }
@@ -48,6 +49,7 @@ pub fn move_fenced(edit nodes: Nodes, scope: Scope, source: NodeId, folder: Node
   nodes.move(source, folder, name)
   for done, link in carried {
     invariant nodes.child(folder, name) == source and nodes.keeps_outside_of(before, scope.root)
+    invariant keeps_bystanders(before, nodes, source, folder, name)
     invariant every other in carried {
       nodes.link(other.id) is not none and fits(nodes, scope.root, other.id, other.fence)
     }
@@ -61,6 +63,27 @@ pub fn move_fenced(edit nodes: Nodes, scope: Scope, source: NodeId, folder: Node
     }
 
     nodes.set_fence(link.id, link.fence)
+  }
+}
+
+// Whether a move has left every node as it was, but for those that it took, the entry that it
+// replaced and the two folders. Those under `source` still have their parents.
+spec fn keeps_bystanders(
+  before: Nodes,
+  after: Nodes,
+  source: NodeId,
+  folder: NodeId,
+  name: Str,
+) -> Bool {
+  every id: NodeId {
+    if before.is_inside(source, id) {
+      id == source or parent_in(after.by_id, id) == parent_in(before.by_id, id)
+    } else {
+      id == folder
+        or id == parent_in(before.by_id, source)
+        or id == before.child(folder, name)
+        or identical(after.by_id.get(id), before.by_id.get(id))
+    }
   }
 }
 
