@@ -8,13 +8,18 @@ part of links
 // A link that goes along, and the fence that it's to have when it gets there.
 data Carried { id: NodeId, fence: NodeId }
 
-// Has a handle move `source` to a name in `folder`, in place of any entry that has that name.
-pub fn move_fenced(edit nodes: Nodes, scope: Scope, source: NodeId, folder: NodeId, name: Str) {
+// Has a handle move `source` to a name in `folder`, in place of `replaced`, if that has the name.
+pub fn move_fenced(
+  edit nodes: Nodes,
+  scope: Scope,
+  source: NodeId,
+  folder: NodeId,
+  name: Str,
+  replaced: NodeId?,
+) {
   proved require is_trip(nodes, scope.root, source, folder) and are_fenced(nodes)
-  proved require if nodes.child(folder, name) is some(replaced) {
-    replaced != source and nodes.at(replaced).entries.is_empty()
-  }
-
+  proved require replaced == nodes.child(folder, name) and replaced != source
+  proved require if replaced is some(entry) { nodes.at(entry).entries.is_empty() }
   spec before = old nodes
   claim fails == stops_trip(before, scope, source, folder)
   claim if fails e { e == Error.link_outside and identical(nodes, before) }
@@ -32,10 +37,10 @@ pub fn move_fenced(edit nodes: Nodes, scope: Scope, source: NodeId, folder: Node
   proof is_under_by_parent(nodes.by_id, nodes.top, source)
   proof is_under_is_transitive(nodes.by_id, scope.root, source)
   proof is_under_by_parent(nodes.by_id, scope.root, source)
-  if nodes.child(folder, name) is some(replaced) {
-    proof is_under_by_parent(nodes.by_id, source, replaced)
-    proof is_under_by_parent(nodes.by_id, scope.root, replaced)
-    nodes.remove(replaced)
+  if replaced is some(entry) {
+    proof is_under_by_parent(nodes.by_id, source, entry)
+    proof is_under_by_parent(nodes.by_id, scope.root, entry)
+    nodes.remove(entry)
   }
 
   // Each link will still be under its new fence once it has moved.

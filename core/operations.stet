@@ -220,7 +220,7 @@ fn rename(edit nodes: Nodes, scope: Scope, from: Spot, to: Spot) {
   if replaced == id { return }
   if nodes.contains(id, to.folder) { fail Error.into_itself }
   if replaced is some(other) { check_replacement(nodes, id, other) }
-  links.move_fenced(edit nodes, scope, id, to.folder, name)
+  links.move_fenced(edit nodes, scope, id, to.folder, name, replaced)
 }
 
 // A folder may replace an empty folder, and a file or a link may replace a file or a link.

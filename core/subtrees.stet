@@ -57,7 +57,9 @@ fn Nodes.add_children(self, edit found: List<Descendant>, parent: Descendant) {
     }
   }
 
-  for _, id in @at(parent.id).entries { found.push(Descendant { id, levels: parent.levels + 1 }) }
+  entries = @at(parent.id).entries
+  found.reserve(entries.size)
+  for _, id in entries { found.push(Descendant { id, levels: parent.levels + 1 }) }
 }
 
 // Whether these are just the nodes at or under `root`, from the top down, each with its level.
